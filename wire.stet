@@ -1,0 +1,127 @@
+// The bytes of a packet.
+//
+// The stream's records are numbered from 0. A packet begins with the number of its first record, as
+// a LEB128 varint. Whole records follow, and the first byte of each says what it is:
+//
+//   00        padding, which isn't a record
+//   01        take back the last word
+//   02 text   a word that's spelled out (spelling.stet)
+//   08-0f n   a word of the vocabulary, by its place after the common ones
+//   10-27     a style for the word that follows, as 8 * case + mark
+//   68-a7     a word that's predicted from the previous one, by its rank
+//   a8-ff     one of the vocabulary's common words
+import leb128
+import ./spelling
+import ./styles { Case, Mark, Style }
+import ./vocabulary { Rank, WordId, common_count }
+
+// Numbers never wrap, or an outage of just the wrong length would go unnoticed. Five bytes last for
+// over 300 years of speech.
+pub const number_limit = 1 << 35
+
+pub type Number = Int where 0 <= it < number_limit
+
+pub type Stem = listed(WordId) | predicted(Rank) | spelled(List<u8>)
+pub type Record = word(Style, Stem) | take_back
+
+pub data Packet { number: Number, records: List<Record> }
+
+// The offset is where the header or record that can't be read begins.
+pub data Damaged { offset: Size }
+
+Damaged is Shown {
+  fn text(self) -> Text { "the packet can't be read from byte {@offset} on" }
+}
+
+const padding = 0x00
+const take_back_code = 0x01
+const spelled_code = 0x02
+const first_listed = 0x08
+const first_style = 0x10
+const styles_end = 0x28
+const first_predicted = 0x68
+const first_common = 0xa8
+
+pub fn header(number: Number) -> List<u8> {
+  var out = List<u8>()
+  leb128.put(edit out, u64(number))
+  out
+}
+
+pub fn encode(record: Record) -> List<u8> {
+  match record {
+    :take_back => [take_back_code]
+    :word(style, stem) => encode_style(style) + encode_stem(stem)
+  }
+}
+
+fn encode_style(style: Style) -> List<u8> {
+  if style == Style {} { [] } else { [u8(first_style + 8 * Int(style.case) + Int(style.mark))] }
+}
+
+fn encode_stem(stem: Stem) -> List<u8> {
+  match stem {
+    :listed(id) if id < common_count => [u8(first_common + id)]
+    :listed(id) => [u8(first_listed + (id - common_count) / 256), u8((id - common_count) % 256)]
+    :predicted(rank) => [u8(first_predicted + rank)]
+    :spelled(text) => with_spelling([spelled_code], text)
+  }
+}
+
+fn with_spelling(start: [u8], text: [u8]) -> List<u8> {
+  var out = copy start
+  spelling.write(edit out, text)
+  out
+}
+
+pub fn parse(bytes: [u8]) -> Packet fails Damaged {
+  var at = 0
+  varint = leb128.read(bytes, edit at) else fail Damaged { offset: 0 }
+  if varint >= number_limit { fail Damaged { offset: 0 } }
+
+  var records = List<Record>()
+  while at < bytes.size {
+    if bytes[at] == padding {
+      at += 1
+      continue
+    }
+
+    (record, rest) = read_record(bytes[at..]) else fail Damaged { offset: at }
+    records.push(record)
+    at = bytes.size - rest.size
+  }
+
+  Packet { number: Int(varint), records }
+}
+
+// Each reader returns what's at the start of its input, and the bytes after that.
+
+fn read_record(input: [u8]) -> (Record, [u8])? {
+  if try input.first() == take_back_code { return (:take_back, input[1..]) }
+  (style, after_style) = read_style(input)
+  (stem, rest) = try read_stem(after_style)
+  (:word(style, stem), rest)
+}
+
+fn read_style(input: [u8]) -> (Style, [u8]) {
+  if input.first() is some(code) and first_style <= code < styles_end {
+    index = Int(code) - first_style
+    return (Style { case: Case.all[index / 8], mark: Mark.all[index % 8] }, input[1..])
+  }
+
+  (Style {}, input)
+}
+
+fn read_stem(input: [u8]) -> (Stem, [u8])? {
+  code = Int(try input.first())
+  if code >= first_common { return (:listed(code - first_common), input[1..]) }
+  if code >= first_predicted { return (:predicted(code - first_predicted), input[1..]) }
+  if first_listed <= code < first_style {
+    id = try WordId.of(common_count + (code - first_listed) * 256 + try input.get(1))
+    return (:listed(id), input[2..])
+  }
+
+  if code != spelled_code { return none }
+  (text, rest) = try spelling.read(input[1..])
+  (:spelled(text), rest)
+}

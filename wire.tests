@@ -1,0 +1,37 @@
+fn plain(take stem: Stem) -> Record { :word(Style {}, stem) }
+
+test "the format, worked by hand" {
+  expect header(0) == [0x00] and header(300) == [0xac, 0x02]
+  expect header(number_limit - 1).size == 5
+  expect encode(:take_back) == [0x01]
+  expect encode(plain(:listed(0))) == [0xa8] and encode(plain(:listed(87))) == [0xff]
+  expect encode(plain(:listed(88))) == [0x08, 0x00] and encode(plain(:listed(345))) == [0x09, 0x01]
+  expect encode(plain(:predicted(0))) == [0x68] and encode(plain(:predicted(63))) == [0xa7]
+  expect encode(plain(:spelled(copy "hi".bytes))) == [0x02, 0xc0, 0x2f]
+  expect encode(:word(Style { case: :capitalized, mark: :period }, :listed(0))) == [0x1a, 0xa8]
+}
+
+test "parsing undoes encoding, with or without padding" (packet: Packet, is_padded: Bool) {
+  var bytes = header(packet.number)
+  for record in packet.records { bytes.extend(encode(record)) }
+  if is_padded { bytes.extend([0, 0, 0]) }
+  expect parse(bytes) == packet
+}
+
+test "every word of the vocabulary has its own code" {
+  for id in 0..vocabulary.size {
+    expect parse(header(0) + encode(plain(:listed(id)))).records == [plain(:listed(id))]
+  }
+}
+
+test "a failure says where the problem is" {
+  expect parse([]) fails Damaged { offset: 0 }
+  expect parse([0x80]) fails Damaged { offset: 0 }
+  expect parse([0x80, 0x80, 0x80, 0x80, 0x80, 0x01]) fails Damaged { offset: 0 }
+  expect parse([0, 0xa8, 0x07]) fails Damaged { offset: 2 }  // This code isn't used.
+  expect parse([0, 0x0f, 0xff]) fails Damaged { offset: 1 }  // The vocabulary isn't that large.
+  expect parse([0, 0x08]) fails Damaged { offset: 1 }
+  expect parse([0, 0x11]) fails Damaged { offset: 1 }
+  expect parse([0, 0x11, 0x01]) fails Damaged { offset: 1 }  // Only a word can have a style.
+  expect parse([0, 0x02, 0x31]) fails Damaged { offset: 1 }
+}
