@@ -35,6 +35,8 @@ pub fn read(input: [u8]) -> (List<u8>, [u8])? {
   (text, input[at / 2 + 1..])
 }
 
+pub fn fits(text: [u8], room: Size) -> Bool { room > 0 and fitting_size(text, room) == text.size }
+
 // Returns how many bytes from the start of the text can be spelled in `room` bytes.
 pub fn fitting_size(text: [u8], room: Size) -> Size {
   var nibble_count = 1

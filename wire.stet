@@ -6,6 +6,9 @@
 //   00        padding, which isn't a record
 //   01        take back the last word
 //   02 text   a word that's spelled out (spelling.stet)
+//   03 text   the beginning of a word that's too long for one packet
+//   04 text   more of that word
+//   05 text   the end of that word
 //   08-0f n   a word of the vocabulary, by its place after the common ones
 //   10-27     a style for the word that follows, as 8 * case + mark
 //   68-a7     a word that's predicted from the previous one, by its rank
@@ -21,8 +24,8 @@ pub const number_limit = 1 << 35
 
 pub type Number = Int where 0 <= it < number_limit
 
-pub type Stem = listed(WordId) | predicted(Rank) | spelled(List<u8>)
-pub type Record = word(Style, Stem) | take_back
+pub type Stem = listed(WordId) | predicted(Rank) | spelled(List<u8>) | ending(List<u8>)
+pub type Record = word(Style, Stem) | take_back | beginning(List<u8>) | middle(List<u8>)
 
 pub data Packet { number: Number, records: List<Record> }
 
@@ -36,6 +39,9 @@ Damaged is Shown {
 const padding = 0x00
 const take_back_code = 0x01
 const spelled_code = 0x02
+const beginning_code = 0x03
+const middle_code = 0x04
+const ending_code = 0x05
 const first_listed = 0x08
 const first_style = 0x10
 const styles_end = 0x28
@@ -52,8 +58,12 @@ pub fn encode(record: Record) -> List<u8> {
   match record {
     :take_back => [take_back_code]
     :word(style, stem) => encode_style(style) + encode_stem(stem)
+    :beginning(text) => with_spelling([beginning_code], text)
+    :middle(text) => with_spelling([middle_code], text)
   }
 }
+
+pub fn style_size(style: Style) -> Size { encode_style(style).size }
 
 fn encode_style(style: Style) -> List<u8> {
   if style == Style {} { [] } else { [u8(first_style + 8 * Int(style.case) + Int(style.mark))] }
@@ -65,6 +75,7 @@ fn encode_stem(stem: Stem) -> List<u8> {
     :listed(id) => [u8(first_listed + (id - common_count) / 256), u8((id - common_count) % 256)]
     :predicted(rank) => [u8(first_predicted + rank)]
     :spelled(text) => with_spelling([spelled_code], text)
+    :ending(text) => with_spelling([ending_code], text)
   }
 }
 
@@ -97,7 +108,13 @@ pub fn parse(bytes: [u8]) -> Packet fails Damaged {
 // Each reader returns what's at the start of its input, and the bytes after that.
 
 fn read_record(input: [u8]) -> (Record, [u8])? {
-  if try input.first() == take_back_code { return (:take_back, input[1..]) }
+  code = try input.first()
+  if code == take_back_code { return (:take_back, input[1..]) }
+  if code == beginning_code or code == middle_code {
+    (text, rest) = try spelling.read(input[1..])
+    return (if code == beginning_code { :beginning(text) } else { :middle(text) }, rest)
+  }
+
   (style, after_style) = read_style(input)
   (stem, rest) = try read_stem(after_style)
   (:word(style, stem), rest)
@@ -121,7 +138,7 @@ fn read_stem(input: [u8]) -> (Stem, [u8])? {
     return (:listed(id), input[2..])
   }
 
-  if code != spelled_code { return none }
+  if code != spelled_code and code != ending_code { return none }
   (text, rest) = try spelling.read(input[1..])
-  (:spelled(text), rest)
+  (if code == spelled_code { :spelled(text) } else { :ending(text) }, rest)
 }

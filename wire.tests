@@ -8,6 +8,8 @@ test "the format, worked by hand" {
   expect encode(plain(:listed(88))) == [0x08, 0x00] and encode(plain(:listed(345))) == [0x09, 0x01]
   expect encode(plain(:predicted(0))) == [0x68] and encode(plain(:predicted(63))) == [0xa7]
   expect encode(plain(:spelled(copy "hi".bytes))) == [0x02, 0xc0, 0x2f]
+  expect encode(:beginning([])) == [0x03, 0xf0] and encode(:middle([])) == [0x04, 0xf0]
+  expect encode(plain(:ending([]))) == [0x05, 0xf0]
   expect encode(:word(Style { case: :capitalized, mark: :period }, :listed(0))) == [0x1a, 0xa8]
 }
 

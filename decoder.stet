@@ -1,0 +1,72 @@
+// Turns records into words. This is all that a receiver knows about the stream. The sender keeps a
+// Decoder too, which has missed nothing, and codes each word for it.
+import ./vocabulary { WordId }
+import ./wire { Record, Stem }
+
+pub type Event =
+  | word(Text)
+  | gap        // One word was said here, but this receiver doesn't know which.
+  | take_back  // The last word or gap that's still shown was taken back.
+
+// What the last update was, as far as predictions go.
+pub type Previous = listed(WordId) | other
+
+pub type Decoder {
+  // The number of the next record.
+  pub readonly number: Int = 0,
+  pub readonly previous: Previous = :other,
+  // The pieces so far of a long word, if one has begun.
+  pub readonly pieces: List<u8>? = none,
+}
+
+pub fn Decoder.new() -> Decoder { Decoder {} }
+
+pub fn Decoder.apply(edit self, record: Record) -> Event? {
+  var event: Event? = none, previous: Previous = :other, pieces: List<u8>? = none
+  match record {
+    :take_back => event = :take_back
+    :beginning(text) => pieces = text
+    :middle(text) => pieces = @pieces.take().map(start => start + text)
+    :word(style, stem) => {
+      event = shown(@text_of(stem).map(text => style.apply(text)))
+      previous = @previous_after(stem)
+    }
+  }
+
+  @number += 1
+  @previous = previous
+  @pieces = pieces
+  event
+}
+
+fn Decoder.text_of(self, stem: Stem) -> List<u8>? {
+  match stem {
+    :listed(id) => copy vocabulary.word(id)
+    :predicted(rank) => copy vocabulary.word(@predicted(rank))
+    :spelled(text) => text
+    :ending(text) => try @pieces + text
+  }
+}
+
+fn Decoder.previous_after(self, stem: Stem) -> Previous {
+  match stem {
+    :listed(id) => :listed(id)
+    :predicted(rank) => :listed(@predicted(rank))
+    :spelled(_) | :ending(_) => :other
+  }
+}
+
+pub fn Decoder.predicted(self, rank: vocabulary.Rank) -> WordId {
+  vocabulary.predicted(if @previous is :listed(id) { id } else { none }, rank)
+}
+
+// Returns the rank that stands for this word in the next record, if there is one.
+pub fn Decoder.rank_of(self, word: WordId) -> vocabulary.Rank? {
+  vocabulary.rank_of(if @previous is :listed(id) { id } else { none }, word)
+}
+
+// Only a damaged packet can spell something that isn't UTF-8, and then the word is unknown.
+fn shown(take word: List<u8>?) -> Event {
+  bytes = word else return :gap
+  :word(bytes.into_text() else return :gap)
+}

@@ -1,0 +1,62 @@
+// Chooses the records for each word.
+import ./decoder { Decoder }
+import ./spelling
+import ./styles { Style }
+import ./vocabulary { WordId }
+import ./wire { Number, Record, Stem }
+
+// A packet needs room for the longest header, and for a record that spells any one byte.
+pub type PacketSize = Size where it >= 8
+
+pub type Encoder {
+  pub readonly packet_size: PacketSize,
+  // What a receiver knows if it has had every record.
+  pub readonly decoder: Decoder,
+}
+
+pub fn Encoder.new(packet_size: PacketSize) -> Encoder {
+  Encoder { packet_size, decoder: Decoder() }
+}
+
+// Returns the word's records. There's only one, unless the word is too long for a packet.
+pub fn Encoder.word(edit self, word: Str) -> List<Record> {
+  if styles.split_listed(word) is some((style, id)) {
+    return [@emit(:word(style, @listed_stem(id)))]
+  }
+
+  (style, stem) = styles.split_unlisted(word)
+  @spell(style, stem)
+}
+
+pub fn Encoder.take_back(edit self) -> Record { @emit(:take_back) }
+
+// The number of the next record.
+pub fn Encoder.number(self) -> Number {
+  Number.of(@decoder.number) else panic("the stream has run out of record numbers")
+}
+
+fn Encoder.listed_stem(self, id: WordId) -> Stem {
+  if @decoder.rank_of(id) is some(rank) { :predicted(rank) } else { :listed(id) }
+}
+
+fn Encoder.spell(edit self, style: Style, stem: [u8]) -> List<Record> {
+  var records = List<Record>(), rest = stem
+  while not spelling.fits(rest, @room() - wire.style_size(style) - 1) {
+    size = spelling.fitting_size(rest, @room() - 1)
+    piece = copy rest[..size]
+    records.push(@emit(if records.is_empty() { :beginning(piece) } else { :middle(piece) }))
+    rest = rest[size..]
+  }
+
+  last: Stem = if records.is_empty() { :spelled(copy rest) } else { :ending(copy rest) }
+  records.push(@emit(:word(style, last)))
+  records
+}
+
+// How large the next record can be, if it has a packet to itself.
+fn Encoder.room(self) -> Int { @packet_size - wire.header(@number()).size }
+
+fn Encoder.emit(edit self, take record: Record) -> Record {
+  _ = @decoder.apply(record)
+  record
+}
