@@ -1,0 +1,18 @@
+// Turns packets back into the captioner's updates.
+import ./decoder { Decoder, Event }
+import ./wire { Damaged }
+
+pub type Receiver { decoder: Decoder }
+
+pub fn Receiver.new() -> Receiver { Receiver { decoder: Decoder() } }
+
+// Returns what the packet adds to the captions. A packet that can't be read changes nothing.
+pub fn Receiver.receive(edit self, bytes: [u8]) -> List<Event> fails Damaged {
+  packet = wire.parse(bytes)
+  var events = List<Event>()
+  for record in packet.records {
+    if @decoder.apply(record) is some(event) { events.push(event) }
+  }
+
+  events
+}
