@@ -52,3 +52,64 @@ test "a packet that can't be read changes nothing" {
   expect to.receive(packets[0] + [0x07]) fails Damaged { offset: 4 }
   expect events_of(edit to, packets) == words("heavy rain")
 }
+
+// Sends each word in a packet of its own.
+fn spoken(edit from: Sender, text: Str) -> List<List<u8>> {
+  text.words().map(word => {
+    from.say(word)
+    from.next_packet()
+  })
+}
+
+test "a word that was predicted from a lost one is a gap" {
+  var from = Sender.new(16), to = Receiver.new()
+  var packets = spoken(edit from, "the prime minister said that heavy rain")
+  packets.remove(1)
+  expect events_of(edit to, packets)
+    == words("the") + [:lost, :gap, :gap] + words("that heavy rain")
+}
+
+test "a run of predictions costs at most seven gaps" {
+  var from = Sender.new(16), to = Receiver.new()
+  packets = spoken(edit from, "still ".repeat(21))
+  events = events_of(edit to, packets[1..])
+  expect events == [Event.lost] + List.filled(7, Event.gap) + words("still ".repeat(13))
+}
+
+test "a lost word is reported by the next packet, even if nothing more is said" {
+  var from = Sender.new(16), to = Receiver.new()
+  _ = spoken(edit from, "Goodnight.")
+  expect to.receive(from.next_packet()) == [:lost]
+  expect to.receive(from.next_packet()) == []
+}
+
+test "losing a packet with no live text costs nothing" {
+  var from = Sender.new(16), to = Receiver.new()
+  _ = events_of(edit to, spoken(edit from, "the prime"))
+  _ = from.next_packet()
+  expect events_of(edit to, spoken(edit from, "minister")) == words("minister")
+}
+
+test "an outage is noticed, even if its length is a round number" {
+  var from = Sender.new(16), to = Receiver.new()
+  _ = events_of(edit to, spoken(edit from, "the heavy"))
+  _ = packets_for(edit from, "prime ".repeat(each(128, 256, 16_384, 65_536)))
+  expect events_of(edit to, spoken(edit from, "minister")) == [:lost, :gap]
+}
+
+test "no part of a long word is shown if one of its pieces was lost" {
+  var from = Sender.new(8), to = Receiver.new()
+  var packets = packets_for(edit from, "pneumonoultramicroscopicsilicovolcano")
+  expect packets.size == 4
+  missing = each(0..4)
+  packets.remove(missing)
+  packets.push(from.next_packet())
+  expect events_of(edit to, packets) == if missing == 3 { [:lost] } else { [:lost, :gap] }
+}
+
+test "a receiver follows a sender that has started again" {
+  var first = Sender.new(16), second = Sender.new(16), to = Receiver.new()
+  _ = events_of(edit to, spoken(edit first, "the heavy"))
+  expect events_of(edit to, spoken(edit second, "a prime minister"))
+    == [Event.lost] + words("a prime minister")
+}

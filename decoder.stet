@@ -1,25 +1,34 @@
 // Turns records into words. This is all that a receiver knows about the stream. The sender keeps a
 // Decoder too, which has missed nothing, and codes each word for it.
-import ./vocabulary { WordId }
-import ./wire { Record, Stem }
+import ./vocabulary { Rank, WordId }
+import ./wire { Number, Record, Stem }
 
 pub type Event =
   | word(Text)
-  | gap        // One word was said here, but this receiver doesn't know which.
+  | gap  // One word was said here, but this receiver doesn't know which.
   | take_back  // The last word or gap that's still shown was taken back.
+  | lost  // Some words or corrections were missed here, and this receiver doesn't know how many.
 
-// What the last update was, as far as predictions go.
-pub type Previous = listed(WordId) | other
+// The last record, as far as predictions go. It's unknown if it was lost, or was itself predicted
+// from an unknown one.
+pub type Previous = listed(WordId) | other | unknown
 
 pub type Decoder {
   // The number of the next record.
   pub readonly number: Int = 0,
   pub readonly previous: Previous = :other,
-  // The pieces so far of a long word, if one has begun.
+  // The pieces so far of a long word, if one has begun and none of them was lost.
   pub readonly pieces: List<u8>? = none,
 }
 
 pub fn Decoder.new() -> Decoder { Decoder {} }
+
+// Goes on from another point in the stream, and forgets whatever may not be true there.
+pub fn Decoder.skip_to(edit self, number: Number) {
+  @number = number
+  @previous = :unknown
+  @pieces = none
+}
 
 pub fn Decoder.apply(edit self, record: Record) -> Event? {
   var event: Event? = none, previous: Previous = :other, pieces: List<u8>? = none
@@ -42,7 +51,7 @@ pub fn Decoder.apply(edit self, record: Record) -> Event? {
 fn Decoder.text_of(self, stem: Stem) -> List<u8>? {
   match stem {
     :listed(id) => copy vocabulary.word(id)
-    :predicted(rank) => copy vocabulary.word(@predicted(rank))
+    :predicted(rank) => copy vocabulary.word(try @predicted(rank))
     :spelled(text) => text
     :ending(text) => try @pieces + text
   }
@@ -51,18 +60,26 @@ fn Decoder.text_of(self, stem: Stem) -> List<u8>? {
 fn Decoder.previous_after(self, stem: Stem) -> Previous {
   match stem {
     :listed(id) => :listed(id)
-    :predicted(rank) => :listed(@predicted(rank))
+    :predicted(rank) => if @predicted(rank) is some(id) { :listed(id) } else { :unknown }
     :spelled(_) | :ending(_) => :other
   }
 }
 
-pub fn Decoder.predicted(self, rank: vocabulary.Rank) -> WordId {
-  vocabulary.predicted(if @previous is :listed(id) { id } else { none }, rank)
+fn Decoder.predicted(self, rank: Rank) -> WordId? {
+  match @previous {
+    :listed(id) => vocabulary.predicted(id, rank)
+    :other => vocabulary.predicted(none, rank)
+    :unknown => none
+  }
 }
 
 // Returns the rank that stands for this word in the next record, if there is one.
-pub fn Decoder.rank_of(self, word: WordId) -> vocabulary.Rank? {
-  vocabulary.rank_of(if @previous is :listed(id) { id } else { none }, word)
+pub fn Decoder.rank_of(self, word: WordId) -> Rank? {
+  match @previous {
+    :listed(id) => vocabulary.rank_of(id, word)
+    :other => vocabulary.rank_of(none, word)
+    :unknown => none
+  }
 }
 
 // Only a damaged packet can spell something that isn't UTF-8, and then the word is unknown.

@@ -8,6 +8,10 @@ import ./wire { Number, Record, Stem }
 // A packet needs room for the longest header, and for a record that spells any one byte.
 pub type PacketSize = Size where it >= 8
 
+// A receiver that misses a word can't read a run of predictions that follows it. So one record in
+// this many is never a prediction, which ends any run.
+const prediction_break = 8
+
 pub type Encoder {
   pub readonly packet_size: PacketSize,
   // What a receiver knows if it has had every record.
@@ -36,6 +40,7 @@ pub fn Encoder.number(self) -> Number {
 }
 
 fn Encoder.listed_stem(self, id: WordId) -> Stem {
+  if @decoder.number % prediction_break == 0 { return :listed(id) }
   if @decoder.rank_of(id) is some(rank) { :predicted(rank) } else { :listed(id) }
 }
 

@@ -36,7 +36,7 @@ pub fn Sender.take_back(edit self) fails NothingToTakeBack {
 pub fn Sender.has_live_text(self) -> Bool { not @waiting.is_empty() }
 
 // Returns what to send now. Call it whenever the channel can take a packet. The packet may be
-// padded with zeros.
+// padded with zeros. Even one with no records is worth sending, since it shows what was lost.
 pub fn Sender.next_packet(edit self) -> List<u8> {
   var packet = wire.header(@encoder.number() - @waiting.size)
   while @waiting.first() is some(record) and record.size <= @encoder.packet_size - packet.size {
