@@ -1,0 +1,31 @@
+// What a viewer should see, after a receiver's events.
+import ./decoder { Event }
+
+// A gap stands for one word, and `lost` for a stretch of unknown length.
+pub type Item = word(Text) | gap | lost
+
+pub type Transcript { pub readonly items: List<Item> }
+
+pub fn Transcript.new() -> Transcript { Transcript { items: [] } }
+
+pub fn Transcript.apply(edit self, event: Event) {
+  // A correction that reaches a lost stretch may be meant for a word inside it, so it stops there.
+  ends_in_loss = @items.last() is some(:lost)
+  match event {
+    :word(text) => @items.push(:word(text))
+    :gap => @items.push(:gap)
+    :lost => if not ends_in_loss { @items.push(:lost) }
+    :take_back => if not ends_in_loss { _ = @items.pop() }
+  }
+}
+
+// Returns the words with spaces between them, "[?]" for each gap and "[...]" for each lost stretch.
+pub fn Transcript.text(self) -> Text {
+  shown = @items.map(item => match item {
+    :word(text) => text[..]
+    :gap => "[?]"
+    :lost => "[...]"
+  })
+
+  shown.join(" ")
+}
