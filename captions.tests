@@ -113,3 +113,25 @@ test "a receiver follows a sender that has started again" {
   expect events_of(edit to, spoken(edit second, "a prime minister"))
     == [Event.lost] + words("a prime minister")
 }
+
+test "a new sender's names aren't mistaken for the old one's" {
+  var first = Sender.new(16), second = Sender.new(16), to = Receiver.new()
+  _ = events_of(edit to, spoken(edit first, "Okafor is here"))
+  expect events_of(edit to, spoken(edit second, "Lindqvist Lindqvist")[1..]) == [:lost, :gap]
+}
+
+test "a name whose definition was lost is a gap, and the other names are kept" {
+  var from = Sender.new(16), to = Receiver.new()
+  var packets = spoken(edit from, "Okafor to Lindqvist to Okafor to Lindqvist")
+  packets.remove(2)
+  expect events_of(edit to, packets)
+    == words("Okafor to") + [Event.lost] + words("to Okafor to") + [Event.gap]
+}
+
+test "a slot's old name is never shown for its new one" {
+  var from = Sender.new(16), to = Receiver.new()
+  _ = events_of(edit to, spoken(edit from, "Okafor " + "the ".repeat(255)))
+  packets = spoken(edit from, "Lindqvist Lindqvist")
+  expect packets[1][2] == 0x28  // This is the slot that Okafor had.
+  expect to.receive(packets[1]) == [:lost, :gap]
+}

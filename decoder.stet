@@ -1,5 +1,6 @@
 // Turns records into words. This is all that a receiver knows about the stream. The sender keeps a
 // Decoder too, which has missed nothing, and codes each word for it.
+import ./names { Names }
 import ./vocabulary { Rank, WordId }
 import ./wire { Number, Record, Stem }
 
@@ -15,16 +16,19 @@ pub type Previous = listed(WordId) | other | unknown
 
 pub type Decoder {
   // The number of the next record.
-  pub readonly number: Int = 0,
+  pub readonly number: Size = 0,
   pub readonly previous: Previous = :other,
   // The pieces so far of a long word, if one has begun and none of them was lost.
   pub readonly pieces: List<u8>? = none,
+  pub readonly names: Names,
 }
 
-pub fn Decoder.new() -> Decoder { Decoder {} }
+pub fn Decoder.new() -> Decoder { Decoder { names: Names() } }
 
 // Goes on from another point in the stream, and forgets whatever may not be true there.
 pub fn Decoder.skip_to(edit self, number: Number) {
+  // An earlier number may come from a new sender, which knows nothing of the old one's leases.
+  if number < @number { @names = Names() }
   @number = number
   @previous = :unknown
   @pieces = none
@@ -39,6 +43,8 @@ pub fn Decoder.apply(edit self, record: Record) -> Event? {
     :word(style, stem) => {
       event = shown(@text_of(stem).map(text => style.apply(text)))
       previous = @previous_after(stem)
+      if stem is :name(slot) { @names.mention(slot, @number) }
+      if stem is :new_name(slot, text) { @names.define(slot, text, names.mention_lease, @number) }
     }
   }
 
@@ -52,7 +58,8 @@ fn Decoder.text_of(self, stem: Stem) -> List<u8>? {
   match stem {
     :listed(id) => copy vocabulary.word(id)
     :predicted(rank) => copy vocabulary.word(try @predicted(rank))
-    :spelled(text) => text
+    :name(slot) => copy try @names.get(slot, @number)
+    :new_name(_, text) | :spelled(text) => text
     :ending(text) => try @pieces + text
   }
 }
@@ -61,7 +68,7 @@ fn Decoder.previous_after(self, stem: Stem) -> Previous {
   match stem {
     :listed(id) => :listed(id)
     :predicted(rank) => if @predicted(rank) is some(id) { :listed(id) } else { :unknown }
-    :spelled(_) | :ending(_) => :other
+    :name(_) | :new_name(_, _) | :spelled(_) | :ending(_) => :other
   }
 }
 

@@ -1,5 +1,6 @@
 // Chooses the records for each word.
 import ./decoder { Decoder }
+import ./names
 import ./spelling
 import ./styles { Style }
 import ./vocabulary { WordId }
@@ -29,6 +30,10 @@ pub fn Encoder.word(edit self, word: Str) -> List<Record> {
   }
 
   (style, stem) = styles.split_unlisted(word)
+  if looks_like_name(word) and @name_stem(style, stem) is some(name) {
+    return [@emit(:word(style, name))]
+  }
+
   @spell(style, stem)
 }
 
@@ -42,6 +47,21 @@ pub fn Encoder.number(self) -> Number {
 fn Encoder.listed_stem(self, id: WordId) -> Stem {
   if @decoder.number % prediction_break == 0 { return :listed(id) }
   if @decoder.rank_of(id) is some(rank) { :predicted(rank) } else { :listed(id) }
+}
+
+// Other unlisted words are seldom said again, and would crowd the names out of the table.
+fn looks_like_name(word: [u8]) -> Bool { word.first() is some('A'..='Z' | 0x80..=0xff) }
+
+// Returns none if the name has to be spelled each time, because it's too long or the table is full.
+fn Encoder.name_stem(self, style: Style, name: [u8]) -> Stem? {
+  // A name in the table has to fit in a packet for as long as its lease may run, or it couldn't be
+  // repeated for a receiver that missed it.
+  number = @number()
+  last_number = number + names.longest_lease * names.period_size
+  if not spelling.fits(name, @packet_size - wire.header_size(last_number) - 2) { return none }
+  if @decoder.names.find(name, number) is some(slot) { return :name(slot) }
+  if not spelling.fits(name, @room() - wire.style_size(style) - 2) { return none }
+  :new_name(try @decoder.names.free_slot(number), name)
 }
 
 fn Encoder.spell(edit self, style: Style, stem: [u8]) -> List<Record> {
@@ -59,7 +79,7 @@ fn Encoder.spell(edit self, style: Style, stem: [u8]) -> List<Record> {
 }
 
 // How large the next record can be, if it has a packet to itself.
-fn Encoder.room(self) -> Int { @packet_size - wire.header(@number()).size }
+fn Encoder.room(self) -> Int { @packet_size - wire.header_size(@number()) }
 
 fn Encoder.emit(edit self, take record: Record) -> Record {
   _ = @decoder.apply(record)

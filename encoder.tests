@@ -14,6 +14,27 @@ test "capitals and punctuation take one more byte together" {
   expect sizes_of("Good evening. YES!") == [2, 2, 2]
 }
 
+test "a name is spelled once, and then takes one byte" {
+  expect sizes_of("Okafor Okafor Okafor's Éire Éire") == [8, 1, 2, 7, 1]
+  expect sizes_of("levee levee") == [5, 5]
+}
+
+test "a name that's too long to repeat in one packet is always spelled" {
+  var encoder = Encoder(8)
+  for _ in 0..2 {
+    expect encoder.word("Okafor") == [:word(Style {}, :spelled(copy "Okafor".bytes))]
+  }
+}
+
+test "a full table takes no new name until a lease runs out" {
+  var encoder = Encoder(16)
+  for n in 0..names.slot_count { _ = encoder.word("N{n}") }
+  expect encoder.word("Okafor") is [:word(_, :spelled(_))]
+  expect encoder.word("N0") is [:word(_, :name(0))]
+  while encoder.number() < 256 { _ = encoder.word("the") }
+  expect encoder.word("Okafor") is [:word(_, :new_name(1, _))]
+}
+
 test "a long word is cut into pieces that fill their packets" {
   var encoder = Encoder(8)
   expect encoder.word("internationalisation,") == [

@@ -3,17 +3,20 @@
 // The stream's records are numbered from 0. A packet begins with the number of its first record, as
 // a LEB128 varint. Whole records follow, and the first byte of each says what it is:
 //
-//   00        padding, which isn't a record
-//   01        take back the last word
-//   02 text   a word that's spelled out (spelling.stet)
-//   03 text   the beginning of a word that's too long for one packet
-//   04 text   more of that word
-//   05 text   the end of that word
-//   08-0f n   a word of the vocabulary, by its place after the common ones
-//   10-27     a style for the word that follows, as 8 * case + mark
-//   68-a7     a word that's predicted from the previous one, by its rank
-//   a8-ff     one of the vocabulary's common words
+//   00         padding, which isn't a record
+//   01         take back the last word
+//   02 text    a word that's spelled out (spelling.stet)
+//   03 text    the beginning of a word that's too long for one packet
+//   04 text    more of that word
+//   05 text    the end of that word
+//   06 n text  a new name, which takes slot n of the table (names.stet)
+//   08-0f n    a word of the vocabulary, by its place after the common ones
+//   10-27      a style for the word that follows, as 8 * case + mark
+//   28-47      a name from the table, by its slot
+//   68-a7      a word that's predicted from the previous one, by its rank
+//   a8-ff      one of the vocabulary's common words
 import leb128
+import ./names { Slot }
 import ./spelling
 import ./styles { Case, Mark, Style }
 import ./vocabulary { Rank, WordId, common_count }
@@ -24,7 +27,14 @@ pub const number_limit = 1 << 35
 
 pub type Number = Int where 0 <= it < number_limit
 
-pub type Stem = listed(WordId) | predicted(Rank) | spelled(List<u8>) | ending(List<u8>)
+pub type Stem =
+  | listed(WordId)
+  | predicted(Rank)
+  | name(Slot)
+  | new_name(Slot, List<u8>)
+  | spelled(List<u8>)
+  | ending(List<u8>)
+
 pub type Record = word(Style, Stem) | take_back | beginning(List<u8>) | middle(List<u8>)
 
 pub data Packet { number: Number, records: List<Record> }
@@ -42,9 +52,10 @@ const spelled_code = 0x02
 const beginning_code = 0x03
 const middle_code = 0x04
 const ending_code = 0x05
+const new_name_code = 0x06
 const first_listed = 0x08
 const first_style = 0x10
-const styles_end = 0x28
+const first_name = 0x28
 const first_predicted = 0x68
 const first_common = 0xa8
 
@@ -52,6 +63,14 @@ pub fn header(number: Number) -> List<u8> {
   var out = List<u8>()
   leb128.put(edit out, u64(number))
   out
+}
+
+pub table header_size(number: Size) -> Size {
+  0..=0x7f               => 1
+  0x80..=0x3fff          => 2
+  0x4000..=0x1f_ffff     => 3
+  0x20_0000..=0xfff_ffff => 4
+  else                   => 5
 }
 
 pub fn encode(record: Record) -> List<u8> {
@@ -74,6 +93,8 @@ fn encode_stem(stem: Stem) -> List<u8> {
     :listed(id) if id < common_count => [u8(first_common + id)]
     :listed(id) => [u8(first_listed + (id - common_count) / 256), u8((id - common_count) % 256)]
     :predicted(rank) => [u8(first_predicted + rank)]
+    :name(slot) => [u8(first_name + slot)]
+    :new_name(slot, text) => with_spelling([new_name_code, u8(slot)], text)
     :spelled(text) => with_spelling([spelled_code], text)
     :ending(text) => with_spelling([ending_code], text)
   }
@@ -121,7 +142,7 @@ fn read_record(input: [u8]) -> (Record, [u8])? {
 }
 
 fn read_style(input: [u8]) -> (Style, [u8]) {
-  if input.first() is some(code) and first_style <= code < styles_end {
+  if input.first() is some(code) and first_style <= code < first_name {
     index = Int(code) - first_style
     return (Style { case: Case.all[index / 8], mark: Mark.all[index % 8] }, input[1..])
   }
@@ -133,9 +154,16 @@ fn read_stem(input: [u8]) -> (Stem, [u8])? {
   code = Int(try input.first())
   if code >= first_common { return (:listed(code - first_common), input[1..]) }
   if code >= first_predicted { return (:predicted(code - first_predicted), input[1..]) }
+  if Slot.of(code - first_name) is some(slot) { return (:name(slot), input[1..]) }
   if first_listed <= code < first_style {
     id = try WordId.of(common_count + (code - first_listed) * 256 + try input.get(1))
     return (:listed(id), input[2..])
+  }
+
+  if code == new_name_code {
+    slot = try Slot.of(Int(try input.get(1)))
+    (text, rest) = try spelling.read(input[2..])
+    return (:new_name(slot, text), rest)
   }
 
   if code != spelled_code and code != ending_code { return none }

@@ -8,6 +8,8 @@ test "the format, worked by hand" {
   expect encode(plain(:listed(88))) == [0x08, 0x00] and encode(plain(:listed(345))) == [0x09, 0x01]
   expect encode(plain(:predicted(0))) == [0x68] and encode(plain(:predicted(63))) == [0xa7]
   expect encode(plain(:spelled(copy "hi".bytes))) == [0x02, 0xc0, 0x2f]
+  expect encode(plain(:name(0))) == [0x28] and encode(plain(:name(31))) == [0x47]
+  expect encode(plain(:new_name(5, copy "hi".bytes))) == [0x06, 0x05, 0xc0, 0x2f]
   expect encode(:beginning([])) == [0x03, 0xf0] and encode(:middle([])) == [0x04, 0xf0]
   expect encode(plain(:ending([]))) == [0x05, 0xf0]
   expect encode(:word(Style { case: :capitalized, mark: :period }, :listed(0))) == [0x1a, 0xa8]
@@ -20,6 +22,11 @@ test "parsing undoes encoding, with or without padding" (packet: Packet, is_padd
   expect parse(bytes) == packet
 }
 
+test "a header's size is known in advance" {
+  number = (1 << each(0..35)) - each(0, 1)
+  expect header(number).size == header_size(number)
+}
+
 test "every word of the vocabulary has its own code" {
   for id in 0..vocabulary.size {
     expect parse(header(0) + encode(plain(:listed(id)))).records == [plain(:listed(id))]
@@ -30,8 +37,9 @@ test "a failure says where the problem is" {
   expect parse([]) fails Damaged { offset: 0 }
   expect parse([0x80]) fails Damaged { offset: 0 }
   expect parse([0x80, 0x80, 0x80, 0x80, 0x80, 0x01]) fails Damaged { offset: 0 }
-  expect parse([0, 0xa8, 0x07]) fails Damaged { offset: 2 }  // This code isn't used.
-  expect parse([0, 0x0f, 0xff]) fails Damaged { offset: 1 }  // The vocabulary isn't that large.
+  expect parse([0, 0xa8, 0x07]) fails Damaged { offset: 2 }      // This code isn't used.
+  expect parse([0, 0x0f, 0xff]) fails Damaged { offset: 1 }      // The vocabulary isn't that large.
+  expect parse([0, 0x06, 32, 0xf0]) fails Damaged { offset: 1 }  // There's no such slot.
   expect parse([0, 0x08]) fails Damaged { offset: 1 }
   expect parse([0, 0x11]) fails Damaged { offset: 1 }
   expect parse([0, 0x11, 0x01]) fails Damaged { offset: 1 }  // Only a word can have a style.
