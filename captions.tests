@@ -120,9 +120,17 @@ test "a new sender's names aren't mistaken for the old one's" {
   expect events_of(edit to, spoken(edit second, "Lindqvist Lindqvist")[1..]) == [:lost, :gap]
 }
 
+// Removes the refreshes, as if the channel had had no room for them.
+fn live_only(packets: [List<u8>]) -> List<List<u8>> {
+  packets.map(bytes => {
+    packet = wire.parse(bytes)
+    wire.header(packet.number) + packet.records.flat_map(record => wire.encode(record))
+  })
+}
+
 test "a name whose definition was lost is a gap, and the other names are kept" {
   var from = Sender.new(16), to = Receiver.new()
-  var packets = spoken(edit from, "Okafor to Lindqvist to Okafor to Lindqvist")
+  var packets = live_only(spoken(edit from, "Okafor to Lindqvist to Okafor to Lindqvist"))
   packets.remove(2)
   expect events_of(edit to, packets)
     == words("Okafor to") + [Event.lost] + words("to Okafor to") + [Event.gap]
@@ -134,4 +142,48 @@ test "a slot's old name is never shown for its new one" {
   packets = spoken(edit from, "Lindqvist Lindqvist")
   expect packets[1][2] == 0x28  // This is the slot that Okafor had.
   expect to.receive(packets[1]) == [:lost, :gap]
+}
+
+test "a refresh makes up for a lost definition" {
+  var from = Sender.new(16), to = Receiver.new()
+  _ = spoken(edit from, "Lindqvist")
+  expect events_of(edit to, spoken(edit from, "Lindqvist Lindqvist"))
+    == [:lost, :gap, :word("Lindqvist")]
+}
+
+test "a receiver that joins late learns a full table, and each name's whole lease" {
+  var from = Sender.new(each(10, 16, 64)), to = Receiver.new()
+  roster = List.filled_by(32, n => "N{n}").join(" ")
+  _ = packets_for(edit from, "{roster} {roster}")
+  expect events_of(edit to, List.filled_by(32, _ => from.next_packet())) == [:lost]
+
+  // One mention's lease would have run out by now.
+  _ = events_of(edit to, live_only(packets_for(edit from, "the ".repeat(400))))
+  packets = live_only(packets_for(edit from, roster))
+  expect packets.all(bytes => wire.parse(bytes).records.all(each => each is :word(_, :name(_))))
+  expect events_of(edit to, packets) == words(roster)
+}
+
+test "a receiver catches up during speech that leaves some bytes free" {
+  var from = Sender.new(16), to = Receiver.new()
+  _ = spoken(edit from, "Okafor Lindqvist Tanaka")
+  _ = events_of(edit to, spoken(edit from, "and then to the"))
+  expect events_of(edit to, spoken(edit from, "Tanaka Okafor Lindqvist"))
+    == words("Tanaka Okafor Lindqvist")
+}
+
+test "refreshes leave live text just as it would be without them" {
+  var refreshing = Sender.new(12), busy = Sender.new(12)
+  for word in "Okafor passes to Lindqvist, and Lindqvist's shot beats Tanaka!".words() {
+    for _ in 0..5 { _ = refreshing.next_packet() }
+    expect live_only(packets_for(edit refreshing, word)) == live_only(packets_for(edit busy, word))
+  }
+}
+
+test "nothing is repeated while live text is waiting" {
+  var from = Sender.new(16)
+  from.say("Al")
+  from.say("pneumonoultramicroscopic")
+  expect wire.parse(from.next_packet()).refreshes == []
+  expect from.has_live_text()
 }

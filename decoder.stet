@@ -2,7 +2,7 @@
 // Decoder too, which has missed nothing, and codes each word for it.
 import ./names { Names }
 import ./vocabulary { Rank, WordId }
-import ./wire { Number, Record, Stem }
+import ./wire { Number, Record, Refresh, Stem }
 
 pub type Event =
   | word(Text)
@@ -32,6 +32,10 @@ pub fn Decoder.skip_to(edit self, number: Number) {
   @number = number
   @previous = :unknown
   @pieces = none
+}
+
+pub fn Decoder.refresh(edit self, refresh: Refresh) {
+  @names.define(refresh.slot, refresh.text, refresh.lease, @number)
 }
 
 pub fn Decoder.apply(edit self, record: Record) -> Event? {

@@ -58,9 +58,9 @@ fn Encoder.name_stem(self, style: Style, name: [u8]) -> Stem? {
   // repeated for a receiver that missed it.
   number = @number()
   last_number = number + names.longest_lease * names.period_size
-  if not spelling.fits(name, @packet_size - wire.header_size(last_number) - 2) { return none }
+  if not wire.name_fits(name, @packet_size - wire.header_size(last_number)) { return none }
   if @decoder.names.find(name, number) is some(slot) { return :name(slot) }
-  if not spelling.fits(name, @room() - wire.style_size(style) - 2) { return none }
+  if not wire.name_fits(name, @room() - wire.style_size(style)) { return none }
   :new_name(try @decoder.names.free_slot(number), name)
 }
 

@@ -29,6 +29,10 @@ pub fn Names.get(self, slot: Slot, number: Size) -> [u8]? {
   if number / period_size < @entries[slot].expires { @entries[slot].text[..] } else { none }
 }
 
+pub fn Names.lease_left(self, slot: Slot, number: Size) -> Lease {
+  max(@entries[slot].expires - number / period_size, 0)
+}
+
 pub fn Names.find(self, text: [u8], number: Size) -> Slot? {
   for slot in 0..slot_count {
     if @get(slot, number) == text { return slot }

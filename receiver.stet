@@ -20,5 +20,6 @@ pub fn Receiver.receive(edit self, bytes: [u8]) -> List<Event> fails Damaged {
     if @decoder.apply(record) is some(event) { events.push(event) }
   }
 
+  for refresh in packet.refreshes { @decoder.refresh(refresh) }
   events
 }

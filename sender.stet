@@ -1,11 +1,13 @@
 // Puts the captioner's updates into packets.
 import ./encoder { Encoder, PacketSize }
+import ./rotation { Rotation }
 import ./wire
 
 pub type Sender {
   encoder: Encoder,
   // The bytes of each record that isn't in a packet yet, oldest first.
   waiting: Deque<List<u8>> = Deque(),
+  rotation: Rotation = Rotation(),
   // How many words have been said and not taken back.
   word_count: Size = 0,
 }
@@ -42,6 +44,12 @@ pub fn Sender.next_packet(edit self) -> List<u8> {
   while @waiting.first() is some(record) and record.size <= @encoder.packet_size - packet.size {
     packet.extend(record)
     @waiting.pop_front()
+  }
+
+  // The encoder's table is the one after the last record, so it can only be sent once they all are.
+  if @waiting.is_empty() {
+    spare = @encoder.packet_size - packet.size
+    packet.extend(@rotation.fill(@encoder.decoder.names, @encoder.number(), spare))
   }
 
   packet

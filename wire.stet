@@ -3,20 +3,24 @@
 // The stream's records are numbered from 0. A packet begins with the number of its first record, as
 // a LEB128 varint. Whole records follow, and the first byte of each says what it is:
 //
-//   00         padding, which isn't a record
-//   01         take back the last word
-//   02 text    a word that's spelled out (spelling.stet)
-//   03 text    the beginning of a word that's too long for one packet
-//   04 text    more of that word
-//   05 text    the end of that word
-//   06 n text  a new name, which takes slot n of the table (names.stet)
-//   08-0f n    a word of the vocabulary, by its place after the common ones
-//   10-27      a style for the word that follows, as 8 * case + mark
-//   28-47      a name from the table, by its slot
-//   68-a7      a word that's predicted from the previous one, by its rank
-//   a8-ff      one of the vocabulary's common words
+//   00            padding, which isn't a record
+//   01            take back the last word
+//   02 text       a word that's spelled out (spelling.stet)
+//   03 text       the beginning of a word that's too long for one packet
+//   04 text       more of that word
+//   05 text       the end of that word
+//   06 n text     a new name, which takes slot n of the table (names.stet)
+//   08-0f n       a word of the vocabulary, by its place after the common ones
+//   10-27         a style for the word that follows, as 8 * case + mark
+//   28-47         a name from the table, by its slot
+//   48-67 n text  a refresh: the name in a slot, whose lease has n periods left
+//   68-a7         a word that's predicted from the previous one, by its rank
+//   a8-ff         one of the vocabulary's common words
+//
+// A refresh isn't a record, so it has no number, and losing one does no harm. Refreshes come after
+// all of a packet's records.
 import leb128
-import ./names { Slot }
+import ./names { Lease, Slot }
 import ./spelling
 import ./styles { Case, Mark, Style }
 import ./vocabulary { Rank, WordId, common_count }
@@ -37,7 +41,9 @@ pub type Stem =
 
 pub type Record = word(Style, Stem) | take_back | beginning(List<u8>) | middle(List<u8>)
 
-pub data Packet { number: Number, records: List<Record> }
+pub data Refresh { slot: Slot, lease: Lease, text: List<u8> }
+
+pub data Packet { number: Number, records: List<Record>, refreshes: List<Refresh> }
 
 // The offset is where the header or record that can't be read begins.
 pub data Damaged { offset: Size }
@@ -56,6 +62,7 @@ const new_name_code = 0x06
 const first_listed = 0x08
 const first_style = 0x10
 const first_name = 0x28
+const first_refresh = 0x48
 const first_predicted = 0x68
 const first_common = 0xa8
 
@@ -81,6 +88,13 @@ pub fn encode(record: Record) -> List<u8> {
     :middle(text) => with_spelling([middle_code], text)
   }
 }
+
+pub fn encode_refresh(refresh: Refresh) -> List<u8> {
+  with_spelling([u8(first_refresh + refresh.slot), u8(refresh.lease)], refresh.text)
+}
+
+// Whether there's room for a refresh of this name, or for the name as a new one with no style.
+pub fn name_fits(text: [u8], room: Int) -> Bool { room > 2 and spelling.fits(text, room - 2) }
 
 pub fn style_size(style: Style) -> Size { encode_style(style).size }
 
@@ -111,22 +125,32 @@ pub fn parse(bytes: [u8]) -> Packet fails Damaged {
   varint = leb128.read(bytes, edit at) else fail Damaged { offset: 0 }
   if varint >= number_limit { fail Damaged { offset: 0 } }
 
-  var records = List<Record>()
+  var packet = Packet { number: Int(varint), records: [], refreshes: [] }
   while at < bytes.size {
     if bytes[at] == padding {
       at += 1
-      continue
+    } else if read_refresh(bytes[at..]) is some((refresh, rest)) {
+      packet.refreshes.push(refresh)
+      at = bytes.size - rest.size
+    } else if packet.refreshes.is_empty() and read_record(bytes[at..]) is some((record, rest)) {
+      packet.records.push(record)
+      at = bytes.size - rest.size
+    } else {
+      fail Damaged { offset: at }
     }
-
-    (record, rest) = read_record(bytes[at..]) else fail Damaged { offset: at }
-    records.push(record)
-    at = bytes.size - rest.size
   }
 
-  Packet { number: Int(varint), records }
+  packet
 }
 
 // Each reader returns what's at the start of its input, and the bytes after that.
+
+fn read_refresh(input: [u8]) -> (Refresh, [u8])? {
+  slot = try Slot.of(Int(try input.first()) - first_refresh)
+  lease = Int(try input.get(1))
+  (text, rest) = try spelling.read(input[2..])
+  (Refresh { slot, lease, text }, rest)
+}
 
 fn read_record(input: [u8]) -> (Record, [u8])? {
   code = try input.first()

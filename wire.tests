@@ -10,6 +10,8 @@ test "the format, worked by hand" {
   expect encode(plain(:spelled(copy "hi".bytes))) == [0x02, 0xc0, 0x2f]
   expect encode(plain(:name(0))) == [0x28] and encode(plain(:name(31))) == [0x47]
   expect encode(plain(:new_name(5, copy "hi".bytes))) == [0x06, 0x05, 0xc0, 0x2f]
+  expect encode_refresh(Refresh { slot: 1, lease: 9, text: copy "hi".bytes })
+    == [0x49, 0x09, 0xc0, 0x2f]
   expect encode(:beginning([])) == [0x03, 0xf0] and encode(:middle([])) == [0x04, 0xf0]
   expect encode(plain(:ending([]))) == [0x05, 0xf0]
   expect encode(:word(Style { case: :capitalized, mark: :period }, :listed(0))) == [0x1a, 0xa8]
@@ -18,6 +20,7 @@ test "the format, worked by hand" {
 test "parsing undoes encoding, with or without padding" (packet: Packet, is_padded: Bool) {
   var bytes = header(packet.number)
   for record in packet.records { bytes.extend(encode(record)) }
+  for refresh in packet.refreshes { bytes.extend(encode_refresh(refresh)) }
   if is_padded { bytes.extend([0, 0, 0]) }
   expect parse(bytes) == packet
 }
@@ -37,9 +40,11 @@ test "a failure says where the problem is" {
   expect parse([]) fails Damaged { offset: 0 }
   expect parse([0x80]) fails Damaged { offset: 0 }
   expect parse([0x80, 0x80, 0x80, 0x80, 0x80, 0x01]) fails Damaged { offset: 0 }
-  expect parse([0, 0xa8, 0x07]) fails Damaged { offset: 2 }      // This code isn't used.
-  expect parse([0, 0x0f, 0xff]) fails Damaged { offset: 1 }      // The vocabulary isn't that large.
+  expect parse([0, 0xa8, 0x07]) fails Damaged { offset: 2 }  // This code isn't used.
+  expect parse([0, 0x0f, 0xff]) fails Damaged { offset: 1 }  // The vocabulary isn't that large.
   expect parse([0, 0x06, 32, 0xf0]) fails Damaged { offset: 1 }  // There's no such slot.
+  expect parse([0, 0x48, 9, 0xf0, 0xa8]) fails Damaged { offset: 4 }  // Records come first.
+  expect parse([0, 0x48, 9]) fails Damaged { offset: 1 }
   expect parse([0, 0x08]) fails Damaged { offset: 1 }
   expect parse([0, 0x11]) fails Damaged { offset: 1 }
   expect parse([0, 0x11, 0x01]) fails Damaged { offset: 1 }  // Only a word can have a style.
