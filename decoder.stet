@@ -43,7 +43,10 @@ pub fn Decoder.apply(edit self, record: Record) -> Event? {
   match record {
     :take_back => event = :take_back
     :beginning(text) => pieces = text
-    :middle(text) => pieces = @pieces.take().map(start => start + text)
+    :middle(text) => {
+      pieces = @pieces.take()
+      if edit pieces is some(start) { start.extend(text) }
+    }
     :word(style, stem) => {
       event = shown(@text_of(stem).map(text => style.apply(text)))
       previous = @previous_after(stem)

@@ -59,3 +59,10 @@ test "any word is decoded exactly, from records that each fit a packet" (
     expect events == [:word(word)]
   }
 }
+
+// This would run out of time if each piece copied those before it.
+test "a word of a megabyte takes linear time" {
+  word = "x".repeat(1 << 20)
+  var encoder = Encoder(8), decoder = Decoder()
+  expect encoder.word(word).filter_map(record => decoder.apply(record)) == [:word(word)]
+}
