@@ -30,6 +30,14 @@ test "a burst of words fills each packet before it starts the next" {
   expect packets_for(edit from, "the ".repeat(16)).map(packet => packet.size) == [8, 8, 3]
 }
 
+test "the backlog counts the bytes that aren't in a packet yet" {
+  var from = Sender.new(8)
+  for _ in 0..5 { from.say("The") }
+  expect from.backlog() == 10
+  _ = from.next_packet()
+  expect from.backlog() == 4
+}
+
 test "only a word that was said can be taken back" {
   var from = Sender.new(8)
   expect from.take_back() fails NothingToTakeBack {}

@@ -37,6 +37,14 @@ pub fn Sender.take_back(edit self) fails NothingToTakeBack {
 // Whether some live text isn't in a packet yet.
 pub fn Sender.has_live_text(self) -> Bool { not @waiting.is_empty() }
 
+// How many bytes of live text aren't in a packet yet. If this keeps growing, the channel is too
+// slow.
+pub fn Sender.backlog(self) -> Int {
+  var total = 0
+  for record in @waiting { total += record.size }
+  total
+}
+
 // Returns what to send now. Call it whenever the channel can take a packet. The packet may be
 // padded with zeros. Even one with no records is worth sending, since it shows what was lost.
 pub fn Sender.next_packet(edit self) -> List<u8> {

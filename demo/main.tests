@@ -1,0 +1,19 @@
+import system { FakeLog, FakeStdout }
+
+test "each viewer reads the bulletin, or gaps in it" {
+  var stdout = FakeStdout.new()
+  code = with Console = edit stdout, Log = FakeLog.new() { main() }
+  expect code == 0
+
+  start = "Good evening. Mayor"
+  middle = "has closed the bridge at Lindqvist Park. The"
+  end = "and Okafor has asked people to stay home. Lindqvist Park will open again next week."
+  expect stdout.out.utf8_lossy().lines() == [
+    "From the start:",
+    "  {start} Okafor says heavy rain {middle} river rose five feet last night, {end}",
+    "Joined late:",
+    "  [...] river rose five feet last night, {end}",
+    "Lost three packets:",
+    "  {start} [...] says [...] [?] {middle} river rose five feet [...] [?] {end}",
+  ]
+}
