@@ -9,6 +9,10 @@ pub fn Receiver.new() -> Receiver { Receiver { decoder: Decoder() } }
 
 // Returns what the packet adds to the captions. A packet that can't be read changes nothing.
 pub fn Receiver.receive(edit self, bytes: [u8]) -> List<Event> fails Damaged {
+  claim never panics
+  claim terminates
+  claim if fails { identical(self, old self) }
+
   packet = wire.parse(bytes)
   var events = List<Event>()
   if packet.number != @decoder.number {

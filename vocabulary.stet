@@ -24,10 +24,12 @@ pub const size = words.size
 pub type WordId = Int where 0 <= it < size
 pub type Rank = Int where 0 <= it < prediction_count
 
+type Row = [WordId; prediction_count]
+
 const ids: Map<List<u8>, WordId> = index_words()
 
 // There's a row for each word, and a last one for when the previous word isn't in the vocabulary.
-const predictions: List<[u16; prediction_count]> = List.filled_by(size + 1, row => predict_row(row))
+const predictions: List<Row> = List.filled_by(size + 1, row => predict_row(row))
 
 pub fn word(id: WordId) -> [u8] { words[id] }
 
@@ -35,9 +37,7 @@ pub fn word(id: WordId) -> [u8] { words[id] }
 pub fn find(text: [u8]) -> WordId? { ids.get(text.lower_ascii()) }
 
 // Returns one of the words that are predicted after the previous one.
-pub fn predicted(previous: WordId?, rank: Rank) -> WordId {
-  WordId(predictions[previous else size][rank])
-}
+pub fn predicted(previous: WordId?, rank: Rank) -> WordId { predictions[previous else size][rank] }
 
 // Returns the word's place among the predictions, or none if it wasn't predicted.
 pub fn rank_of(previous: WordId?, id: WordId) -> Rank? {
@@ -58,19 +58,25 @@ fn index_words() -> Map<List<u8>, WordId> {
   index
 }
 
-// The listed followers come first, and the commonest of the other words fill the row.
-fn predict_row(previous: Int) -> [u16; prediction_count] {
+fn predict_row(previous: Int) -> Row {
   var likely = List<WordId>()
   for (leaders, followers) in follower_rules {
-    if leaders.any(id => id == previous) {
-      for id in followers { likely.push_unique(id) }
-    }
+    if leaders.any(id => id == previous) { likely.extend(followers) }
   }
 
-  for id in common_count..common_count + prediction_count { likely.push_unique(id) }
+  if likely.is_empty() { general_row } else { fill_row(likely) }
+}
 
-  var row = [u16(0); prediction_count]
-  for rank in 0..prediction_count { row[rank] = u16(likely[rank]) }
+const general_row: Row = fill_row([])
+
+// The likely words come first, and the commonest of the others fill the row.
+fn fill_row(likely: [WordId]) -> Row {
+  var chosen = List<WordId>()
+  for id in likely { chosen.push_unique(id) }
+  for id in common_count..common_count + prediction_count { chosen.push_unique(id) }
+
+  var row: Row = [0; prediction_count]
+  for rank in 0..prediction_count { row[rank] = chosen[rank] }
   row
 }
 
