@@ -1,8 +1,8 @@
 // Turns records into words. This is all that a receiver knows about the stream. The sender keeps a
 // Decoder too, which has missed nothing, and codes each word for it.
-import ./names { Names }
+import ./names { Names, Refresh }
 import ./vocabulary { Rank, WordId }
-import ./wire { Number, Record, Refresh, Stem }
+import ./wire { Number, Record, Stem }
 
 pub type Event =
   | word(Text)
@@ -100,4 +100,21 @@ pub fn Decoder.rank_of(self, word: WordId) -> Rank? {
 fn shown(take word: List<u8>?) -> Event {
   bytes = word else return :gap
   :word(bytes.into_text() else return :gap)
+}
+
+// Whether all that a viewer's decoder believes is true of the sender's. The viewer's may be behind.
+pub spec fn Decoder.agrees_with(self, truth: Decoder) -> Bool {
+  @number <= truth.number
+    and @names.agrees_with(truth.names, truth.number)
+    and (@number < truth.number or @previous is :unknown or @previous == truth.previous)
+    and (@number < truth.number or @pieces is none or @pieces == truth.pieces)
+}
+
+// Whether the record leaves each slot to its name until the lease has run out.
+pub spec fn Decoder.honors_leases(self, record: Record) -> Bool {
+  if record is :word(_, :new_name(slot, _)) {
+    @names.entries[slot].expires <= @number / names.period_size
+  } else {
+    true
+  }
 }

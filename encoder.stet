@@ -1,5 +1,5 @@
 // Chooses the records for each word.
-import ./decoder { Decoder }
+import ./decoder { Decoder, Event }
 import ./names
 import ./spelling
 import ./styles { Style }
@@ -17,6 +17,9 @@ pub type Encoder {
   pub readonly packet_size: PacketSize,
   // What a receiver knows if it has had every record.
   pub readonly decoder: Decoder,
+  // Every record that the decoder has had, and every event that it has returned.
+  pub readonly records: ProofOnly<List<Record>> = proof_only([]),
+  pub readonly events: ProofOnly<List<Event>> = proof_only([]),
 }
 
 pub fn Encoder.new(packet_size: PacketSize) -> Encoder {
@@ -25,6 +28,10 @@ pub fn Encoder.new(packet_size: PacketSize) -> Encoder {
 
 // Returns the word's records. There's only one, unless the word is too long for a packet.
 pub fn Encoder.word(edit self, word: Str) -> List<Record> {
+  // The sender's decoder is given just these records, and shows just this word.
+  claim @records == old @records + result
+  claim adds_word(old @events, @events, word)
+
   if styles.split_listed(word) is some((style, id)) {
     return [@emit(:word(style, @listed_stem(id)))]
   }
@@ -37,7 +44,11 @@ pub fn Encoder.word(edit self, word: Str) -> List<Record> {
   @spell(style, stem)
 }
 
-pub fn Encoder.take_back(edit self) -> Record { @emit(:take_back) }
+pub fn Encoder.take_back(edit self) -> Record {
+  claim @records == old @records + [result] and @events == old @events + [:take_back]
+
+  @emit(:take_back)
+}
 
 // The number of the next record.
 pub fn Encoder.number(self) -> Number {
@@ -65,8 +76,18 @@ fn Encoder.name_stem(self, style: Style, name: [u8]) -> Stem? {
 }
 
 fn Encoder.spell(edit self, style: Style, stem: [u8]) -> List<Record> {
+  claim @records == old @records + result
+  claim if style.apply(stem).utf8() is some(word) { adds_word(old @events, @events, word) }
+
   var records = List<Record>(), rest = stem
   while not spelling.fits(rest, @room() - wire.style_size(style) - 1) {
+    invariant @records == old @records + records and @events == old @events
+    invariant if records.is_empty() {
+      rest == stem
+    } else {
+      @decoder.pieces is some(start) and start + rest == stem
+    }
+
     size = spelling.fitting_size(rest, @room() - 1)
     piece = copy rest[..size]
     records.push(@emit(if records.is_empty() { :beginning(piece) } else { :middle(piece) }))
@@ -82,6 +103,17 @@ fn Encoder.spell(edit self, style: Style, stem: [u8]) -> List<Record> {
 fn Encoder.room(self) -> Int { @packet_size - wire.header_size(@number()) }
 
 fn Encoder.emit(edit self, take record: Record) -> Record {
-  _ = @decoder.apply(record)
+  proved require @decoder.honors_leases(record)
+
+  event = @decoder.apply(record)
+  @records = proof_only(@records + [record])
+  @events = proof_only(if event is some(shown) { @events + [shown] } else { @events })
   record
+}
+
+spec fn adds_word(before: [Event], after: [Event], word: [u8]) -> Bool {
+  after.size == before.size + 1
+    and before.is_prefix_of(after)
+    and after[before.size] is :word(shown)
+    and shown.bytes == word
 }

@@ -20,6 +20,8 @@ pub type Lease = Int where 0 <= it <= longest_lease
 // `expires` is the first period in which the name no longer holds.
 pub data Entry { text: List<u8> = [], expires: Size = 0 }
 
+pub data Refresh { slot: Slot, lease: Lease, text: List<u8> }
+
 pub type Names { pub readonly entries: [Entry; slot_count] }
 
 pub fn Names.new() -> Names { Names { entries: [Entry {}; slot_count] } }
@@ -29,8 +31,10 @@ pub fn Names.get(self, slot: Slot, number: Size) -> [u8]? {
   if number / period_size < @entries[slot].expires { @entries[slot].text[..] } else { none }
 }
 
-pub fn Names.lease_left(self, slot: Slot, number: Size) -> Lease {
-  max(@entries[slot].expires - number / period_size, 0)
+// Returns what a receiver needs to learn the slot's name, if it has one.
+pub fn Names.refresh_for(self, slot: Slot, number: Size) -> Refresh? {
+  text = try @get(slot, number)
+  Refresh { slot, lease: @entries[slot].expires - number / period_size, text }
 }
 
 pub fn Names.find(self, text: [u8], number: Size) -> Slot? {
@@ -59,5 +63,17 @@ pub fn Names.mention(edit self, slot: Slot, number: Size) {
   edit entry = @entries[slot]
   if period < entry.expires {
     entry.expires = min(entry.expires + mention_lease, period + longest_lease)
+  }
+}
+
+// Whether each name that a viewer's table still holds is the sender's, with no longer a lease.
+pub spec fn Names.agrees_with(self, truth: Names, number: Int) -> Bool {
+  period = number / period_size
+  every slot in 0..slot_count {
+    believed = @entries[slot]
+    actual = truth.entries[slot]
+    actual.expires <= period + longest_lease
+      and (believed.expires <= period
+        or (believed.text == actual.text and believed.expires <= actual.expires))
   }
 }

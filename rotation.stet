@@ -3,8 +3,8 @@
 // With each packet, every name earns credit by how useful it is, and those with the most are
 // repeated and start again from nothing. So useful names come round more often, and none is left
 // out.
-import ./names { Names, slot_count }
-import ./wire { Refresh }
+import ./names { Names, Refresh, slot_count }
+import ./wire
 
 pub type Rotation { credits: [Int; slot_count] }
 
@@ -14,10 +14,9 @@ pub fn Rotation.new() -> Rotation { Rotation { credits: [0; slot_count] } }
 pub fn Rotation.fill(edit self, known: Names, number: Size, room: Size) -> List<u8> {
   var due = List<Refresh>()
   for slot in 0..slot_count {
-    if known.get(slot, number) is some(text) {
-      lease = known.lease_left(slot, number)
-      @credits[slot] += usefulness(lease)
-      due.push(Refresh { slot, lease, text })
+    if known.refresh_for(slot, number) is some(refresh) {
+      @credits[slot] += usefulness(refresh.lease)
+      due.push(refresh)
     } else {
       @credits[slot] = 0
     }

@@ -20,7 +20,7 @@
 // A refresh isn't a record, so it has no number, and losing one does no harm. Refreshes come after
 // all of a packet's records.
 import leb128
-import ./names { Lease, Slot }
+import ./names { Refresh, Slot }
 import ./spelling
 import ./styles { Case, Mark, Style }
 import ./vocabulary { Rank, WordId, common_count }
@@ -40,8 +40,6 @@ pub type Stem =
   | ending(List<u8>)
 
 pub type Record = word(Style, Stem) | take_back | beginning(List<u8>) | middle(List<u8>)
-
-pub data Refresh { slot: Slot, lease: Lease, text: List<u8> }
 
 pub data Packet { number: Number, records: List<Record>, refreshes: List<Refresh> }
 
