@@ -31,6 +31,8 @@ pub fn Encoder.word(edit self, word: Str) -> List<Record> {
   // The sender's decoder is given just these records, and shows just this word.
   claim @records == old @records + result
   claim adds_word(old @events, @events, word)
+  claim @packet_size == old @packet_size and @decoder.number == old @decoder.number + result.size
+  claim result.size > 0 and each_fits(result, old @decoder.number, @packet_size)
 
   if styles.split_listed(word) is some((style, id)) {
     return [@emit(:word(style, @listed_stem(id)))]
@@ -78,10 +80,14 @@ fn Encoder.name_stem(self, style: Style, name: [u8]) -> Stem? {
 fn Encoder.spell(edit self, style: Style, stem: [u8]) -> List<Record> {
   claim @records == old @records + result
   claim if style.apply(stem).utf8() is some(word) { adds_word(old @events, @events, word) }
+  claim @packet_size == old @packet_size and @decoder.number == old @decoder.number + result.size
+  claim result.size > 0 and each_fits(result, old @decoder.number, @packet_size)
 
   var records = List<Record>(), rest = stem
   while not spelling.fits(rest, @room() - wire.style_size(style) - 1) {
     invariant @records == old @records + records and @events == old @events
+    invariant @decoder.number == old @decoder.number + records.size
+    invariant each_fits(records, old @decoder.number, @packet_size)
     invariant if records.is_empty() {
       rest == stem
     } else {
@@ -111,9 +117,16 @@ fn Encoder.emit(edit self, take record: Record) -> Record {
   record
 }
 
-spec fn adds_word(before: [Event], after: [Event], word: [u8]) -> Bool {
+pub spec fn adds_word(before: [Event], after: [Event], word: [u8]) -> Bool {
   after.size == before.size + 1
     and before.is_prefix_of(after)
     and after[before.size] is :word(shown)
     and shown.bytes == word
+}
+
+// Whether each record fits in a packet of its own, if the first has this number.
+spec fn each_fits(records: [Record], first: Int, packet_size: Int) -> Bool {
+  every i, record in records {
+    wire.header_size(first + i) + wire.record_size(record) <= packet_size
+  }
 }

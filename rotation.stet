@@ -12,6 +12,8 @@ pub fn Rotation.new() -> Rotation { Rotation { credits: [0; slot_count] } }
 
 // Returns refreshes that take at most `room` bytes in all. `number` is that of the next record.
 pub fn Rotation.fill(edit self, known: Names, number: Size, room: Size) -> List<u8> {
+  claim result.size <= room
+
   var due = List<Refresh>()
   for slot in 0..slot_count {
     if known.refresh_for(slot, number) is some(refresh) {

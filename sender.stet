@@ -11,6 +11,9 @@ pub type Sender {
   // How many words have been said and not taken back.
   word_count: Size = 0,
 }
+  // No record can be stuck in the queue for being too large.
+  claim @waiting.size <= @encoder.decoder.number
+  claim can_be_sent(@waiting.items(), @encoder.decoder.number - @waiting.size, @encoder.packet_size)
 
 pub data NothingToTakeBack {}
 
@@ -23,7 +26,23 @@ pub fn Sender.new(packet_size: PacketSize) -> Sender { Sender { encoder: Encoder
 
 // Codes a word, with any capitals and punctuation, for the next packet. Any text can be a word.
 pub fn Sender.say(edit self, word: Str) {
-  for record in @encoder.word(word) { @waiting.push_back(wire.encode(record)) }
+  // The word is queued before this returns, behind what was there.
+  claim encoder.adds_word(old @encoder.events, @encoder.events, word)
+  claim @waiting.size > old @waiting.size and (old @waiting.items()).is_prefix_of(@waiting.items())
+
+  records = @encoder.word(word)
+  for at, record in records {
+    invariant @waiting.size == old @waiting.size + at
+      and (old @waiting.items()).is_prefix_of(@waiting.items())
+    invariant can_be_sent(
+      @waiting.items(),
+      old @encoder.decoder.number - old @waiting.size,
+      @encoder.packet_size,
+    )
+
+    @waiting.push_back(wire.encode(record))
+  }
+
   @word_count += 1
 }
 
@@ -48,8 +67,37 @@ pub fn Sender.backlog(self) -> Int {
 // Returns what to send now. Call it whenever the channel can take a packet. The packet may be
 // padded with zeros. Even one with no records is worth sending, since it shows what was lost.
 pub fn Sender.next_packet(edit self) -> List<u8> {
+  spec queued = old @waiting.items()
+  spec header = wire.header(old @encoder.decoder.number - queued.size)
+
+  claim result.size <= @encoder.packet_size
+
+  // The packet begins with the oldest live text, and the rest stays in the queue.
+  claim @waiting.size <= queued.size and @waiting.items() == queued[queued.size - @waiting.size..]
+  claim (header + joined(queued[..queued.size - @waiting.size])).is_prefix_of(result)
+
+  // Live text only stays behind if other live text has taken its room.
+  claim if @waiting.size > 0 {
+    @waiting.size < queued.size
+      and result == header + joined(queued[..queued.size - @waiting.size])
+      and result.size + @waiting[0].size > @encoder.packet_size
+  }
+
+  // Refreshes have no effect on how later words are coded.
+  claim identical(@encoder, old @encoder)
+
   var packet = wire.header(@encoder.number() - @waiting.size)
   while @waiting.first() is some(record) and record.size <= @encoder.packet_size - packet.size {
+    invariant @waiting.size <= queued.size
+      and @waiting.items() == queued[queued.size - @waiting.size..]
+    invariant packet == header + joined(queued[..queued.size - @waiting.size])
+    invariant can_be_sent(
+      @waiting.items(),
+      @encoder.decoder.number - @waiting.size,
+      @encoder.packet_size,
+    )
+    invariant packet.size <= @encoder.packet_size
+
     packet.extend(record)
     @waiting.pop_front()
   }
@@ -61,4 +109,11 @@ pub fn Sender.next_packet(edit self) -> List<u8> {
   }
 
   packet
+}
+
+spec fn joined(records: [List<u8>]) -> [u8] { records.flat_map(record => record) }
+
+// Whether each record fits in a packet of its own, if the first has this number.
+spec fn can_be_sent(records: [List<u8>], first: Int, packet_size: Int) -> Bool {
+  every i, record in records { wire.header_size(first + i) + record.size <= packet_size }
 }

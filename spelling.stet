@@ -17,6 +17,8 @@ const any_byte = 0xe
 const end_of_word = 0xf
 
 pub fn write(edit out: List<u8>, text: [u8]) {
+  claim out.size == old out.size + spelled_size(text)
+
   var nibbles = text.flat_map(byte => nibbles_of(byte))
   nibbles.push(end_of_word)
   if nibbles.size % 2 == 1 { nibbles.push(0) }
@@ -35,12 +37,22 @@ pub fn read(input: [u8]) -> (List<u8>, [u8])? {
   (text, input[at / 2 + 1..])
 }
 
-pub fn fits(text: [u8], room: Size) -> Bool { room > 0 and fitting_size(text, room) == text.size }
+pub fn fits(text: [u8], room: Size) -> Bool {
+  claim if result { spelled_size(text) <= room }
+
+  room > 0 and fitting_size(text, room) == text.size
+}
 
 // Returns how many bytes from the start of the text can be spelled in `room` bytes.
 pub fn fitting_size(text: [u8], room: Size) -> Size {
+  claim result <= text.size
+  claim if room > 0 { spelled_size(text[..result]) <= room }
+
   var nibble_count = 1
   for at, byte in text {
+    invariant nibble_count == 1 + text[..at].sum(each => nibble_width(each))
+    invariant room == 0 or nibble_count <= 2 * room
+
     nibble_count += nibbles_of(byte).size
     if nibble_count > 2 * room { return at }
   }
@@ -49,6 +61,8 @@ pub fn fitting_size(text: [u8], room: Size) -> Size {
 }
 
 fn nibbles_of(byte: u8) -> List<Nibble> {
+  claim result.size == nibble_width(byte)
+
   if common_letters.find(byte) is some(at) { return [at] }
   if rare_letters.find(byte) is some(at) { return [first_rare_page + at / 16, at % 16] }
   [any_byte, Int(byte) / 16, Int(byte) % 16]
@@ -70,4 +84,16 @@ fn letter_at(input: [u8], at: Size) -> (u8, Int)? {
 fn nibble_at(input: [u8], at: Size) -> Nibble? {
   byte = Int(try input.get(at / 2))
   if at % 2 == 0 { byte / 16 } else { byte % 16 }
+}
+
+pub spec fn spelled_size(text: [u8]) -> Int {
+  claim result >= 1
+
+  text.sum(byte => nibble_width(byte)) / 2 + 1
+}
+
+spec fn nibble_width(byte: u8) -> Int {
+  claim 1 <= result <= 3
+
+  if common_letters.has(byte) { 1 } else if rare_letters.has(byte) { 2 } else { 3 }
 }

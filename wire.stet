@@ -65,20 +65,24 @@ const first_predicted = 0x68
 const first_common = 0xa8
 
 pub fn header(number: Number) -> List<u8> {
+  claim result.size == header_size(number)
+
   var out = List<u8>()
   leb128.put(edit out, u64(number))
   out
 }
 
-pub table header_size(number: Size) -> Size {
-  0..=0x7f               => 1
-  0x80..=0x3fff          => 2
-  0x4000..=0x1f_ffff     => 3
-  0x20_0000..=0xfff_ffff => 4
-  else                   => 5
+pub table header_size(number: Int) -> Size {
+  ..=0x7f       => 1
+  ..=0x3fff     => 2
+  ..=0x1f_ffff  => 3
+  ..=0xfff_ffff => 4
+  else          => 5
 }
 
 pub fn encode(record: Record) -> List<u8> {
+  claim result.size == record_size(record)
+
   match record {
     :take_back => [take_back_code]
     :word(style, stem) => encode_style(style) + encode_stem(stem)
@@ -88,6 +92,8 @@ pub fn encode(record: Record) -> List<u8> {
 }
 
 pub fn encode_refresh(refresh: Refresh) -> List<u8> {
+  claim result.size == 2 + spelling.spelled_size(refresh.text)
+
   with_spelling([u8(first_refresh + refresh.slot), u8(refresh.lease)], refresh.text)
 }
 
@@ -191,4 +197,21 @@ fn read_stem(input: [u8]) -> (Stem, [u8])? {
   if code != spelled_code and code != ending_code { return none }
   (text, rest) = try spelling.read(input[1..])
   (if code == spelled_code { :spelled(text) } else { :ending(text) }, rest)
+}
+
+pub spec fn record_size(record: Record) -> Int {
+  match record {
+    :take_back => 1
+    :beginning(text) | :middle(text) => 1 + spelling.spelled_size(text)
+    :word(style, stem) => (if style == Style {} { 0 } else { 1 }) + stem_size(stem)
+  }
+}
+
+pub spec fn stem_size(stem: Stem) -> Int {
+  match stem {
+    :listed(id) => if id < common_count { 1 } else { 2 }
+    :predicted(_) | :name(_) => 1
+    :new_name(_, text) => 2 + spelling.spelled_size(text)
+    :spelled(text) | :ending(text) => 1 + spelling.spelled_size(text)
+  }
 }
