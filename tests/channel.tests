@@ -73,6 +73,15 @@ fn Studio.finish(edit self) {
   expect @screen.text() == @words.join(" ")
 }
 
+// After a pause with no losses, the patchy viewer has every name that the sender may refer to.
+fn Studio.expect_caught_up(edit self, names: [Text]) {
+  for _ in 0..256 { @send(false) }
+  for name in names { @sender.say(name) }
+  var seen = List<Event>()
+  while @sender.has_live_text() { seen.append(@patchy.receive(@sender.next_packet())) }
+  expect seen == names.map(name => Event.word(name))
+}
+
 const phrases: List<Text> = [
   "the prime minister said",
   "Heavy rain, heavy SNOW.",
@@ -101,6 +110,7 @@ test "any short program is received exactly, or with gaps" (steps: List<Step>, e
   }
 
   studio.finish()
+  studio.expect_caught_up(["Okafor", "OKAFOR", "Zoë", "Llanfairpwllgwyngyll"])
 }
 
 // Generated programs are short, so this one runs for long enough to have long outages, and far more
@@ -122,4 +132,18 @@ test "a long program with outages is received exactly, or with gaps" {
   }
 
   studio.finish()
+  studio.expect_caught_up(List.filled_by(150, n => "N{n}"))
+}
+
+// At record 16,384 the header takes a third byte, and "Okafor" no longer fits in a refresh.
+test "a late viewer catches up as the header grows" {
+  var studio = Studio(11)
+  for _ in 0..each(130, 164, 166) {
+    studio.say("Okafor")
+    for _ in 0..99 { studio.say("the") }
+  }
+
+  studio.finish()
+  studio.rejoin()
+  studio.expect_caught_up(["Okafor"])
 }
