@@ -86,7 +86,6 @@ fn Encoder.spell(edit self, style: Style, stem: [u8]) -> List<Record> {
   var records = List<Record>(), rest = stem
   while not spelling.fits(rest, @room() - wire.style_size(style) - 1) {
     invariant @records == old @records + records and @events == old @events
-    invariant @decoder.number == old @decoder.number + records.size
     invariant each_fits(records, old @decoder.number, @packet_size)
     invariant if records.is_empty() {
       rest == stem

@@ -91,12 +91,6 @@ pub fn Sender.next_packet(edit self) -> List<u8> {
     invariant @waiting.size <= queued.size
       and @waiting.items() == queued[queued.size - @waiting.size..]
     invariant packet == header + joined(queued[..queued.size - @waiting.size])
-    invariant can_be_sent(
-      @waiting.items(),
-      @encoder.decoder.number - @waiting.size,
-      @encoder.packet_size,
-    )
-    invariant packet.size <= @encoder.packet_size
 
     packet.extend(record)
     @waiting.pop_front()

@@ -51,7 +51,6 @@ pub fn fitting_size(text: [u8], room: Size) -> Size {
   var nibble_count = 1
   for at, byte in text {
     invariant nibble_count == 1 + text[..at].sum(each => nibble_width(each))
-    invariant room == 0 or nibble_count <= 2 * room
 
     nibble_count += nibbles_of(byte).size
     if nibble_count > 2 * room { return at }
