@@ -6,6 +6,11 @@
   format spends nothing on a checksum.
 - **What if the lost packet held a correction?** The receiver can't know. It leaves the word that was
   taken back on the screen, with a gap after it, and doesn't blank words that are probably right.
+- **Can a sender restart?** A packet whose number is lower than expected is taken as a new start: the
+  receiver reports a loss, forgets its names and goes on from there. So a repeated or late packet
+  shows its words again, after a gap. Packets don't name their sender, so a receiver that hears
+  nothing until a new sender's count has reached the old one's could show a wrong word. If that can
+  happen, the caller has to make a new Receiver.
 
 ## Rules that must always hold
 1. A word goes out as soon as the channel has room for it. It never waits for later text.
@@ -14,3 +19,14 @@
 4. Repeating names never delays live text, and no packet is larger than the channel allows.
 5. If I join late or lose a packet, I catch up, without having to ask the sender for anything.
 6. No packet, whatever is in it, crashes my receiver.
+
+## Other rules
+- A name is a word outside the vocabulary that begins with a capital or a character that isn't ASCII.
+- Each mention keeps a name in the table for about 256 more records, up to about 2,040 ahead. The
+  more time a name has left, the more useful it is, and the more often it's repeated.
+- A name is spelled every time if the table is full, or if it's too long to repeat in one packet.
+- A word that's too long for one packet is sent in pieces, and shown when the last one arrives.
+- After a loss, at most seven words in a row are gaps for want of the word before.
+- If live text fills every packet, no name is repeated, and a late receiver's gaps last that long.
+- In a Transcript, a correction never reaches across a lost stretch, and losses in a row show once.
+- A stream has room for 2^35 records, which is over 300 years of speech. After that the Sender panics.
