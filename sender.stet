@@ -29,11 +29,16 @@ pub fn Sender.say(edit self, word: Str) {
   // The word is queued before this returns, behind what was there.
   claim encoder.adds_word(old @encoder.events, @encoder.events, word)
   claim @waiting.size > old @waiting.size and (old @waiting.items()).is_prefix_of(@waiting.items())
+  claim @waiting.size - old @waiting.size == @encoder.records.size - old @encoder.records.size
+  claim every i in 0..@waiting.size - old @waiting.size {
+    @waiting[old @waiting.size + i] == wire.encode(@encoder.records[old @encoder.records.size + i])
+  }
 
   records = @encoder.word(word)
   for at, record in records {
     invariant @waiting.size == old @waiting.size + at
       and (old @waiting.items()).is_prefix_of(@waiting.items())
+    invariant every i in 0..at { @waiting[old @waiting.size + i] == wire.encode(records[i]) }
     invariant can_be_sent(
       @waiting.items(),
       old @encoder.decoder.number - old @waiting.size,
