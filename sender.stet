@@ -38,7 +38,6 @@ pub fn Sender.say(edit self, word: Str) {
   for at, record in records {
     invariant @waiting.size == old @waiting.size + at
       and (old @waiting.items()).is_prefix_of(@waiting.items())
-    invariant every i in 0..at { @waiting[old @waiting.size + i] == wire.encode(records[i]) }
     invariant can_be_sent(
       @waiting.items(),
       old @encoder.decoder.number - old @waiting.size,
