@@ -34,9 +34,7 @@ pub fn Decoder.skip_to(edit self, number: Number) {
   @pieces = none
 }
 
-pub fn Decoder.refresh(edit self, refresh: Refresh) {
-  @names.define(refresh.slot, refresh.text, refresh.lease, @number)
-}
+pub fn Decoder.refresh(edit self, refresh: Refresh) { @names.refresh(refresh, @number) }
 
 pub fn Decoder.apply(edit self, record: Record) -> Event? {
   var event: Event? = none, previous: Previous = :other, pieces: List<u8>? = none

@@ -5,6 +5,9 @@
 // ends too soon, and never too late. That's why it can keep its table across a loss, and still
 // never show a slot's old name in place of its new one.
 //
+// A receiver may learn a name a piece at a time. What it has so far is held under the same lease,
+// so pieces of two names are never joined.
+//
 // Leases are measured in periods of eight records. Each `number` here is that of the next record.
 
 pub const slot_count = 32
@@ -14,27 +17,35 @@ pub const period_size = 8
 pub const mention_lease = 32
 pub const longest_lease = 255
 
+// A piece gives its offset in one byte, so no name in the sender's table is longer than this.
+pub const longest_name = 255
+
 pub type Slot = Int where 0 <= it < slot_count
 pub type Lease = Int where 0 <= it <= longest_lease
+pub type Offset = Int where 0 <= it <= longest_name
 
-// `expires` is the first period in which the name no longer holds.
-pub data Entry { text: List<u8> = [], expires: Size = 0 }
+// `expires` is the first period in which the name no longer holds. A partial entry has only the
+// start of its name.
+pub data Entry { text: List<u8> = [], expires: Size = 0, is_partial: Bool = false }
 
-pub data Refresh { slot: Slot, lease: Lease, text: List<u8> }
+// Which part of a name a refresh has.
+pub type Portion = whole(Lease) | beginning(Lease) | middle(Offset) | ending(Offset)
+
+pub data Refresh { slot: Slot, portion: Portion, text: List<u8> }
 
 pub type Names { pub readonly entries: [Entry; slot_count] }
 
 pub fn Names.new() -> Names { Names { entries: [Entry {}; slot_count] } }
 
-// Returns the slot's name, unless its lease has run out.
+// Returns the slot's name, unless its lease has run out or some of it is missing.
 pub fn Names.get(self, slot: Slot, number: Size) -> [u8]? {
-  if number / period_size < @entries[slot].expires { @entries[slot].text[..] } else { none }
+  if number / period_size >= @entries[slot].expires or @entries[slot].is_partial { return none }
+  @entries[slot].text[..]
 }
 
-// Returns what a receiver needs to learn the slot's name, if it has one.
-pub fn Names.refresh_for(self, slot: Slot, number: Size) -> Refresh? {
-  text = try @get(slot, number)
-  Refresh { slot, lease: @entries[slot].expires - number / period_size, text }
+// Returns how many periods are left of the slot's lease, which is 0 if the slot is free.
+pub fn Names.lease(self, slot: Slot, number: Size) -> Lease {
+  max(@entries[slot].expires - number / period_size, 0)
 }
 
 pub fn Names.find(self, text: [u8], number: Size) -> Slot? {
@@ -57,6 +68,30 @@ pub fn Names.define(edit self, slot: Slot, text: [u8], lease: Lease, number: Siz
   @entries[slot] = Entry { text, expires: number / period_size + lease }
 }
 
+pub fn Names.refresh(edit self, refresh: Refresh, number: Size) {
+  period = number / period_size
+  edit entry = @entries[refresh.slot]
+  match refresh.portion {
+    :whole(lease) => entry = Entry { text: refresh.text, expires: period + lease }
+    :beginning(lease) => {
+      // While the old lease runs, this is the same name, so what's known of it is kept.
+      if entry.expires <= period { entry = Entry { is_partial: true } }
+      entry.expires = period + lease
+      entry.add_piece(0, refresh.text, is_last: false)
+    }
+    :middle(offset) => entry.add_piece(offset, refresh.text, is_last: false)
+    :ending(offset) => entry.add_piece(offset, refresh.text, is_last: true)
+  }
+}
+
+// A piece may overlap what's known, but it's no use if something before it is missing.
+fn Entry.add_piece(edit self, offset: Offset, piece: [u8], is_last: Bool) {
+  if not @is_partial or offset > @text.size { return }
+  overlap = @text.size - offset
+  if overlap < piece.size { @text.extend(piece[overlap..]) }
+  @is_partial = not is_last
+}
+
 // Extends the lease of the slot's name, if it has one.
 pub fn Names.mention(edit self, slot: Slot, number: Size) {
   period = number / period_size
@@ -73,7 +108,12 @@ pub spec fn Names.agrees_with(self, truth: Names, number: Int) -> Bool {
     believed = @entries[slot]
     actual = truth.entries[slot]
     actual.expires <= period + longest_lease
-      and (believed.expires <= period
-        or (believed.text == actual.text and believed.expires <= actual.expires))
+      and not actual.is_partial
+      and (believed.expires <= period or believed.agrees_with(actual))
   }
+}
+
+spec fn Entry.agrees_with(self, actual: Entry) -> Bool {
+  @expires <= actual.expires
+    and if @is_partial { @text.is_prefix_of(actual.text) } else { @text == actual.text }
 }

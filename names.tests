@@ -20,3 +20,52 @@ test "a mention doesn't revive a name whose lease has run out" {
   names.mention(0, 256)
   expect names.get(0, 256) is none
 }
+
+fn Names.hear(edit self, portion: Portion, text: [u8], number: Size = 0) {
+  @refresh(Refresh { slot: 0, portion, text }, number)
+}
+
+test "a name that comes in pieces is unknown until the last one" {
+  var names = Names()
+  names.hear(:beginning(mention_lease), "Ok")
+  names.hear(:middle(2), "af")
+  expect names.get(0, 0) is none
+  names.hear(:ending(4), "or")
+  expect names.find("Okafor", 255) == 0 and names.get(0, 256) is none
+}
+
+test "a lost piece is made up for in the next round, however that is cut" {
+  var names = Names()
+  names.hear(:beginning(mention_lease), "Oka")
+  names.hear(:ending(4), "or")
+  expect names.get(0, 0) is none
+  names.hear(:beginning(mention_lease), "O")
+  names.hear(:ending(2), "afor")
+  expect names.find("Okafor", 0) == 0
+}
+
+test "pieces of a slot's old name and its new one are never joined" {
+  var names = Names()
+  names.hear(:beginning(1), "Oka")
+  names.hear(:ending(3), "aka", 8)
+  expect names.get(0, 8) is none
+  names.hear(:beginning(mention_lease), "Tan", 8)
+  expect names.get(0, 8) is none
+  names.hear(:ending(3), "aka", 8)
+  expect names.find("Tanaka", 8) == 0
+}
+
+test "a mention between two pieces extends the lease" {
+  var names = Names()
+  names.hear(:beginning(1), "Oka")
+  names.mention(0, 7)
+  names.hear(:ending(3), "for", 8)
+  expect names.find("Okafor", 263) == 0
+}
+
+test "a first piece renews the lease of a name that's known" {
+  var names = Names()
+  names.define(0, "Okafor", 1, 0)
+  names.hear(:beginning(mention_lease), "O")
+  expect names.find("Okafor", 255) == 0
+}

@@ -5,7 +5,7 @@
 // missed, a header, a record that arrives, or a refresh. While they agree, the viewer is shown what
 // the sender meant, or a gap.
 import ./decoder { Decoder }
-import ./names { Slot }
+import ./names { Refresh, Slot }
 import ./wire { Number, Record }
 
 pub fn start() -> (Decoder, Decoder) {
@@ -50,5 +50,7 @@ pub fn hear_refresh(edit viewer: Decoder, truth: Decoder, slot: Slot) {
   // It changes nothing for a viewer who has missed nothing.
   claim if identical(old viewer, truth) { identical(viewer, truth) }
 
-  if truth.names.refresh_for(slot, truth.number) is some(refresh) { viewer.refresh(refresh) }
+  if truth.names.get(slot, truth.number) is some(text) {
+    viewer.refresh(Refresh { slot, portion: :whole(truth.names.lease(slot, truth.number)), text })
+  }
 }

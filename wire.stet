@@ -10,6 +10,7 @@
 //   04 text       more of that word
 //   05 text       the end of that word
 //   06 n text     a new name, which takes slot n of the table (names.stet)
+//   07 k n text   a refresh that has one piece of a name (see below)
 //   08-0f n       a word of the vocabulary, by its place after the common ones
 //   10-27         a style for the word that follows, as 8 * case + mark
 //   28-47         a name from the table, by its slot
@@ -19,8 +20,17 @@
 //
 // A refresh isn't a record, so it has no number, and losing one does no harm. Refreshes come after
 // all of a packet's records.
+//
+// In a piece, k is the name's slot plus one of these:
+//
+//   00   the beginning of the name, whose lease has n periods left
+//   20   more of the name, from its byte n on
+//   40   the end of the name, from its byte n on
+//
+// If the piece is a single byte, k has 80 added, and the byte is sent as it is and not spelled. So
+// four spare bytes are enough for a piece of any name.
 import leb128
-import ./names { Refresh, Slot }
+import ./names { Portion, Refresh, Slot, slot_count }
 import ./spelling
 import ./styles { Case, Mark, Style }
 import ./vocabulary { Rank, WordId, common_count }
@@ -57,12 +67,20 @@ const beginning_code = 0x03
 const middle_code = 0x04
 const ending_code = 0x05
 const new_name_code = 0x06
+const piece_code = 0x07
 const first_listed = 0x08
 const first_style = 0x10
 const first_name = 0x28
 const first_refresh = 0x48
 const first_predicted = 0x68
 const first_common = 0xa8
+
+const beginning_piece = 0x00
+const middle_piece = 0x20
+const ending_piece = 0x40
+const single_byte_piece = 0x80
+
+pub const smallest_piece = 4
 
 pub fn header(number: Number) -> List<u8> {
   claim result.size == header_size(number)
@@ -92,9 +110,23 @@ pub fn encode(record: Record) -> List<u8> {
 }
 
 pub fn encode_refresh(refresh: Refresh) -> List<u8> {
-  claim result.size == 2 + spelling.spelled_size(refresh.text)
+  claim result.size == refresh_size(refresh)
 
-  with_spelling([u8(first_refresh + refresh.slot), u8(refresh.lease)], refresh.text)
+  Refresh { slot, portion, text } = refresh
+  match portion {
+    :whole(lease) => with_spelling([u8(first_refresh + slot), u8(lease)], text)
+    :beginning(lease) => encode_piece(u8(beginning_piece + slot), u8(lease), text)
+    :middle(offset) => encode_piece(u8(middle_piece + slot), u8(offset), text)
+    :ending(offset) => encode_piece(u8(ending_piece + slot), u8(offset), text)
+  }
+}
+
+fn encode_piece(key: u8, lease_or_offset: u8, text: [u8]) -> List<u8> {
+  if text.size == 1 {
+    return [piece_code, single_byte_piece + key, lease_or_offset, text[0]]
+  }
+
+  with_spelling([piece_code, key, lease_or_offset], text)
 }
 
 // Whether there's room for a refresh of this name, or for the name as a new one with no style.
@@ -150,10 +182,31 @@ pub fn parse(bytes: [u8]) -> Packet fails Damaged {
 // Each reader returns what's at the start of its input, and the bytes after that.
 
 fn read_refresh(input: [u8]) -> (Refresh, [u8])? {
-  slot = try Slot.of(Int(try input.first()) - first_refresh)
+  code = Int(try input.first())
+  if code == piece_code { return read_piece(input) }
+  slot = try Slot.of(code - first_refresh)
   lease = Int(try input.get(1))
   (text, rest) = try spelling.read(input[2..])
-  (Refresh { slot, lease, text }, rest)
+  (Refresh { slot, portion: :whole(lease), text }, rest)
+}
+
+fn read_piece(input: [u8]) -> (Refresh, [u8])? {
+  key = Int(try input.get(1))
+  slot = key % slot_count
+  portion = try portion_of(key % single_byte_piece - slot, try input.get(2))
+  if key >= single_byte_piece {
+    return (Refresh { slot, portion, text: [try input.get(3)] }, input[4..])
+  }
+
+  (text, rest) = try spelling.read(input[3..])
+  (Refresh { slot, portion, text }, rest)
+}
+
+fn portion_of(kind: Int, lease_or_offset: u8) -> Portion? {
+  if kind == beginning_piece { return :beginning(Int(lease_or_offset)) }
+  if kind == middle_piece { return :middle(Int(lease_or_offset)) }
+  if kind == ending_piece { return :ending(Int(lease_or_offset)) }
+  none
 }
 
 fn read_record(input: [u8]) -> (Record, [u8])? {
@@ -214,4 +267,9 @@ pub spec fn stem_size(stem: Stem) -> Int {
     :new_name(_, text) => 2 + spelling.spelled_size(text)
     :spelled(text) | :ending(text) => 1 + spelling.spelled_size(text)
   }
+}
+
+pub spec fn refresh_size(refresh: Refresh) -> Int {
+  if refresh.portion is :whole(_) { return 2 + spelling.spelled_size(refresh.text) }
+  if refresh.text.size == 1 { smallest_piece } else { 3 + spelling.spelled_size(refresh.text) }
 }

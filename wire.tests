@@ -10,11 +10,32 @@ test "the format, worked by hand" {
   expect encode(plain(:spelled(copy "hi".bytes))) == [0x02, 0xc0, 0x2f]
   expect encode(plain(:name(0))) == [0x28] and encode(plain(:name(31))) == [0x47]
   expect encode(plain(:new_name(5, copy "hi".bytes))) == [0x06, 0x05, 0xc0, 0x2f]
-  expect encode_refresh(Refresh { slot: 1, lease: 9, text: copy "hi".bytes })
+  expect encode_refresh(Refresh { slot: 1, portion: :whole(9), text: copy "hi".bytes })
     == [0x49, 0x09, 0xc0, 0x2f]
   expect encode(:beginning([])) == [0x03, 0xf0] and encode(:middle([])) == [0x04, 0xf0]
   expect encode(plain(:ending([]))) == [0x05, 0xf0]
   expect encode(:word(Style { case: :capitalized, mark: :period }, :listed(0))) == [0x1a, 0xa8]
+}
+
+fn piece_bytes(portion: Portion, text: [u8]) -> List<u8> {
+  encode_refresh(Refresh { slot: 5, portion, text })
+}
+
+test "a name's pieces, worked by hand" {
+  expect piece_bytes(:beginning(9), "hi") == [0x07, 0x05, 0x09, 0xc0, 0x2f]
+  expect piece_bytes(:middle(2), "hi") == [0x07, 0x25, 0x02, 0xc0, 0x2f]
+  expect piece_bytes(:ending(4), "hi") == [0x07, 0x45, 0x04, 0xc0, 0x2f]
+  expect piece_bytes(:beginning(9), "H") == [0x07, 0x85, 0x09, 'H']
+  expect piece_bytes(:ending(254), [0]) == [0x07, 0xc5, 0xfe, 0x00]
+}
+
+test "a piece that's cut short, or of no known kind, is refused" {
+  whole = piece_bytes(:middle(2), each("H", "hi"))
+  for size in 1..whole.size {
+    expect parse(header(0) + whole[..size]) fails Damaged { offset: 1 }
+  }
+
+  expect parse([0, 0x07, each(0x60, 0xe0), 0, 0xf0]) fails Damaged { offset: 1 }
 }
 
 test "parsing undoes encoding, with or without padding" (packet: Packet, is_padded: Bool) {
@@ -40,7 +61,7 @@ test "a failure says where the problem is" {
   expect parse([]) fails Damaged { offset: 0 }
   expect parse([0x80]) fails Damaged { offset: 0 }
   expect parse([0x80, 0x80, 0x80, 0x80, 0x80, 0x01]) fails Damaged { offset: 0 }
-  expect parse([0, 0xa8, 0x07]) fails Damaged { offset: 2 }  // This code isn't used.
+  expect parse([0, 0xa8, 0x07]) fails Damaged { offset: 2 }  // The piece is cut short.
   expect parse([0, 0x0f, 0xff]) fails Damaged { offset: 1 }  // The vocabulary isn't that large.
   expect parse([0, 0x06, 32, 0xf0]) fails Damaged { offset: 1 }  // There's no such slot.
   expect parse([0, 0x48, 9, 0xf0, 0xa8]) fails Damaged { offset: 4 }  // Records come first.
