@@ -24,9 +24,12 @@
 - A name is a word outside the vocabulary that begins with a capital or a character that isn't ASCII.
 - Each mention keeps a name in the table for about 256 more records, up to about 2,040 ahead. The
   more time a name has left, the more useful it is, and the more often it's repeated.
-- A name is spelled every time if the table is full, or if it's too long to repeat in one packet.
+- A name is spelled every time if the table is full, if it's too long to repeat in one packet, or if
+  it has over 255 bytes.
 - A word that's too long for one packet is sent in pieces, and shown when the last one arrives.
 - After a loss, at most seven words in a row are gaps for want of the word before.
-- If live text fills every packet, no name is repeated, and a late receiver's gaps last that long.
+- A name that doesn't fit in a packet's spare bytes is repeated in pieces, over several packets.
+- If live text fills every packet, no name is repeated, and a late receiver's gaps last that long. A
+  packet counts as full if it has under four bytes free, or if it leaves live text waiting.
 - In a Transcript, a correction never reaches across a lost stretch, and losses in a row show once.
 - A stream has room for 2^35 records, which is over 300 years of speech. After that the Sender panics.

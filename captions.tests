@@ -195,3 +195,11 @@ test "nothing is repeated while live text is waiting" {
   expect wire.parse(from.next_packet()).refreshes == []
   expect from.has_live_text()
 }
+
+test "a receiver catches up on a name that never fits beside the live text" {
+  var from = Sender.new(16), to = Receiver.new()
+  _ = spoken(edit from, "the ".repeat(200) + "Blaszczykowski")
+  _ = from.next_packet()
+  speech = "the the the the the Blaszczykowski ".repeat(20)
+  expect events_of(edit to, spoken(edit from, speech)) == [Event.lost] + words(speech)
+}

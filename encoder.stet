@@ -67,8 +67,10 @@ fn looks_like_name(word: [u8]) -> Bool { word.first() is some('A'..='Z' | 0x80..
 
 // Returns none if the name has to be spelled each time, because it's too long or the table is full.
 fn Encoder.name_stem(self, style: Style, name: [u8]) -> Stem? {
-  // A name in the table has to fit in a packet for as long as its lease may run, or it couldn't be
-  // repeated for a receiver that missed it.
+  if name.size > names.longest_name { return none }
+
+  // A name in the table has to fit in a packet for as long as its lease may run, so that any packet
+  // with no live text can repeat it whole.
   number = @number()
   last_number = number + names.longest_lease * names.period_size
   if not wire.name_fits(name, @packet_size - wire.header_size(last_number)) { return none }

@@ -26,6 +26,12 @@ test "a name that's too long to repeat in one packet is always spelled" {
   }
 }
 
+test "a name is only kept if a piece could give any offset in it" {
+  var encoder = Encoder(1500)
+  expect encoder.word("A" + "a".repeat(254)) is [:word(_, :new_name(_, _))]
+  expect encoder.word("A" + "a".repeat(255)) is [:word(_, :spelled(_))]
+}
+
 test "a full table takes no new name until a lease runs out" {
   var encoder = Encoder(16)
   for n in 0..names.slot_count { _ = encoder.word("N{n}") }

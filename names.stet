@@ -58,7 +58,7 @@ pub fn Names.find(self, text: [u8], number: Size) -> Slot? {
 
 pub fn Names.free_slot(self, number: Size) -> Slot? {
   for slot in 0..slot_count {
-    if @get(slot, number) is none { return slot }
+    if @entries[slot].expires <= number / period_size { return slot }
   }
 
   none

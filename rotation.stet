@@ -3,10 +3,17 @@
 // With each packet, every name earns credit by how useful it is, and those with the most are
 // repeated and start again from nothing. So useful names come round more often, and none is left
 // out.
-import ./names { Names, Refresh, Slot, slot_count }
+//
+// If the name whose turn it is doesn't fit, it's sent in pieces. It can't wait for an emptier
+// packet, since there may be none for as long as someone is speaking.
+import ./names { Names, Offset, Portion, Refresh, Slot, slot_count }
 import ./wire
 
-pub type Rotation { credits: [Int; slot_count] }
+pub type Rotation {
+  credits: [Int; slot_count],
+  // The name that's being sent in pieces, and how many of its bytes have gone.
+  unfinished: (Slot, Offset)? = none,
+}
 
 pub fn Rotation.new() -> Rotation { Rotation { credits: [0; slot_count] } }
 
@@ -14,6 +21,23 @@ pub fn Rotation.new() -> Rotation { Rotation { credits: [0; slot_count] } }
 pub fn Rotation.fill(edit self, known: Names, number: Size, room: Size) -> List<u8> {
   claim result.size <= room
 
+  var out = List<u8>()
+  for slot in @line_up(known, number) {
+    text = known.entries[slot].text
+    lease = known.lease(slot, number)
+    if wire.name_fits(text, room - out.size) {
+      out.extend(wire.encode_refresh(Refresh { slot, portion: :whole(lease), text }))
+      @end_turn(slot)
+    } else if out.is_empty() and room >= wire.smallest_piece {
+      out.extend(wire.encode_refresh(@next_piece(slot, text, lease, room)))
+    }
+  }
+
+  out
+}
+
+// Gives each name its credit for one packet, and returns their slots in the order of their turns.
+fn Rotation.line_up(edit self, known: Names, number: Size) -> List<Slot> {
   var due = List<Slot>()
   for slot in 0..slot_count {
     lease = known.lease(slot, number)
@@ -21,23 +45,43 @@ pub fn Rotation.fill(edit self, known: Names, number: Size, room: Size) -> List<
       @credits[slot] += usefulness(lease)
       due.push(slot)
     } else {
-      @credits[slot] = 0
+      @end_turn(slot)
     }
   }
 
-  due.sort_by(slot => -@credits[slot])
+  due.sort_by(slot => (@sent_size(slot) == 0, -@credits[slot]))
+  due
+}
 
-  // A name that doesn't fit keeps its credit, and so its place for an emptier packet.
-  var out = List<u8>()
-  for slot in due {
-    text = known.entries[slot].text
-    if not wire.name_fits(text, room - out.size) { continue }
-    refresh = Refresh { slot, portion: :whole(known.lease(slot, number)), text }
-    out.extend(wire.encode_refresh(refresh))
-    @credits[slot] = 0
+fn Rotation.next_piece(
+  edit self,
+  slot: Slot,
+  text: [u8],
+  lease: names.Lease,
+  room: Size,
+) -> Refresh {
+  // The slot may have gone to a shorter name since the last piece.
+  start = if @sent_size(slot) < text.size { @sent_size(slot) } else { 0 }
+  end = start + wire.fitting_piece_size(text[start..], room)
+  portion: Portion = if start == 0 {
+    :beginning(lease)
+  } else if end < text.size {
+    :middle(start)
+  } else {
+    :ending(start)
   }
 
-  out
+  if end < text.size { @unfinished = (slot, end) } else { @end_turn(slot) }
+  Refresh { slot, portion, text: copy text[start..end] }
+}
+
+fn Rotation.sent_size(self, slot: Slot) -> Offset {
+  if @unfinished is some((cut, size)) and cut == slot { size } else { 0 }
+}
+
+fn Rotation.end_turn(edit self, slot: Slot) {
+  @credits[slot] = 0
+  if @sent_size(slot) > 0 { @unfinished = none }
 }
 
 // A lease grows with each mention and shrinks with time, so this counts recent mentions, from 1

@@ -5,9 +5,13 @@ fn table_of(leases: [Int]) -> Names {
   known
 }
 
+fn next_refreshes(edit rotation: Rotation, known: Names, room: Size) -> List<Refresh> {
+  wire.parse(wire.header(0) + rotation.fill(known, 0, room)).refreshes
+}
+
 // Each refresh of "Ann" takes five bytes.
 fn next_slots(edit rotation: Rotation, known: Names, room: Size) -> List<Int> {
-  wire.parse(wire.header(0) + rotation.fill(known, 0, room)).refreshes.map(each => Int(each.slot))
+  next_refreshes(edit rotation, known, room).map(each => Int(each.slot))
 }
 
 fn turns(known: Names, count: Size) -> List<Int> {
@@ -36,10 +40,34 @@ test "a packet has each name at most once, and none whose lease has run out" {
   expect next_slots(edit rotation, table_of([32, 0, 64]), 100) == [2, 0]
 }
 
-test "a long name neither holds up short ones nor loses its place" {
-  var rotation = Rotation(), known = table_of([32, 32])
+fn next_texts(edit rotation: Rotation, known: Names, room: Size) -> List<(Portion, Text)> {
+  next_refreshes(edit rotation, known, room).map(each => (each.portion, each.text.utf8_lossy()))
+}
+
+test "with no room for a piece, a long name neither holds up short ones nor loses its place" {
+  var rotation = Rotation(), known = Names()
   known.define(0, "Andersson", 32, 0)
-  for _ in 0..3 { expect next_slots(edit rotation, known, 5) == [1] }
-  expect next_slots(edit rotation, known, 4) == []
-  expect next_slots(edit rotation, known, 8) == [0]
+  known.define(1, "e", 32, 0)
+  for _ in 0..3 { expect next_slots(edit rotation, known, 3) == [1] }
+  expect next_slots(edit rotation, known, 2) == []
+  expect next_texts(edit rotation, known, 8) == [(:whole(32), "Andersson")]
+}
+
+test "a name that doesn't fit is sent in pieces, and keeps its turn until the last" {
+  var rotation = Rotation(), known = Names()
+  known.define(0, "Andersson", 32, 0)
+  expect next_texts(edit rotation, known, 4) == [(:beginning(32), "A")]
+  known.define(1, "Ann", 255, 0)
+  expect next_texts(edit rotation, known, 6) == [(:middle(1), "nders")]
+  expect next_texts(edit rotation, known, 3) == []
+  expect next_texts(edit rotation, known, 5) == [(:ending(6), "son")]
+  expect next_texts(edit rotation, known, 5) == [(:whole(255), "Ann")]
+}
+
+test "a shorter name that takes an unfinished one's slot is sent from its beginning" {
+  var rotation = Rotation(), known = Names()
+  known.define(0, "Andersson", 32, 0)
+  expect next_texts(edit rotation, known, 7) == [(:beginning(32), "Ander")]
+  known.define(0, each("Bob", "Bobby"), 32, 0)
+  expect next_texts(edit rotation, known, 4) == [(:beginning(32), "B")]
 }

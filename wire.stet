@@ -132,6 +132,13 @@ fn encode_piece(key: u8, lease_or_offset: u8, text: [u8]) -> List<u8> {
 // Whether there's room for a refresh of this name, or for the name as a new one with no style.
 pub fn name_fits(text: [u8], room: Int) -> Bool { room > 2 and spelling.fits(text, room - 2) }
 
+// Returns how many bytes from the start of the text a piece of at most `room` bytes can hold.
+pub fn fitting_piece_size(text: [u8], room: Size) -> Size {
+  require room >= smallest_piece
+
+  max(spelling.fitting_size(text, room - 3), min(text.size, 1))
+}
+
 pub fn style_size(style: Style) -> Size { encode_style(style).size }
 
 fn encode_style(style: Style) -> List<u8> {

@@ -1,0 +1,97 @@
+// A viewer has to catch up while someone is speaking, and so without ever getting an empty packet.
+import captions { Event, Receiver, Sender }
+import random
+
+// Every packet of this speech has just `spare` bytes that live text leaves free.
+type Speech { sender: Sender, live_size: Int, viewer: Receiver = Receiver.new() }
+
+fn Speech.new(packet_size: Int, spare: Int, names: [Text]) -> Speech {
+  // From here to record 16,384, the header takes two bytes.
+  var sender = Sender.new(packet_size)
+  for _ in 0..128 { sender.say("the") }
+  for name in names { sender.say(name) }
+  while sender.has_live_text() { _ = sender.next_packet() }
+  Speech { sender, live_size: packet_size - 2 - spare }
+}
+
+// Sends a packet that ends with the name, and returns whether the viewer read that.
+fn Speech.mention(edit self, name: Str, is_lost: Bool = false) -> Bool {
+  // Words of two bytes fill it with fewer records, so that a lease lasts for a round of 32 names.
+  while @sender.backlog() < @live_size - 2 { @sender.say("The") }
+  if @sender.backlog() < @live_size - 1 { @sender.say("the") }
+  @sender.say(name)
+  expect @sender.backlog() == @live_size  // The name came from the table, and wasn't spelled.
+
+  packet = @sender.next_packet()
+  expect not @sender.has_live_text()
+  if is_lost { return false }
+
+  events = @viewer.receive(packet)
+  expect events.last() == Event.word(name) or events.last() == Event.gap
+  events.last() != Event.gap
+}
+
+// Mentions each name once, and returns how many of them were gaps.
+fn Speech.gaps_in_round(edit self, names: [Text]) -> Int {
+  var gap_count = 0
+  for name in names {
+    if not @mention(name) { gap_count += 1 }
+  }
+
+  gap_count
+}
+
+test "four spare bytes are enough for a name, wherever among its pieces a viewer joins" {
+  // Each name's whole refresh would need all of a packet.
+  (packet_size, name) = each((8, "Anne"), (16, "Blaszczykowski"), (18, "東京都"))
+  var speech = Speech(packet_size, each(4..packet_size - 2), [name])
+  for _ in 0..each(0..name.size) { _ = speech.mention(name, is_lost: true) }
+
+  // At a byte a packet, this allows for the rest of one turn and all of the next.
+  for _ in 0..2 * name.size - 1 { _ = speech.mention(name) }
+  for _ in 0..20 { expect speech.mention(name) }
+}
+
+test "the longest name is learned from pieces" {
+  name = "A" + "a".repeat(254)
+  var speech = Speech(133, 8, [name])
+  for _ in 0..29 { expect not speech.mention(name) }
+  expect speech.mention(name)
+}
+
+const roster: List<Text> =
+  List.filled_by(32, n => if n % 4 == 0 { "Blaszczykow{n}" } else { "Na{n}" })
+
+test "a viewer learns a full table of long and short names during speech, and then keeps it" {
+  var speech = Speech(16, each(4..=13), roster)
+
+  // That's enough rounds to send every name twice, at a byte a packet.
+  for _ in 0..12 { _ = speech.gaps_in_round(roster) }
+  for _ in 0..10 { expect speech.gaps_in_round(roster) == 0 }
+}
+
+test "a long name that's seldom said isn't crowded out by short ones that often are" {
+  short_names: List<Text> = ["Al", "Bo", "Cy", "Di"]
+  var speech = Speech(16, each(4..=13), short_names + ["Blaszczykowski"])
+  for round in 0..20 {
+    for _ in 0..5 { _ = speech.gaps_in_round(short_names) }
+    if round == 5 { speech.viewer = Receiver.new() }
+    is_read = speech.mention("Blaszczykowski")
+    if round >= 10 { expect is_read }
+  }
+}
+
+test "a viewer catches up during speech while a quarter of the packets are lost" {
+  var speech = Speech(16, each(4..=13), ["Blaszczykowski"]), rng = random.new(each(1, 2, 3))
+  for _ in 0..200 {
+    _ = speech.mention("Blaszczykowski", is_lost: rng.below(4) == 0)
+  }
+
+  expect speech.mention("Blaszczykowski")
+}
+
+// NOTES.md tells users of this limit.
+test "three spare bytes are too few for a piece" {
+  var speech = Speech(16, 3, ["Okafor"])
+  for _ in 0..50 { expect not speech.mention("Okafor") }
+}
