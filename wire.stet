@@ -35,6 +35,8 @@ import ./spelling
 import ./styles { Case, Mark, Style }
 import ./vocabulary { Rank, WordId, common_count }
 
+part proofs/wire
+
 // Numbers never wrap, or an outage of just the wrong length would go unnoticed. Five bytes last for
 // over 300 years of speech.
 pub const number_limit = 1 << 35
@@ -83,6 +85,7 @@ const single_byte_piece = 0x80
 pub const smallest_piece = 4
 
 pub fn header(number: Number) -> List<u8> {
+  claim result == leb128.encoding(number)
   claim result.size == header_size(number)
 
   var out = List<u8>()
@@ -99,6 +102,7 @@ pub table header_size(number: Int) -> Size {
 }
 
 pub fn encode(record: Record) -> List<u8> {
+  claim result == record_bytes(record)
   claim result.size == record_size(record)
 
   match record {
@@ -110,6 +114,7 @@ pub fn encode(record: Record) -> List<u8> {
 }
 
 pub fn encode_refresh(refresh: Refresh) -> List<u8> {
+  claim result == refresh_bytes(refresh)
   claim result.size == refresh_size(refresh)
 
   Refresh { slot, portion, text } = refresh
@@ -164,12 +169,42 @@ fn with_spelling(start: [u8], text: [u8]) -> List<u8> {
 }
 
 pub fn parse(bytes: [u8]) -> Packet fails Damaged {
+  claim every sent: Packet {
+    if is_padded(bytes, packet_bytes(sent)) { succeeds and result == sent }
+  }
+
+  prove every sent: Packet {
+    if is_padded(bytes, packet_bytes(sent)) {
+      leb128.first(bytes) == sent.number
+        and leb128.end(bytes, 0) > 0
+        and is_left(bytes[leb128.end(bytes, 0)..], sent, 0, 0)
+    }
+  } by {
+    after_header(bytes, sent)
+  }
+
   var at = 0
   varint = leb128.read(bytes, edit at) else fail Damaged { offset: 0 }
   if varint >= number_limit { fail Damaged { offset: 0 } }
 
   var packet = Packet { number: Int(varint), records: [], refreshes: [] }
   while at < bytes.size {
+    invariant every sent: Packet {
+      if is_padded(bytes, packet_bytes(sent)) {
+        packet.records.is_prefix_of(sent.records)
+          and packet.refreshes.is_prefix_of(sent.refreshes)
+          and is_left(bytes[at..], sent, packet.records.size, packet.refreshes.size)
+      }
+    }
+
+    prove every sent: Packet {
+      if is_padded(bytes, packet_bytes(sent)) {
+        comes_next(bytes[at..], sent, packet.records.size, packet.refreshes.size)
+      }
+    } by {
+      next_item(bytes[at..], sent, packet.records.size, packet.refreshes.size)
+    }
+
     if bytes[at] == padding {
       at += 1
     } else if read_refresh(bytes[at..]) is some((refresh, rest)) {
@@ -189,6 +224,14 @@ pub fn parse(bytes: [u8]) -> Packet fails Damaged {
 // Each reader returns what's at the start of its input, and the bytes after that.
 
 fn read_refresh(input: [u8]) -> (Refresh, [u8])? {
+  claim every sent: Refresh {
+    if input.starts_with(refresh_bytes(sent)) {
+      result is some(found) and found.0 == sent and found.1 == input[refresh_bytes(sent).size..]
+    }
+  }
+
+  claim if result is not none { input.size > 0 and is_refresh_code(input[0]) }
+
   code = Int(try input.first())
   if code == piece_code { return read_piece(input) }
   slot = try Slot.of(code - first_refresh)
@@ -217,6 +260,12 @@ fn portion_of(kind: Int, lease_or_offset: u8) -> Portion? {
 }
 
 fn read_record(input: [u8]) -> (Record, [u8])? {
+  claim every sent: Record {
+    if input.starts_with(record_bytes(sent)) {
+      result is some(found) and found.0 == sent and found.1 == input[record_bytes(sent).size..]
+    }
+  }
+
   code = try input.first()
   if code == take_back_code { return (:take_back, input[1..]) }
   if code == beginning_code or code == middle_code {
@@ -239,6 +288,12 @@ fn read_style(input: [u8]) -> (Style, [u8]) {
 }
 
 fn read_stem(input: [u8]) -> (Stem, [u8])? {
+  claim every sent: Stem {
+    if input.starts_with(stem_bytes(sent)) {
+      result is some(found) and found.0 == sent and found.1 == input[stem_bytes(sent).size..]
+    }
+  }
+
   code = Int(try input.first())
   if code >= first_common { return (:listed(code - first_common), input[1..]) }
   if code >= first_predicted { return (:predicted(code - first_predicted), input[1..]) }
@@ -257,6 +312,76 @@ fn read_stem(input: [u8]) -> (Stem, [u8])? {
   if code != spelled_code and code != ending_code { return none }
   (text, rest) = try spelling.read(input[1..])
   (if code == spelled_code { :spelled(text) } else { :ending(text) }, rest)
+}
+
+// The format, as the claims above use it.
+
+pub spec fn packet_bytes(packet: Packet) -> List<u8> {
+  leb128.encoding(packet.number)
+    + packet.records.flat_map(record_bytes)
+    + packet.refreshes.flat_map(refresh_bytes)
+}
+
+// Whether the bytes are the contents, followed by any number of zeros.
+pub spec fn is_padded(bytes: [u8], contents: [u8]) -> Bool {
+  bytes.starts_with(contents) and every i in contents.size..bytes.size { bytes[i] == 0 }
+}
+
+pub spec fn record_bytes(record: Record) -> List<u8> {
+  opaque
+
+  claim result.size > 0 and result[0] != padding and not is_refresh_code(result[0])
+
+  match record {
+    :take_back => [take_back_code]
+    :word(style, stem) => style_bytes(style) + stem_bytes(stem)
+    :beginning(text) => [u8(beginning_code)] + spelling.encoding(text)
+    :middle(text) => [u8(middle_code)] + spelling.encoding(text)
+  }
+}
+
+spec fn style_bytes(style: Style) -> List<u8> {
+  if style == Style {} { [] } else { [u8(first_style + 8 * Int(style.case) + Int(style.mark))] }
+}
+
+spec fn stem_bytes(stem: Stem) -> List<u8> {
+  opaque
+
+  claim result.size > 0 and is_stem_code(result[0])
+
+  match stem {
+    :listed(id) if id < common_count => [u8(first_common + id)]
+    :listed(id) => [u8(first_listed + (id - common_count) / 256), u8((id - common_count) % 256)]
+    :predicted(rank) => [u8(first_predicted + rank)]
+    :name(slot) => [u8(first_name + slot)]
+    :new_name(slot, text) => [u8(new_name_code), u8(slot)] + spelling.encoding(text)
+    :spelled(text) => [u8(spelled_code)] + spelling.encoding(text)
+    :ending(text) => [u8(ending_code)] + spelling.encoding(text)
+  }
+}
+
+pub spec fn refresh_bytes(refresh: Refresh) -> List<u8> {
+  opaque
+
+  claim result.size > 0 and is_refresh_code(result[0])
+
+  Refresh { slot, portion, text } = refresh
+  match portion {
+    :whole(lease) => [u8(first_refresh + slot), u8(lease)] + spelling.encoding(text)
+    :beginning(lease) => piece_bytes(beginning_piece + slot, u8(lease), text)
+    :middle(offset) => piece_bytes(middle_piece + slot, u8(offset), text)
+    :ending(offset) => piece_bytes(ending_piece + slot, u8(offset), text)
+  }
+}
+
+spec fn piece_bytes(key: Int, lease_or_offset: u8, text: [u8]) -> List<u8> {
+  require 0 <= key < single_byte_piece
+
+  if text.size == 1 {
+    return [piece_code, u8(single_byte_piece + key), lease_or_offset, text[0]]
+  }
+
+  [u8(piece_code), u8(key), lease_or_offset] + spelling.encoding(text)
 }
 
 pub spec fn record_size(record: Record) -> Int {

@@ -17,20 +17,20 @@ test "the format, worked by hand" {
   expect encode(:word(Style { case: :capitalized, mark: :period }, :listed(0))) == [0x1a, 0xa8]
 }
 
-fn piece_bytes(portion: Portion, text: [u8]) -> List<u8> {
+fn encoded_piece(portion: Portion, text: [u8]) -> List<u8> {
   encode_refresh(Refresh { slot: 5, portion, text })
 }
 
 test "a name's pieces, worked by hand" {
-  expect piece_bytes(:beginning(9), "hi") == [0x07, 0x05, 0x09, 0xc0, 0x2f]
-  expect piece_bytes(:middle(2), "hi") == [0x07, 0x25, 0x02, 0xc0, 0x2f]
-  expect piece_bytes(:ending(4), "hi") == [0x07, 0x45, 0x04, 0xc0, 0x2f]
-  expect piece_bytes(:beginning(9), "H") == [0x07, 0x85, 0x09, 'H']
-  expect piece_bytes(:ending(254), [0]) == [0x07, 0xc5, 0xfe, 0x00]
+  expect encoded_piece(:beginning(9), "hi") == [0x07, 0x05, 0x09, 0xc0, 0x2f]
+  expect encoded_piece(:middle(2), "hi") == [0x07, 0x25, 0x02, 0xc0, 0x2f]
+  expect encoded_piece(:ending(4), "hi") == [0x07, 0x45, 0x04, 0xc0, 0x2f]
+  expect encoded_piece(:beginning(9), "H") == [0x07, 0x85, 0x09, 'H']
+  expect encoded_piece(:ending(254), [0]) == [0x07, 0xc5, 0xfe, 0x00]
 }
 
 test "a piece that's cut short, or of no known kind, is refused" {
-  whole = piece_bytes(:middle(2), each("H", "hi"))
+  whole = encoded_piece(:middle(2), each("H", "hi"))
   for size in 1..whole.size {
     expect parse(header(0) + whole[..size]) fails Damaged { offset: 1 }
   }
