@@ -1,5 +1,6 @@
 // Turns packets back into the captioner's updates.
 import ./decoder { Decoder, Event }
+import ./replay
 import ./wire { Damaged }
 
 pub type Receiver { decoder: Decoder }
@@ -13,6 +14,11 @@ pub fn Receiver.receive(edit self, bytes: [u8]) -> List<Event> fails Damaged {
   claim terminates
   claim if fails { identical(self, old self) }
 
+  // It gives its decoder the header, each record and each refresh, and returns each event.
+  claim if wire.parse(bytes) returns packet {
+    succeeds and replay.gives(replay.packet(old @decoder, packet), @decoder, result)
+  }
+
   packet = wire.parse(bytes)
   var events = List<Event>()
   if packet.number != @decoder.number {
@@ -20,10 +26,23 @@ pub fn Receiver.receive(edit self, bytes: [u8]) -> List<Event> fails Damaged {
     events.push(:lost)
   }
 
-  for record in packet.records {
+  spec start = @decoder
+  spec notice = events
+  for at, record in packet.records {
+    invariant replay.records(start, packet.records[..at]) is some(live)
+      and identical(live.decoder, @decoder)
+      and events == notice + live.events
+
     if @decoder.apply(record) is some(event) { events.push(event) }
   }
 
-  for refresh in packet.refreshes { @decoder.refresh(refresh) }
+  spec after_records = @decoder
+  for at, refresh in packet.refreshes {
+    invariant replay.refreshes(after_records, packet.refreshes[..at]) is some(end)
+      and identical(end, @decoder)
+
+    @decoder.refresh(refresh)
+  }
+
   events
 }
