@@ -1,7 +1,7 @@
 // Puts the captioner's updates into packets.
 import ./encoder { Encoder, PacketSize }
 import ./rotation { Rotation }
-import ./wire
+import ./wire { Record }
 
 pub type Sender {
   encoder: Encoder,
@@ -14,6 +14,12 @@ pub type Sender {
   // No record can be stuck in the queue for being too large.
   claim @waiting.size <= @encoder.decoder.number
   claim can_be_sent(@waiting.items(), @encoder.decoder.number - @waiting.size, @encoder.packet_size)
+  // The queue has the bytes of just the latest records.
+  claim @encoder.records.size == @encoder.decoder.number
+  claim encodes(@waiting.items(), @encoder.records, @encoder.records.size - @waiting.size)
+  claim @word_count
+    == @encoder.events.count(event => event is :word(_))
+      - @encoder.events.count(event => event is :take_back)
 
 pub data NothingToTakeBack {}
 
@@ -43,6 +49,11 @@ pub fn Sender.say(edit self, word: Str) {
       old @encoder.decoder.number - old @waiting.size,
       @encoder.packet_size,
     )
+    invariant encodes(
+      @waiting.items(),
+      @encoder.records,
+      old @encoder.records.size - old @waiting.size,
+    )
 
     @waiting.push_back(wire.encode(record))
   }
@@ -52,6 +63,16 @@ pub fn Sender.say(edit self, word: Str) {
 
 // Takes back the last word that hasn't been taken back yet.
 pub fn Sender.take_back(edit self) fails NothingToTakeBack {
+  claim fails == (old @word_count == 0)
+  claim if fails { identical(self, old self) }
+
+  // The correction is queued before this returns, behind what was there.
+  claim if succeeds {
+    @encoder.events == old @encoder.events + [:take_back]
+      and @encoder.records == old @encoder.records + [:take_back]
+      and @waiting.items() == old @waiting.items() + [wire.encode(:take_back)]
+  }
+
   if @word_count == 0 { fail NothingToTakeBack {} }
   @waiting.push_back(wire.encode(@encoder.take_back()))
   @word_count -= 1
@@ -114,4 +135,11 @@ spec fn joined(records: [List<u8>]) -> [u8] { records.flat_map(record => record)
 // Whether each record fits in a packet of its own, if the first has this number.
 spec fn can_be_sent(records: [List<u8>], first: Int, packet_size: Int) -> Bool {
   every i, record in records { wire.header_size(first + i) + record.size <= packet_size }
+}
+
+// Whether the queue has the bytes of the stream's records, if its first has this number.
+spec fn encodes(queue: [List<u8>], stream: [Record], first: Int) -> Bool {
+  every i, bytes in queue {
+    stream.get(first + i) is some(record) and bytes == wire.record_bytes(record)
+  }
 }
