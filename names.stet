@@ -117,3 +117,19 @@ spec fn Entry.agrees_with(self, actual: Entry) -> Bool {
   @expires <= actual.expires
     and if @is_partial { @text.is_prefix_of(actual.text) } else { @text == actual.text }
 }
+
+// Whether the refresh is of a name that this table holds, and all that it says of it is true.
+pub spec fn Names.confirms(self, refresh: Refresh, number: Int) -> Bool {
+  name = @entries[refresh.slot].text
+  periods_left = @entries[refresh.slot].expires - number / period_size
+  periods_left > 0 and match refresh.portion {
+    :whole(lease) => lease == periods_left and refresh.text == name
+    :beginning(lease) => lease == periods_left and refresh.text.is_prefix_of(name)
+    :middle(offset) => offset <= name.size and refresh.text.is_prefix_of(name[offset..])
+    :ending(offset) => offset <= name.size and refresh.text == name[offset..]
+  }
+}
+
+pub spec fn Names.has_any(self, number: Int) -> Bool {
+  any slot in 0..slot_count { number / period_size < @entries[slot].expires }
+}

@@ -13,6 +13,8 @@ pub type Rotation {
   credits: [Int; slot_count],
   // The name that's being sent in pieces, and how many of its bytes have gone.
   unfinished: (Slot, Offset)? = none,
+  // The refreshes that `fill` last returned.
+  pub readonly latest: ProofOnly<List<Refresh>> = proof_only([]),
 }
 
 pub fn Rotation.new() -> Rotation { Rotation { credits: [0; slot_count] } }
@@ -20,24 +22,44 @@ pub fn Rotation.new() -> Rotation { Rotation { credits: [0; slot_count] } }
 // Returns refreshes that take at most `room` bytes in all. `number` is that of the next record.
 pub fn Rotation.fill(edit self, known: Names, number: Size, room: Size) -> List<u8> {
   claim result.size <= room
+  claim result == @latest.flat_map(wire.refresh_bytes)
+  claim every refresh in @latest { known.confirms(refresh, number) }
+
+  // No name is too long to be repeated in the room that there is.
+  claim if room >= wire.smallest_piece and known.has_any(number) { @latest.size > 0 }
 
   var out = List<u8>()
-  for slot in @line_up(known, number) {
+  spec var chosen = List<Refresh>()
+  due = @line_up(known, number)
+  for at, slot in due {
+    invariant out.size <= room and out == chosen.flat_map(wire.refresh_bytes)
+    invariant every each in chosen { known.confirms(each, number) }
+    invariant if at > 0 and room >= wire.smallest_piece { chosen.size > 0 }
+
     text = known.entries[slot].text
     lease = known.lease(slot, number)
-    if wire.name_fits(text, room - out.size) {
-      out.extend(wire.encode_refresh(Refresh { slot, portion: :whole(lease), text }))
+    refresh = if wire.name_fits(text, room - out.size) {
       @end_turn(slot)
+      Refresh { slot, portion: :whole(lease), text }
     } else if out.is_empty() and room >= wire.smallest_piece {
-      out.extend(wire.encode_refresh(@next_piece(slot, text, lease, room)))
+      @next_piece(slot, text, lease, room)
+    } else {
+      continue
     }
+
+    out.extend(wire.encode_refresh(refresh))
+    spec chosen = chosen + [refresh]
   }
 
+  @latest = proof_only(chosen)
   out
 }
 
 // Gives each name its credit for one packet, and returns their slots in the order of their turns.
 fn Rotation.line_up(edit self, known: Names, number: Size) -> List<Slot> {
+  claim every slot in result { number / names.period_size < known.entries[slot].expires }
+  claim if known.has_any(number) { result.size > 0 }
+
   var due = List<Slot>()
   for slot in 0..slot_count {
     lease = known.lease(slot, number)

@@ -1,5 +1,6 @@
 // Puts the captioner's updates into packets.
 import ./encoder { Encoder, PacketSize }
+import ./names { Refresh }
 import ./rotation { Rotation }
 import ./wire { Record }
 
@@ -10,6 +11,8 @@ pub type Sender {
   rotation: Rotation = Rotation(),
   // How many words have been said and not taken back.
   word_count: Size = 0,
+  // The refreshes that were in the latest packet.
+  repeated: ProofOnly<List<Refresh>> = proof_only([]),
 }
   // No record can be stuck in the queue for being too large.
   claim @waiting.size <= @encoder.decoder.number
@@ -108,6 +111,22 @@ pub fn Sender.next_packet(edit self) -> List<u8> {
       and result.size + @waiting[0].size > @encoder.packet_size
   }
 
+  // All that follows the live text is true refreshes of the table.
+  claim result
+    == header
+      + joined(queued[..queued.size - @waiting.size])
+      + @repeated.flat_map(wire.refresh_bytes)
+  claim every refresh in @repeated {
+    @encoder.decoder.names.confirms(refresh, @encoder.decoder.number)
+  }
+
+  claim if @waiting.size > 0 { @repeated.is_empty() }
+
+  // If there's a name to repeat, four spare bytes are never wasted.
+  claim if @waiting.size == 0 and @encoder.decoder.names.has_any(@encoder.decoder.number) {
+    @repeated.size > 0 or @encoder.packet_size - result.size < 4
+  }
+
   // Refreshes have no effect on how later words are coded.
   claim identical(@encoder, old @encoder)
 
@@ -122,9 +141,11 @@ pub fn Sender.next_packet(edit self) -> List<u8> {
   }
 
   // The encoder's table is the one after the last record, so it can only be sent once they all are.
+  @repeated = proof_only([])
   if @waiting.is_empty() {
     spare = @encoder.packet_size - packet.size
     packet.extend(@rotation.fill(@encoder.decoder.names, @encoder.number(), spare))
+    @repeated = proof_only(@rotation.latest)
   }
 
   packet
