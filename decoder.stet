@@ -1,6 +1,7 @@
 // Turns records into words. This is all that a receiver knows about the stream. The sender keeps a
 // Decoder too, which has missed nothing, and codes each word for it.
 import ./names { Names, Refresh }
+import ./styles { Style }
 import ./vocabulary { Rank, WordId }
 import ./wire { Number, Record, Stem }
 
@@ -37,6 +38,14 @@ pub fn Decoder.skip_to(edit self, number: Number) {
 pub fn Decoder.refresh(edit self, refresh: Refresh) { @names.refresh(refresh, @number) }
 
 pub fn Decoder.apply(edit self, record: Record) -> Event? {
+  claim if record is :word(style, stem) {
+    if (old self).text_of(stem) is some(text) {
+      result == shown(style, text)
+    } else {
+      result is some(:gap)
+    }
+  }
+
   var event: Event? = none, previous: Previous = :other, pieces: List<u8>? = none
   match record {
     :take_back => event = :take_back
@@ -46,7 +55,7 @@ pub fn Decoder.apply(edit self, record: Record) -> Event? {
       if edit pieces is some(start) { start.extend(text) }
     }
     :word(style, stem) => {
-      event = shown(@text_of(stem).map(text => style.apply(text)))
+      event = if @text_of(stem) is some(text) { shown(style, text) } else { :gap }
       previous = @previous_after(stem)
       if stem is :name(slot) { @names.mention(slot, @number) }
       if stem is :new_name(slot, text) { @names.define(slot, text, names.mention_lease, @number) }
@@ -95,9 +104,10 @@ pub fn Decoder.rank_of(self, word: WordId) -> Rank? {
 }
 
 // Only a damaged packet can spell something that isn't UTF-8, and then the word is unknown.
-fn shown(take word: List<u8>?) -> Event {
-  bytes = word else return :gap
-  :word(bytes.into_text() else return :gap)
+fn shown(style: Style, stem: [u8]) -> Event {
+  claim result is :word(_) | :gap
+
+  :word(style.apply(stem).into_text() else return :gap)
 }
 
 // Whether all that a viewer's decoder believes is true of the sender's. The viewer's may be behind.
