@@ -1,6 +1,7 @@
 // Chooses the records for each word.
 import ./decoder { Decoder, Event }
 import ./names
+import ./replay
 import ./spelling
 import ./styles { Style }
 import ./vocabulary { WordId }
@@ -21,6 +22,8 @@ pub type Encoder {
   pub readonly records: ProofOnly<List<Record>> = proof_only([]),
   pub readonly events: ProofOnly<List<Event>> = proof_only([]),
 }
+  claim replay.gives(replay.records(Decoder(), @records), @decoder, @events)
+  claim replay.honors_leases(Decoder(), @records)
 
 pub fn Encoder.new(packet_size: PacketSize) -> Encoder {
   Encoder { packet_size, decoder: Decoder() }

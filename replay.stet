@@ -18,6 +18,8 @@ pub spec fn packet(start: Decoder, heard: Packet) -> Reading? {
 }
 
 pub spec fn records(start: Decoder, heard: [Record]) -> Reading? {
+  claim if result is some(end) { end.decoder.number == start.number + heard.size }
+
   last = heard.last() else return Reading { decoder: start, events: [] }
   before = try records(start, heard[..heard.size - 1])
   (next, event) = try record(before.decoder, last)
@@ -122,5 +124,25 @@ pub proof fn hear_packet(viewer: Decoder, truth: Decoder, heard: Packet) {
   hear_records(start, truth, heard.records)
   if records(truth, heard.records) is some(meant) and records(start, heard.records) is some(live) {
     hear_refreshes(live.decoder, meant.decoder, heard.refreshes)
+  }
+}
+
+// A stream can be replayed in two parts.
+pub proof fn split(truth: Decoder, first: [Record], second: [Record]) {
+  require honors_leases(truth, first + second), records(truth, first + second) is not none
+  claim honors_leases(truth, first)
+  claim records(truth, first + second) is some(whole)
+    and records(truth, first) is some(before)
+    and records(before.decoder, second) is some(after)
+    and honors_leases(before.decoder, second)
+    and identical(whole.decoder, after.decoder)
+    and whole.events == before.events + after.events
+
+  if second.size > 0 {
+    earlier = second[..second.size - 1]
+    prove (first + second)[..first.size + second.size - 1] == first + earlier
+    split(truth, first, earlier)
+  } else {
+    prove first + second == first
   }
 }

@@ -21,7 +21,7 @@ pub fn Rotation.new() -> Rotation { Rotation { credits: [0; slot_count] } }
 
 // Returns refreshes that take at most `room` bytes in all. `number` is that of the next record.
 pub fn Rotation.fill(edit self, known: Names, number: Size, room: Size) -> List<u8> {
-  claim result.size <= room
+  claim result.size <= room and @latest.size <= slot_count
   claim result == @latest.flat_map(wire.refresh_bytes)
   claim every refresh in @latest { known.confirms(refresh, number) }
 
@@ -34,6 +34,7 @@ pub fn Rotation.fill(edit self, known: Names, number: Size, room: Size) -> List<
   for at, slot in due {
     invariant out.size <= room and out == chosen.flat_map(wire.refresh_bytes)
     invariant every each in chosen { known.confirms(each, number) }
+    invariant chosen.size <= at
     invariant if at > 0 and room >= wire.smallest_piece { chosen.size > 0 }
 
     text = known.entries[slot].text
@@ -58,6 +59,7 @@ pub fn Rotation.fill(edit self, known: Names, number: Size, room: Size) -> List<
 // Gives each name its credit for one packet, and returns their slots in the order of their turns.
 fn Rotation.line_up(edit self, known: Names, number: Size) -> List<Slot> {
   claim every slot in result { number / names.period_size < known.entries[slot].expires }
+  claim result.size <= slot_count
   claim if known.has_any(number) { result.size > 0 }
 
   var due = List<Slot>()

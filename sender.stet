@@ -1,8 +1,10 @@
 // Puts the captioner's updates into packets.
+import ./decoder { Decoder, Event }
 import ./encoder { Encoder, PacketSize }
-import ./names { Refresh }
+import ./names
+import ./replay { Reading }
 import ./rotation { Rotation }
-import ./wire { Record }
+import ./wire { Packet, Record }
 
 pub type Sender {
   encoder: Encoder,
@@ -11,8 +13,9 @@ pub type Sender {
   rotation: Rotation = Rotation(),
   // How many words have been said and not taken back.
   word_count: Size = 0,
-  // The refreshes that were in the latest packet.
-  repeated: ProofOnly<List<Refresh>> = proof_only([]),
+  // What was in the latest packet.
+  internal readonly latest: ProofOnly<Packet> =
+    proof_only(Packet { number: 0, records: [], refreshes: [] }),
 }
   // No record can be stuck in the queue for being too large.
   claim @waiting.size <= @encoder.decoder.number
@@ -97,8 +100,19 @@ pub fn Sender.backlog(self) -> Int {
 pub fn Sender.next_packet(edit self) -> List<u8> {
   spec queued = old @waiting.items()
   spec header = wire.header(old @encoder.decoder.number - queued.size)
+  spec first = (old self).sent_count()
 
   claim result.size <= @encoder.packet_size
+
+  // The packet takes a receiver that has missed nothing from the last one's end to its own.
+  claim result == wire.packet_bytes(@latest)
+  claim (old self).aired() is some(before)
+    and replay.can_follow(before.decoder, @latest)
+    and replay.records(before.decoder, @latest.records) is some(live)
+    and replay.gives(@aired(), live.decoder, before.events + live.events)
+  claim @aired() is some(after)
+    and after.events.is_prefix_of(@updates())
+    and (@has_live_text() or after.events == @updates())
 
   // The packet begins with the oldest live text, and the rest stays in the queue.
   claim @waiting.size <= queued.size and @waiting.items() == queued[queued.size - @waiting.size..]
@@ -115,16 +129,16 @@ pub fn Sender.next_packet(edit self) -> List<u8> {
   claim result
     == header
       + joined(queued[..queued.size - @waiting.size])
-      + @repeated.flat_map(wire.refresh_bytes)
-  claim every refresh in @repeated {
+      + @latest.refreshes.flat_map(wire.refresh_bytes)
+  claim every refresh in @latest.refreshes {
     @encoder.decoder.names.confirms(refresh, @encoder.decoder.number)
   }
 
-  claim if @waiting.size > 0 { @repeated.is_empty() }
+  claim if @waiting.size > 0 { @latest.refreshes.is_empty() }
 
   // If there's a name to repeat, four spare bytes are never wasted.
   claim if @waiting.size == 0 and @encoder.decoder.names.has_any(@encoder.decoder.number) {
-    @repeated.size > 0 or @encoder.packet_size - result.size < 4
+    @latest.refreshes.size > 0 or @encoder.packet_size - result.size < 4
   }
 
   // Refreshes have no effect on how later words are coded.
@@ -141,14 +155,52 @@ pub fn Sender.next_packet(edit self) -> List<u8> {
   }
 
   // The encoder's table is the one after the last record, so it can only be sent once they all are.
-  @repeated = proof_only([])
+  spec var refreshes = List<names.Refresh>()
   if @waiting.is_empty() {
     spare = @encoder.packet_size - packet.size
     packet.extend(@rotation.fill(@encoder.decoder.names, @encoder.number(), spare))
-    @repeated = proof_only(@rotation.latest)
+    spec refreshes = @rotation.latest
+  }
+
+  spec sent = @encoder.records[first..@sent_count()]
+  @latest = proof_only(Packet { number: first, records: sent, refreshes })
+  proof {
+    flat_map_same(queued[..queued.size - @waiting.size], record => record, sent, wire.record_bytes)
+    splits_at(@encoder, first, @sent_count())
   }
 
   packet
+}
+
+// Every word and correction so far.
+internal spec fn Sender.updates(self) -> [Event] { @encoder.events }
+
+// What the packets so far have told a receiver that had them all.
+internal spec fn Sender.aired(self) -> Reading? {
+  replay.records(Decoder(), @encoder.records[..@sent_count()])
+}
+
+spec fn Sender.sent_count(self) -> Int { @encoder.records.size - @waiting.size }
+
+proof fn splits_at(stream: Encoder, start: Int, end: Int) {
+  require 0 <= start <= end <= stream.records.size
+  claim replay.records(Decoder(), stream.records[..start]) is some(before)
+    and before.decoder.number == start
+    and replay.honors_leases(before.decoder, stream.records[start..end])
+    and replay.records(before.decoder, stream.records[start..end]) is some(live)
+    and replay.gives(
+      replay.records(Decoder(), stream.records[..end]),
+      live.decoder,
+      before.events + live.events,
+    )
+    and (before.events + live.events).is_prefix_of(stream.events)
+    and (end < stream.records.size
+      or (identical(live.decoder, stream.decoder) and before.events + live.events == stream.events))
+
+  all = stream.records
+  prove all[..end] + all[end..] == all and all[..start] + all[start..end] == all[..end]
+  replay.split(Decoder(), all[..end], all[end..])
+  replay.split(Decoder(), all[..start], all[start..end])
 }
 
 spec fn joined(records: [List<u8>]) -> [u8] { records.flat_map(record => record) }
