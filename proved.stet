@@ -1,47 +1,91 @@
-// Laws about a viewer who may miss any part of the stream. This file is only here for its proofs.
+// The rules, proved of the calls that a user makes. This file is only here for its proofs.
 //
-// `truth` is the sender's decoder, and `Encoder.emit` shows that its records honor their leases. A
-// new viewer agrees with it, and still does after each thing that can happen: a record that's
-// missed, a header, a record that arrives, or a refresh. While they agree, the viewer is shown what
-// the sender meant, or a gap.
-import ./decoder { Decoder }
+// A Broadcast joins a real Sender to two real Receivers, and has a method for each thing that can
+// happen on air. Its claims hold after any series of those.
+import ./decoder { Decoder, Event }
+import ./encoder { PacketSize }
 import ./names { Refresh, Slot }
-import ./wire { Number, Record }
+import ./receiver { Receiver }
+import ./replay
+import ./sender { Sender }
+import ./wire
 
-pub fn start() -> (Decoder, Decoder) {
-  claim result.0.agrees_with(result.1)
+pub type Broadcast {
+  sender: Sender,
+  // Every word and correction that the captioner has made.
+  updates: List<Event> = [],
+  // This receiver gets every packet, and has returned these events.
+  steady: Receiver = Receiver(),
+  received: List<Event> = [],
+  // This one may join late, and lose any packets.
+  patchy: Receiver = Receiver(),
+  has_missed_updates: Bool = false,
+}
+  // An unbroken stream gives each update exactly, and lacks only those that are still waiting.
+  claim @received.is_prefix_of(@updates)
+  claim @sender.has_live_text() or @received == @updates
+  // The rest are what the proofs carry from one call to the next.
+  claim @sender.updates() == @updates
+  claim replay.gives(@sender.aired(), @steady.decoder, @received)
+  claim @steady.decoder.agrees_with(@steady.decoder)
+  claim @patchy.decoder.agrees_with(@steady.decoder)
+  claim if @has_missed_updates { @patchy.decoder.number < @steady.decoder.number }
 
-  (Decoder.new(), Decoder.new())
+pub fn Broadcast.new(packet_size: PacketSize) -> Broadcast {
+  Broadcast { sender: Sender(packet_size) }
 }
 
-// A viewer who joins late is one who has missed every record so far.
-pub fn miss_record(viewer: Decoder, edit truth: Decoder, record: Record) {
-  proved require viewer.agrees_with(truth), truth.honors_leases(record)
-  claim viewer.agrees_with(truth)
-
-  _ = truth.apply(record)
+pub fn Broadcast.say(edit self, word: Str) {
+  @sender.say(word)
+  @updates.push(:word(word))
 }
 
-pub fn hear_header(edit viewer: Decoder, truth: Decoder, number: Number) {
-  proved require viewer.agrees_with(truth), number == truth.number
-  claim viewer.agrees_with(truth) and viewer.number == truth.number
-
-  if viewer.number != number { viewer.skip_to(number) }
+pub fn Broadcast.take_back(edit self) {
+  @sender.take_back() catch _ { return }
+  @updates.push(:take_back)
 }
 
-// Returns whether the viewer was shown the right thing, or else a gap in place of a word.
-pub fn hear_record(edit viewer: Decoder, edit truth: Decoder, record: Record) -> Bool {
-  proved require viewer.agrees_with(truth), viewer.number == truth.number
-  proved require truth.honors_leases(record)
-  claim result
-  claim viewer.agrees_with(truth) and viewer.number == truth.number
-
-  meant = truth.apply(record)
-  shown = viewer.apply(record)
-  shown == meant or (shown is some(:gap) and meant is some(:word(_)))
+pub fn Broadcast.join_late(edit self) {
+  @patchy = Receiver()
+  @has_missed_updates = not @received.is_empty()
 }
 
-// A refresh also gives the viewer the name, for as long as the sender has it.
+// Sends a packet, padded with that many zeros, and returns the patchy receiver's events.
+pub fn Broadcast.send(edit self, padding: Size, is_lost: Bool) -> List<Event> fails wire.Damaged {
+  // Neither receiver refuses a packet.
+  claim never fails
+
+  // The patchy one gets each update that's in the packet, or a gap in place of a word. If it has
+  // missed any, it's told so first.
+  claim if succeeds and not is_lost {
+    is_told = result.first() is some(:lost)
+    shown = if is_told { result[1..] } else { result }
+    (old @received).is_prefix_of(@received)
+      and replay.is_same_or_gaps(shown, @received[old @received.size..])
+      and (is_told or not old @has_missed_updates)
+  }
+
+  spec truth = @steady.decoder
+  packet = @sender.next_packet() + List.filled(padding, u8(0))
+  proof {
+    prove wire.is_padded(packet, wire.packet_bytes(@sender.latest))
+    replay.hear_packet(truth, truth, @sender.latest)
+    replay.hear_packet(@patchy.decoder, truth, @sender.latest)
+    replay.miss_records(@patchy.decoder, truth, @sender.latest.records)
+  }
+
+  events = @steady.receive(packet)
+  @received.extend(events)
+  if is_lost {
+    @has_missed_updates = @has_missed_updates or not events.is_empty()
+    return []
+  }
+
+  @has_missed_updates = false
+  @patchy.receive(packet)
+}
+
+// A whole refresh gives the viewer the name, for as long as the sender has it.
 pub fn hear_refresh(edit viewer: Decoder, truth: Decoder, slot: Slot) {
   proved require viewer.agrees_with(truth), viewer.number == truth.number
   claim viewer.agrees_with(truth) and viewer.number == truth.number

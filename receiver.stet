@@ -3,7 +3,7 @@ import ./decoder { Decoder, Event }
 import ./replay
 import ./wire { Damaged }
 
-pub type Receiver { decoder: Decoder }
+pub type Receiver { internal readonly decoder: Decoder }
 
 // A receiver can start at any packet of a stream.
 pub fn Receiver.new() -> Receiver { Receiver { decoder: Decoder() } }

@@ -19,6 +19,9 @@ pub spec fn packet(start: Decoder, heard: Packet) -> Reading? {
 
 pub spec fn records(start: Decoder, heard: [Record]) -> Reading? {
   claim if result is some(end) { end.decoder.number == start.number + heard.size }
+  claim if result is some(end) {
+    every event in end.events { event is not :lost }
+  }
 
   last = heard.last() else return Reading { decoder: start, events: [] }
   before = try records(start, heard[..heard.size - 1])

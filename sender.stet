@@ -40,6 +40,7 @@ pub fn Sender.new(packet_size: PacketSize) -> Sender { Sender { encoder: Encoder
 pub fn Sender.say(edit self, word: Str) {
   // The word is queued before this returns, behind what was there.
   claim encoder.adds_word(old @encoder.events, @encoder.events, word)
+  claim identical(@aired(), (old self).aired())
   claim @waiting.size > old @waiting.size and (old @waiting.items()).is_prefix_of(@waiting.items())
   claim @waiting.size - old @waiting.size == @encoder.records.size - old @encoder.records.size
   claim every i in 0..@waiting.size - old @waiting.size {
@@ -71,6 +72,7 @@ pub fn Sender.say(edit self, word: Str) {
 pub fn Sender.take_back(edit self) fails NothingToTakeBack {
   claim fails == (old @word_count == 0)
   claim if fails { identical(self, old self) }
+  claim identical(@aired(), (old self).aired())
 
   // The correction is queued before this returns, behind what was there.
   claim if succeeds {
