@@ -98,3 +98,32 @@ pub fn hear_refresh(edit viewer: Decoder, truth: Decoder, slot: Slot) {
     viewer.refresh(Refresh { slot, portion: :whole(truth.names.lease(slot, truth.number)), text })
   }
 }
+
+// Pieces add up to the name. None takes away what's known, and each that joins on adds to it.
+pub fn hear_piece(edit viewer: Decoder, truth: Decoder, piece: Refresh) {
+  spec before = old viewer.names.entries[piece.slot]
+  spec has_start = truth.number / names.period_size < before.expires
+
+  proved require replay.is_in_step(viewer, truth), truth.names.confirms(piece, truth.number)
+  claim if has_start {
+    after = viewer.names.entries[piece.slot]
+    before.text.is_prefix_of(after.text)
+      and before.expires <= after.expires
+      and (before.is_partial or not after.is_partial)
+  }
+
+  claim if piece.portion is :beginning(_) {
+    after = viewer.names.entries[piece.slot]
+    piece.text.is_prefix_of(after.text) and after.expires == truth.names.entries[piece.slot].expires
+  }
+
+  claim if piece.portion is :middle(offset) and has_start and offset <= before.text.size {
+    viewer.names.entries[piece.slot].text.size >= offset + piece.text.size
+  }
+
+  claim if piece.portion is :ending(offset) and has_start and offset <= before.text.size {
+    viewer.names.get(piece.slot, viewer.number) == truth.names.entries[piece.slot].text[..]
+  }
+
+  viewer.refresh(piece)
+}
