@@ -8,15 +8,17 @@ import ./names { Refresh, Slot }
 import ./receiver { Receiver }
 import ./replay
 import ./sender { Sender }
+import ./transcript { Item, Transcript }
 import ./wire
 
 pub type Broadcast {
   sender: Sender,
   // Every word and correction that the captioner has made.
   updates: List<Event> = [],
-  // This receiver gets every packet, and has returned these events.
+  // This receiver gets every packet, and its events so far have made this screen.
   steady: Receiver = Receiver(),
   received: List<Event> = [],
+  screen: Transcript = Transcript(),
   // This one may join late, and lose any packets.
   patchy: Receiver = Receiver(),
   has_missed_updates: Bool = false,
@@ -24,12 +26,23 @@ pub type Broadcast {
   // An unbroken stream gives each update exactly, and lacks only those that are still waiting.
   claim @received.is_prefix_of(@updates)
   claim @sender.has_live_text() or @received == @updates
+  claim @screen.items == words_left(@received)
   // The rest are what the proofs carry from one call to the next.
+  claim every update in @updates { update is :word(_) | :take_back }
   claim @sender.updates() == @updates
   claim replay.gives(@sender.aired(), @steady.decoder, @received)
   claim @steady.decoder.agrees_with(@steady.decoder)
   claim @patchy.decoder.agrees_with(@steady.decoder)
   claim if @has_missed_updates { @patchy.decoder.number < @steady.decoder.number }
+
+// The words that were said and not taken back.
+spec fn words_left(updates: [Event]) -> List<Item> {
+  claim every item in result { item is :word(_) }
+
+  last = updates.last() else return []
+  before = words_left(updates[..updates.size - 1])
+  if last is :word(text) { before + [:word(text)] } else { before[..max(before.size - 1, 0)] }
+}
 
 pub fn Broadcast.new(packet_size: PacketSize) -> Broadcast {
   Broadcast { sender: Sender(packet_size) }
@@ -75,6 +88,13 @@ pub fn Broadcast.send(edit self, padding: Size, is_lost: Bool) -> List<Event> fa
   }
 
   events = @steady.receive(packet)
+  for at, event in events {
+    invariant @screen.items == words_left(@received + events[..at])
+
+    prove event == @updates[@received.size + at]
+    @screen.apply(event)
+  }
+
   @received.extend(events)
   if is_lost {
     @has_missed_updates = @has_missed_updates or not events.is_empty()

@@ -9,6 +9,17 @@ pub type Transcript { pub readonly items: List<Item> }
 pub fn Transcript.new() -> Transcript { Transcript { items: [] } }
 
 pub fn Transcript.apply(edit self, event: Event) {
+  spec before = old @items
+  spec last = before.last()
+
+  claim match event {
+    :word(text) => @items == before + [:word(text)]
+    :gap => @items == before + [:gap]
+    :lost => @items == if last is some(:lost) { before } else { before + [:lost] }
+    :take_back => @items
+      == if last is some(:word(_) | :gap) { before[..before.size - 1] } else { before }
+  }
+
   // A correction that reaches a lost stretch may be meant for a word inside it, so it stops there.
   ends_in_loss = @items.last() is some(:lost)
   match event {
