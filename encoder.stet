@@ -24,6 +24,7 @@ pub type Encoder {
 }
   claim replay.gives(replay.records(Decoder(), @records), @decoder, @events)
   claim replay.honors_leases(Decoder(), @records)
+  claim @decoder.names.can_be_repeated(@decoder.number)
 
 pub fn Encoder.new(packet_size: PacketSize) -> Encoder {
   Encoder { packet_size, decoder: Decoder() }
@@ -114,6 +115,7 @@ fn Encoder.room(self) -> Int { @packet_size - wire.header_size(@number()) }
 
 fn Encoder.emit(edit self, take record: Record) -> Record {
   proved require @decoder.honors_leases(record)
+  proved require if record is :word(_, :new_name(_, name)) { name.size <= names.longest_name }
 
   event = @decoder.apply(record)
   @records = proof_only(@records + [record])

@@ -133,3 +133,11 @@ pub spec fn Names.confirms(self, refresh: Refresh, number: Int) -> Bool {
 pub spec fn Names.has_any(self, number: Int) -> Bool {
   any slot in 0..slot_count { number / period_size < @entries[slot].expires }
 }
+
+// Whether a refresh can give each name's lease, and any offset in it.
+pub spec fn Names.can_be_repeated(self, number: Int) -> Bool {
+  every slot in 0..slot_count {
+    @entries[slot].text.size <= longest_name
+      and @entries[slot].expires <= number / period_size + longest_lease
+  }
+}

@@ -21,6 +21,8 @@ pub fn Rotation.new() -> Rotation { Rotation { credits: [0; slot_count] } }
 
 // Returns refreshes that take at most `room` bytes in all. `number` is that of the next record.
 pub fn Rotation.fill(edit self, known: Names, number: Size, room: Size) -> List<u8> {
+  proved require known.can_be_repeated(number)
+  claim never panics except [Rotation.add_credit]
   claim result.size <= room and @latest.size <= slot_count
   claim result == @latest.flat_map(wire.refresh_bytes)
   claim every refresh in @latest { known.confirms(refresh, number) }
@@ -58,6 +60,8 @@ pub fn Rotation.fill(edit self, known: Names, number: Size, room: Size) -> List<
 
 // Gives each name its credit for one packet, and returns their slots in the order of their turns.
 fn Rotation.line_up(edit self, known: Names, number: Size) -> List<Slot> {
+  proved require known.can_be_repeated(number)
+  claim never panics except [Rotation.add_credit]
   claim every slot in result { number / names.period_size < known.entries[slot].expires }
   claim result.size <= slot_count
   claim if known.has_any(number) { result.size > 0 }
@@ -66,7 +70,7 @@ fn Rotation.line_up(edit self, known: Names, number: Size) -> List<Slot> {
   for slot in 0..slot_count {
     lease = known.lease(slot, number)
     if lease > 0 {
-      @credits[slot] += usefulness(lease)
+      @add_credit(slot, lease)
       due.push(slot)
     } else {
       @end_turn(slot)
@@ -77,6 +81,11 @@ fn Rotation.line_up(edit self, known: Names, number: Size) -> List<Slot> {
   due
 }
 
+// This could only overflow after 2^60 packets without a turn.
+fn Rotation.add_credit(edit self, slot: Slot, lease: names.Lease) {
+  @credits[slot] += usefulness(lease)
+}
+
 fn Rotation.next_piece(
   edit self,
   slot: Slot,
@@ -84,6 +93,9 @@ fn Rotation.next_piece(
   lease: names.Lease,
   room: Size,
 ) -> Refresh {
+  proved require text.size <= names.longest_name, room >= wire.smallest_piece
+  claim never panics
+
   // The slot may have gone to a shorter name since the last piece.
   start = if @sent_size(slot) < text.size { @sent_size(slot) } else { 0 }
   end = start + wire.fitting_piece_size(text[start..], room)

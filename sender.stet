@@ -38,6 +38,8 @@ pub fn Sender.new(packet_size: PacketSize) -> Sender { Sender { encoder: Encoder
 
 // Codes a word, with any capitals and punctuation, for the next packet. Any text can be a word.
 pub fn Sender.say(edit self, word: Str) {
+  claim terminates
+
   // The word is queued before this returns, behind what was there.
   claim encoder.adds_word(old @encoder.events, @encoder.events, word)
   claim identical(@aired(), (old self).aired())
@@ -104,6 +106,8 @@ pub fn Sender.next_packet(edit self) -> List<u8> {
   spec header = wire.header(old @encoder.decoder.number - queued.size)
   spec first = (old self).sent_count()
 
+  claim never panics except [Encoder.number, Rotation.add_credit]
+  claim terminates
   claim result.size <= @encoder.packet_size
 
   // The packet takes a receiver that has missed nothing from the last one's end to its own.

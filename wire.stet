@@ -140,6 +140,7 @@ pub fn name_fits(text: [u8], room: Int) -> Bool { room > 2 and spelling.fits(tex
 // Returns how many bytes from the start of the text a piece of at most `room` bytes can hold.
 pub fn fitting_piece_size(text: [u8], room: Size) -> Size {
   require room >= smallest_piece
+  claim min(text.size, 1) <= result <= text.size
 
   max(spelling.fitting_size(text, room - 3), min(text.size, 1))
 }
