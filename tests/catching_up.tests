@@ -90,6 +90,26 @@ test "a viewer catches up during speech while a quarter of the packets are lost"
   expect speech.mention("Blaszczykowski")
 }
 
+type NameSize = Int where 3 <= it <= 20
+type NameSizes = List<NameSize> where it.size <= 6
+type Spare = Int where 0 <= it <= 13
+type Spares = List<Spare> where it.size <= 4
+
+test "a viewer catches up during uneven speech, if some packets have room" (
+  name_sizes: NameSizes,
+  spares: Spares,
+) {
+  names = List.filled_by(name_sizes.size, n => "Q{n}" + "a".repeat(name_sizes[n] - 2))
+  rhythm = spares + [4]
+  var speech = Speech(16, 4, names)
+  for index in 0..2 * names.sum(name => name.size) * rhythm.size {
+    speech.live_size = 14 - rhythm[index % rhythm.size]
+    _ = speech.mention(names[index % names.size])
+  }
+
+  expect speech.gaps_in_round(names) == 0
+}
+
 // NOTES.md tells users of this limit.
 test "three spare bytes are too few for a piece" {
   var speech = Speech(16, 3, ["Okafor"])
