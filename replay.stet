@@ -1,4 +1,4 @@
-// What a decoder makes of a series of records or refreshes. Only claims use this file.
+// What a decoder makes of a packet, and laws about that. Only claims use this file.
 //
 // A claim can't make a call that edits, so each step runs the real Decoder on a copy. The results
 // are optional because a proof takes a call that doesn't return as none.

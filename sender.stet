@@ -6,6 +6,8 @@ import ./replay { Reading }
 import ./rotation { Rotation }
 import ./wire { Packet, Record }
 
+part proofs/sender
+
 pub type Sender {
   encoder: Encoder,
   // The bytes of each record that isn't in a packet yet, oldest first.
@@ -187,27 +189,6 @@ internal spec fn Sender.aired(self) -> Reading? {
 }
 
 spec fn Sender.sent_count(self) -> Int { @encoder.records.size - @waiting.size }
-
-proof fn splits_at(stream: Encoder, start: Int, end: Int) {
-  require 0 <= start <= end <= stream.records.size
-  claim replay.records(Decoder(), stream.records[..start]) is some(before)
-    and before.decoder.number == start
-    and replay.honors_leases(before.decoder, stream.records[start..end])
-    and replay.records(before.decoder, stream.records[start..end]) is some(live)
-    and replay.gives(
-      replay.records(Decoder(), stream.records[..end]),
-      live.decoder,
-      before.events + live.events,
-    )
-    and (before.events + live.events).is_prefix_of(stream.events)
-    and (end < stream.records.size
-      or (identical(live.decoder, stream.decoder) and before.events + live.events == stream.events))
-
-  all = stream.records
-  prove all[..end] + all[end..] == all and all[..start] + all[start..end] == all[..end]
-  replay.split(Decoder(), all[..end], all[end..])
-  replay.split(Decoder(), all[..start], all[start..end])
-}
 
 spec fn joined(records: [List<u8>]) -> [u8] { records.flat_map(record => record) }
 

@@ -1,0 +1,24 @@
+// Why each packet follows on from the last.
+part of sender
+
+// Any stretch of an encoder's records can be replayed from where those before it ended.
+proof fn splits_at(stream: Encoder, start: Int, end: Int) {
+  require 0 <= start <= end <= stream.records.size
+  claim replay.records(Decoder(), stream.records[..start]) is some(before)
+    and before.decoder.number == start
+    and replay.honors_leases(before.decoder, stream.records[start..end])
+    and replay.records(before.decoder, stream.records[start..end]) is some(live)
+    and replay.gives(
+      replay.records(Decoder(), stream.records[..end]),
+      live.decoder,
+      before.events + live.events,
+    )
+    and (before.events + live.events).is_prefix_of(stream.events)
+    and (end < stream.records.size
+      or (identical(live.decoder, stream.decoder) and before.events + live.events == stream.events))
+
+  all = stream.records
+  prove all[..end] + all[end..] == all and all[..start] + all[start..end] == all[..end]
+  replay.split(Decoder(), all[..end], all[end..])
+  replay.split(Decoder(), all[..start], all[start..end])
+}
