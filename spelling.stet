@@ -35,6 +35,7 @@ pub fn write(edit out: List<u8>, text: [u8]) {
 
 // Returns the text at the start of the input and the bytes after it, or none if it has no end.
 pub fn read(input: [u8]) -> (List<u8>, [u8])? {
+  claim if result is some(found) { found.1.size < input.size }
   claim every written: List<u8> {
     if input.starts_with(encoding(written)) {
       result is some(found) and found.0 == written and found.1 == input[spelled_size(written)..]

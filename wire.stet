@@ -225,6 +225,7 @@ pub fn parse(bytes: [u8]) -> Packet fails Damaged {
 // Each reader returns what's at the start of its input, and the bytes after that.
 
 fn read_refresh(input: [u8]) -> (Refresh, [u8])? {
+  claim if result is some(found) { found.1.size < input.size }
   claim every sent: Refresh {
     if input.starts_with(refresh_bytes(sent)) {
       result is some(found) and found.0 == sent and found.1 == input[refresh_bytes(sent).size..]
@@ -261,6 +262,7 @@ fn portion_of(kind: Int, lease_or_offset: u8) -> Portion? {
 }
 
 fn read_record(input: [u8]) -> (Record, [u8])? {
+  claim if result is some(found) { found.1.size < input.size }
   claim every sent: Record {
     if input.starts_with(record_bytes(sent)) {
       result is some(found) and found.0 == sent and found.1 == input[record_bytes(sent).size..]
@@ -289,6 +291,7 @@ fn read_style(input: [u8]) -> (Style, [u8]) {
 }
 
 fn read_stem(input: [u8]) -> (Stem, [u8])? {
+  claim if result is some(found) { found.1.size < input.size }
   claim every sent: Stem {
     if input.starts_with(stem_bytes(sent)) {
       result is some(found) and found.0 == sent and found.1 == input[stem_bytes(sent).size..]
