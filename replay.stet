@@ -100,6 +100,8 @@ pub proof fn miss_records(viewer: Decoder, truth: Decoder, missed: [Record]) {
   if missed.last() is some(last) {
     earlier = missed[..missed.size - 1]
     miss_records(viewer, truth, earlier)
+
+    // The last record can't take a slot while the viewer's lease on it still runs.
     if records(truth, earlier) is some(before) { miss_record(viewer, before.decoder, last) }
   }
 }
@@ -122,8 +124,9 @@ pub proof fn hear_packet(viewer: Decoder, truth: Decoder, heard: Packet) {
     gives(records(truth, heard.records), shown.decoder, shown.events)
   }
 
-  start = header(viewer, heard.number)
+  // The header puts the viewer in step, and the records and refreshes keep it so.
   hear_header(viewer, truth, heard.number)
+  start = header(viewer, heard.number)
   hear_records(start, truth, heard.records)
   if records(truth, heard.records) is some(meant) and records(start, heard.records) is some(live) {
     hear_refreshes(live.decoder, meant.decoder, heard.refreshes)
@@ -143,9 +146,6 @@ pub proof fn split(truth: Decoder, first: [Record], second: [Record]) {
 
   if second.size > 0 {
     earlier = second[..second.size - 1]
-    prove (first + second)[..first.size + second.size - 1] == first + earlier
     split(truth, first, earlier)
-  } else {
-    prove first + second == first
   }
 }

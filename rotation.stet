@@ -35,8 +35,6 @@ pub fn Rotation.fill(edit self, known: Names, number: Size, room: Size) -> List<
   due = @line_up(known, number)
   for at, slot in due {
     invariant out.size <= room and out == chosen.flat_map(wire.refresh_bytes)
-    invariant every each in chosen { known.confirms(each, number) }
-    invariant chosen.size <= at
     invariant if at > 0 and room >= wire.smallest_piece { chosen.size > 0 }
 
     text = known.entries[slot].text

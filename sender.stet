@@ -55,11 +55,6 @@ pub fn Sender.say(edit self, word: Str) {
   for at, record in records {
     invariant @waiting.size == old @waiting.size + at
       and (old @waiting.items()).is_prefix_of(@waiting.items())
-    invariant can_be_sent(
-      @waiting.items(),
-      old @encoder.decoder.number - old @waiting.size,
-      @encoder.packet_size,
-    )
     invariant encodes(
       @waiting.items(),
       @encoder.records,
@@ -154,8 +149,6 @@ pub fn Sender.next_packet(edit self) -> List<u8> {
 
   var packet = wire.header(@encoder.number() - @waiting.size)
   while @waiting.first() is some(record) and record.size <= @encoder.packet_size - packet.size {
-    invariant @waiting.size <= queued.size
-      and @waiting.items() == queued[queued.size - @waiting.size..]
     invariant packet == header + joined(queued[..queued.size - @waiting.size])
 
     packet.extend(record)

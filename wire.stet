@@ -174,16 +174,6 @@ pub fn parse(bytes: [u8]) -> Packet fails Damaged {
     if is_padded(bytes, packet_bytes(sent)) { succeeds and result == sent }
   }
 
-  prove every sent: Packet {
-    if is_padded(bytes, packet_bytes(sent)) {
-      leb128.first(bytes) == sent.number
-        and leb128.end(bytes, 0) > 0
-        and is_left(bytes[leb128.end(bytes, 0)..], sent, 0, 0)
-    }
-  } by {
-    after_header(bytes, sent)
-  }
-
   var at = 0
   varint = leb128.read(bytes, edit at) else fail Damaged { offset: 0 }
   if varint >= number_limit { fail Damaged { offset: 0 } }

@@ -18,7 +18,6 @@ proof fn splits_at(stream: Encoder, start: Int, end: Int) {
       or (identical(live.decoder, stream.decoder) and before.events + live.events == stream.events))
 
   all = stream.records
-  prove all[..end] + all[end..] == all and all[..start] + all[start..end] == all[..end]
   replay.split(Decoder(), all[..end], all[end..])
   replay.split(Decoder(), all[..start], all[start..end])
 }

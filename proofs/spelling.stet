@@ -28,6 +28,7 @@ proof fn next_letter(input: [u8], text: [u8], done: [u8]) {
     goes_on(input, letter_nibbles(done).size, text, done.size)
   }
 
+  // The next letter's nibbles, of which there are at most three, follow those that are done.
   if input.starts_with(encoding(text)) and done.is_prefix_of(text) {
     at = letter_nibbles(done).size
     unpacks(input, text, at)

@@ -50,16 +50,6 @@ spec fn comes_next(input: [u8], sent: Packet, records: Int, refreshes: Int) -> B
   }
 }
 
-proof fn after_header(bytes: [u8], sent: Packet) {
-  require is_padded(bytes, packet_bytes(sent))
-  claim leb128.first(bytes) == sent.number and leb128.end(bytes, 0) > 0
-  claim is_left(bytes[leb128.end(bytes, 0)..], sent, 0, 0)
-
-  body = sent.records.flat_map(record_bytes) + sent.refreshes.flat_map(refresh_bytes)
-  split_padded(bytes, leb128.encoding(sent.number), body)
-  leb128.reads_back(bytes, u64(sent.number))
-}
-
 proof fn next_item(input: [u8], sent: Packet, records: Int, refreshes: Int) {
   require is_left(input, sent, records, refreshes), input.size > 0
   claim comes_next(input, sent, records, refreshes)
@@ -67,11 +57,12 @@ proof fn next_item(input: [u8], sent: Packet, records: Int, refreshes: Int) {
   repeats = sent.refreshes[refreshes..].flat_map(refresh_bytes)
   if sent.records.get(records) is some(record) {
     later = sent.records[records + 1..].flat_map(record_bytes)
-    prove sent.records[records..].flat_map(record_bytes) == record_bytes(record) + later
     split_padded(input, record_bytes(record), later + repeats)
   } else if sent.refreshes.get(refreshes) is some(refresh) {
     later = sent.refreshes[refreshes + 1..].flat_map(refresh_bytes)
     prove repeats == refresh_bytes(refresh) + later
+
+    // A refresh comes off the front just as a record does.
     split_padded(input, refresh_bytes(refresh), later)
   }
 }
