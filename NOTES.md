@@ -11,6 +11,8 @@
   shows its words again, after a gap. Packets don't name their sender, so a receiver that hears
   nothing until a new sender's count has reached the old one's could show a wrong word. If that can
   happen, the caller has to make a new Receiver.
+- **Are any receivers from before pieces in use?** We take it that none are. One would refuse a packet
+  that has a piece of a name (code 07), and so lose its live text too. Update receivers first.
 
 ## Rules that must always hold
 1. A word goes out as soon as the channel has room for it. It never waits for later text.

@@ -3,7 +3,8 @@ A low-delay coder for live English captions on a very narrow, one-way channel. E
 correction becomes whole bytes as soon as it's made. A word is predicted from the one before, looked
 up in a fixed vocabulary of 1,710 words or a table of 32 newly heard names, or else spelled out.
 Spare bytes repeat the names in rotation, so a receiver that joins late or loses a packet catches up.
-Until then it shows a gap.
+Until then it shows a gap. A name that doesn't fit goes in pieces, so four spare bytes a packet are
+enough.
 
 Add it with `stet add DIR live/captions`, where DIR is this folder.
 
@@ -72,19 +73,36 @@ The vocabulary and its predictions were written by hand, and not trained on real
 cost a byte a word, so for all-capital captions, send ordinary text and raise it on the screen.
 
 ## What's proved
-A *record* is the coded form of a word, a piece of a long word, or a correction.
-- A word's records are in the queue when `say` returns. They decode to exactly that word for a
-  receiver that has missed nothing, and a correction's record decodes to a correction.
-- Whichever of one sender's records and refreshes a receiver misses, each record that it gets gives
-  what the sender meant, or a gap in place of a word (proved.stet). A refresh gives it the name.
-- No packet is too large. Each begins with the oldest waiting records, and takes as many as fit, and
-  at least one if there are any. It has no refresh while live text is left waiting, and sending
-  refreshes doesn't change how words are coded.
-- No bytes can make `receive` panic or loop forever, short of running out of memory.
+The first three are about the real calls and their bytes, from `say` to `receive` (proved.stet). They
+cover any series of words, corrections and packets, at any packet size and with any padding.
+- A receiver that gets every packet returns exactly the words and corrections that were made, in
+  order. It has had them all whenever `has_live_text()` is false. Its Transcript's `items` are just
+  the words that those leave.
+- Whichever packets a receiver loses, and however late it joins, each packet that it gets gives just
+  that packet's words and corrections, except that a word may be a gap. If it has missed any, `:lost`
+  comes first.
+- No packet from the sender is refused.
+- `say` and `take_back` queue their update before they return. `take_back` fails only if no word is
+  left, and then changes nothing.
+- No packet is too large. Each begins with the oldest live text, and takes as much as fits, and always
+  some if any is waiting.
+- All that follows the live text is *refreshes*: true copies of names in the sender's table, or of
+  pieces of them. There are none while live text is left waiting, and they don't change how words are
+  coded. Otherwise there's at least one, if the table has a name and four bytes are free.
+- A whole refresh gives a receiver the name. So do its pieces, if they arrive in order with none
+  missing, and before the name's time in the receiver's table runs out.
+- No bytes can make `receive` panic or loop forever. Nor does `next_packet`, until a counter runs out,
+  which takes over 300 years of speech.
+
+**Where the proofs stop.** The first three take one Sender, and packets that arrive in order and
+undamaged or not at all. They're about calls that return. All of the proofs rely on Stet's standard
+library, and on memory not running out.
 
 ## What's only tested
-- That records and refreshes come back from a packet's bytes as they went in, and that the Sender
-  and the Receiver pass each of them on. The first two proofs rely on this. Whole programs are run
-  over a lossy channel, and compared with a list of what the captioner did.
-- That every name gets its turn and useful ones get more, and that a receiver catches up.
-- The Transcript, and the size of each word's code.
+- That a receiver catches up, in a pause or during speech. The proofs allow a gap for any word after a
+  loss. That every name gets its turn, that useful ones get more, that a name's pieces are sent in
+  order, and that a run of unreadable predictions ends are only tested.
+- What a receiver does when a sender starts again, and which damaged packets it refuses.
+- That `say` and `take_back` don't panic. The limit on a stream's length is checked at run time.
+- That the bytes are those that the top of wire.stet describes, and how few of them a word takes.
+- `Transcript.text` and `backlog`.
