@@ -1,3 +1,6 @@
+import ./names { Portion, Refresh }
+import ./styles { Style }
+
 // Sends the words, and returns the packets that carry them.
 fn packets_for(edit from: Sender, text: Str) -> List<List<u8>> {
   for word in text.words() { from.say(word) }
@@ -202,4 +205,26 @@ test "a receiver catches up on a name that never fits beside the live text" {
   _ = from.next_packet()
   speech = "the the the the the Blaszczykowski ".repeat(20)
   expect events_of(edit to, spoken(edit from, speech)) == [Event.lost] + words(speech)
+}
+
+// No sender makes these packets. If the name were kept, each one-byte mention would copy all of it.
+test "a name of over 255 bytes isn't kept, however it arrives" {
+  size = each(255, 256, 1000)
+  name = "a".repeat(size)
+  definition = each(
+    wire.encode(:word(Style {}, :new_name(0, copy name.bytes))),
+    refresh_of(:whole(9), name),
+    refresh_of(:beginning(9), name) + refresh_of(:ending(255), ""),
+    refresh_of(:beginning(9), name[..200]) + refresh_of(:ending(200), name[200..]),
+    refresh_of(:beginning(9), "") + refresh_of(:middle(0), name) + refresh_of(:ending(0), name),
+  )
+
+  var to = Receiver.new()
+  _ = to.receive(wire.header(0) + definition)
+  events = to.receive(wire.header(1) + wire.encode(:word(Style {}, :name(0))))
+  expect events.last() == if size == 255 { Event.word(name) } else { Event.gap }
+}
+
+fn refresh_of(portion: Portion, text: [u8]) -> List<u8> {
+  wire.encode_refresh(Refresh { slot: 0, portion, text })
 }
