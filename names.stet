@@ -34,6 +34,8 @@ pub type Portion = whole(Lease) | beginning(Lease) | middle(Offset) | ending(Off
 pub data Refresh { slot: Slot, portion: Portion, text: List<u8> }
 
 pub type Names { pub readonly entries: [Entry; slot_count] }
+  // A mention is one byte and copies its name, so this limits what any packet can cost a receiver.
+  claim every entry in @entries { entry.text.size <= longest_name }
 
 pub fn Names.new() -> Names { Names { entries: [Entry {}; slot_count] } }
 
