@@ -27,7 +27,7 @@
 - Each mention keeps a name in the table for about 256 more records, up to about 2,040 ahead. The
   more time a name has left, the more useful it is, and the more often it's repeated.
 - A name is spelled every time if the table is full, if it's too long to repeat in one packet, or if
-  it has over 255 bytes.
+  it has over 255 bytes. A receiver that's sent a longer one doesn't keep it, so its mentions are gaps.
 - A word that's too long for one packet is sent in pieces, and shown when the last one arrives.
 - After a loss, at most seven words in a row are gaps for want of the word before.
 - A name that doesn't fit in a packet's spare bytes is repeated in pieces, over several packets.

@@ -17,7 +17,7 @@ pub const period_size = 8
 pub const mention_lease = 32
 pub const longest_lease = 255
 
-// A piece gives its offset in one byte, so no name in the sender's table is longer than this.
+// A piece gives its offset in one byte, so no name in a table is longer than this.
 pub const longest_name = 255
 
 pub type Slot = Int where 0 <= it < slot_count
@@ -66,29 +66,33 @@ pub fn Names.free_slot(self, number: Size) -> Slot? {
   none
 }
 
+// A name that's too long to keep leaves the slot empty, so that its mentions are gaps.
 pub fn Names.define(edit self, slot: Slot, text: [u8], lease: Lease, number: Size) {
-  @entries[slot] = Entry { text, expires: number / period_size + lease }
+  expires = number / period_size + lease
+  @entries[slot] = if text.size <= longest_name { Entry { text, expires } } else { Entry {} }
 }
 
 pub fn Names.refresh(edit self, refresh: Refresh, number: Size) {
-  period = number / period_size
-  edit entry = @entries[refresh.slot]
-  match refresh.portion {
-    :whole(lease) => entry = Entry { text: refresh.text, expires: period + lease }
+  Refresh { slot, portion, text } = refresh
+  match portion {
+    :whole(lease) => @define(slot, text, lease, number)
     :beginning(lease) => {
+      period = number / period_size
+      edit entry = @entries[slot]
+
       // While the old lease runs, this is the same name, so what's known of it is kept.
       if entry.expires <= period { entry = Entry { is_partial: true } }
       entry.expires = period + lease
-      entry.add_piece(0, refresh.text, is_last: false)
+      entry.add_piece(0, text, is_last: false)
     }
-    :middle(offset) => entry.add_piece(offset, refresh.text, is_last: false)
-    :ending(offset) => entry.add_piece(offset, refresh.text, is_last: true)
+    :middle(offset) => @entries[slot].add_piece(offset, text, is_last: false)
+    :ending(offset) => @entries[slot].add_piece(offset, text, is_last: true)
   }
 }
 
 // A piece may overlap what's known, but it's no use if something before it is missing.
 fn Entry.add_piece(edit self, offset: Offset, piece: [u8], is_last: Bool) {
-  if not @is_partial or offset > @text.size { return }
+  if not @is_partial or offset > @text.size or piece.size > longest_name - offset { return }
   overlap = @text.size - offset
   if overlap < piece.size { @text.extend(piece[overlap..]) }
   @is_partial = not is_last
@@ -136,10 +140,9 @@ pub spec fn Names.has_any(self, number: Int) -> Bool {
   any slot in 0..slot_count { number / period_size < @entries[slot].expires }
 }
 
-// Whether a refresh can give each name's lease, and any offset in it.
+// Whether a refresh can give each name's lease.
 pub spec fn Names.can_be_repeated(self, number: Int) -> Bool {
   every slot in 0..slot_count {
-    @entries[slot].text.size <= longest_name
-      and @entries[slot].expires <= number / period_size + longest_lease
+    @entries[slot].expires <= number / period_size + longest_lease
   }
 }

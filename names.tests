@@ -21,6 +21,13 @@ test "a mention doesn't revive a name whose lease has run out" {
   expect names.get(0, 256) is none
 }
 
+test "a name that's too long to keep doesn't leave the slot's old one in its place" {
+  var names = Names()
+  names.define(0, "Okafor", mention_lease, 0)
+  names.define(0, "a".repeat(256), mention_lease, 0)
+  expect names.get(0, 0) is none
+}
+
 fn Names.hear(edit self, portion: Portion, text: [u8], number: Size = 0) {
   @refresh(Refresh { slot: 0, portion, text }, number)
 }
