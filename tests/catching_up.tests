@@ -41,6 +41,14 @@ fn Speech.gaps_in_round(edit self, names: [Text]) -> Int {
   gap_count
 }
 
+// Returns the names that would be gaps if they were said next. Asking teaches the viewer nothing.
+fn Speech.unknown(self, names: [Text]) -> List<Text> {
+  names.filter(name => {
+    var trial = copy self
+    not trial.mention(name)
+  })
+}
+
 test "four spare bytes are enough for a name, wherever among its pieces a viewer joins" {
   // Each name's whole refresh would need all of a packet.
   (packet_size, name) = each((8, "Anne"), (16, "Blaszczykowski"), (18, "東京都"))
@@ -88,6 +96,17 @@ test "a viewer catches up during speech while a quarter of the packets are lost"
   }
 
   expect speech.mention("Blaszczykowski")
+}
+
+test "a viewer catches up while one packet is lost in each round of the names" {
+  // Each packet has room for just one of these.
+  names = List.filled_by(each(2, 10), n => "Okafor{n}")
+  var speech = Speech(16, 13, names)
+  for index in 0..200 {
+    _ = speech.mention(names[index % names.size], is_lost: index % names.size == 0)
+  }
+
+  expect speech.unknown(names) == []
 }
 
 type NameSize = Int where 3 <= it <= 20
