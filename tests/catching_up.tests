@@ -129,6 +129,29 @@ test "a viewer catches up during uneven speech, if some packets have room" (
   expect speech.gaps_in_round(names) == 0
 }
 
+type NameCount = Int where 1 <= it <= 6
+type Losses = List<Bool> where it.size <= 5
+
+test "a viewer catches up under any repeating pattern of losses, if some packets arrive" (
+  name_count: NameCount,
+  losses: Losses,
+) {
+  names = List.filled_by(name_count, n => "Qa{n}")
+  rhythm = losses + [false]
+
+  // A packet has room for a third of a name, for one name, or for two.
+  var speech = Speech(16, each(4, 6, 13), names), rounds = 0
+  while not speech.unknown(names).is_empty() and rounds < 300 {
+    for at, is_lost in rhythm {
+      _ = speech.mention(names[(rounds + at) % names.size], is_lost)
+    }
+
+    rounds += 1
+  }
+
+  expect speech.unknown(names) == []
+}
+
 // NOTES.md tells users of this limit.
 test "three spare bytes are too few for a piece" {
   var speech = Speech(16, 3, ["Okafor"])
