@@ -31,6 +31,8 @@
 - A word that's too long for one packet is sent in pieces, and shown when the last one arrives.
 - After a loss, at most seven words in a row are gaps for want of the word before.
 - A name that doesn't fit in a packet's spare bytes is repeated in pieces, over several packets.
+- About one packet in 50 has the same turns as the one before, so that losses at a steady beat don't
+  always fall on the same name.
 - If live text fills every packet, no name is repeated, and a late receiver's gaps last that long. A
   packet counts as full if it has under four bytes free, or if it leaves live text waiting.
 - In a Transcript, a correction never reaches across a lost stretch, and losses in a row show once.

@@ -6,13 +6,24 @@
 //
 // If the name whose turn it is doesn't fit, it's sent in pieces. It can't wait for an emptier
 // packet, since there may be none for as long as someone is speaking.
+//
+// A channel may lose packets at a steady beat, and then a steady rotation could lose the same name
+// or piece every time round. So at uneven intervals it stalls: a packet's turns are taken again in
+// the next one, which shifts all that follow.
+import random
 import ./names { Names, Offset, Portion, Refresh, Slot, slot_count }
 import ./wire
+
+// There are from this many to twice as many packets between stalls, so they cost 2% of the turns.
+const stall_interval = 32
 
 pub type Rotation {
   credits: [Int; slot_count],
   // The name that's being sent in pieces, and how many of its bytes have gone.
   unfinished: (Slot, Offset)? = none,
+  packets_until_stall: Size = 2 * stall_interval,
+  // The seed is fixed, so the same calls always give the same packets.
+  rng: random.Rng = random.new(0),
   // The refreshes that `fill` last returned.
   pub readonly latest: ProofOnly<List<Refresh>> = proof_only([]),
 }
@@ -30,6 +41,7 @@ pub fn Rotation.fill(edit self, known: Names, number: Size, room: Size) -> List<
   // No name is too long to be repeated in the room that there is.
   claim if room >= wire.smallest_piece and known.has_any(number) { @latest.size > 0 }
 
+  (credits, unfinished) = (@credits, @unfinished)
   var out = List<u8>()
   spec var chosen = List<Refresh>()
   due = @line_up(known, number)
@@ -50,6 +62,14 @@ pub fn Rotation.fill(edit self, known: Names, number: Size, room: Size) -> List<
 
     out.extend(wire.encode_refresh(refresh))
     spec chosen = chosen + [refresh]
+  }
+
+  if @packets_until_stall > 0 {
+    @packets_until_stall -= 1
+  } else {
+    @credits = credits
+    @unfinished = unfinished
+    @packets_until_stall = stall_interval + Int(@rng.next() % stall_interval)
   }
 
   @latest = proof_only(chosen)
