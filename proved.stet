@@ -12,6 +12,8 @@ import ./transcript { Item, Transcript }
 import ./wire
 
 pub type Broadcast {
+  // The size that the caller asked for.
+  packet_size: PacketSize,
   sender: Sender,
   // Every word and correction that the captioner has made.
   updates: List<Event> = [],
@@ -30,6 +32,7 @@ pub type Broadcast {
   // The rest are what the proofs carry from one call to the next.
   claim every update in @updates { update is :word(_) | :take_back }
   claim @sender.updates() == @updates
+  claim @sender.packet_size() == @packet_size
   claim replay.gives(@sender.aired(), @steady.decoder, @received)
   claim @steady.decoder.agrees_with(@steady.decoder)
   claim @patchy.decoder.agrees_with(@steady.decoder)
@@ -45,7 +48,7 @@ spec fn words_left(updates: [Event]) -> List<Item> {
 }
 
 pub fn Broadcast.new(packet_size: PacketSize) -> Broadcast {
-  Broadcast { sender: Sender(packet_size) }
+  Broadcast { packet_size, sender: Sender(packet_size) }
 }
 
 pub fn Broadcast.say(edit self, word: Str) {
@@ -67,6 +70,9 @@ pub fn Broadcast.join_late(edit self) {
 pub fn Broadcast.send(edit self, padding: Size, is_lost: Bool) -> List<Event> fails wire.Damaged {
   // Neither receiver refuses a packet.
   claim never fails
+
+  // Before its padding, the packet fits the channel.
+  claim wire.packet_bytes(@sender.latest).size <= @packet_size
 
   // The patchy one gets each update that's in the packet, or a gap in place of a word. If it has
   // missed any, it's told so first.

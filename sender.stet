@@ -173,6 +173,8 @@ pub fn Sender.next_packet(edit self) -> List<u8> {
   packet
 }
 
+internal spec fn Sender.packet_size(self) -> PacketSize { @encoder.packet_size }
+
 // Every word and correction so far.
 internal spec fn Sender.updates(self) -> [Event] { @encoder.events }
 
