@@ -45,13 +45,17 @@ fn main() {
 |-|-|-|
 | `:word(text)` | This word was said. | The word |
 | `:gap` | One word was said, but this receiver lacks its definition, its start or the word that predicts it. | `[?]` |
-| `:take_back` | The last word or gap was taken back. | |
+| `:take_back` | The last word or gap was taken back. If none is left since the last `:lost`, remove nothing. | |
 | `:lost` | Some words or corrections were missed. | `[...]` |
 
 **The channel** may lose any packets, but it must keep the rest in order and drop damaged ones. There's
 no checksum, so a flipped bit can give a wrong word. **A Receiver follows one Sender,** so make a new
-one when the viewer changes channel. Both ends need the same files in english/. The format is at the
+one when the viewer changes channel, or after an outage in which the sender may have started again.
+Otherwise it can show a wrong word. Both ends need the same files in english/. The format is at the
 top of wire.stet.
+
+**A word that was taken back can stay on the screen,** with `[...]` after it, if the correction was
+lost, or anything between the word and its correction was.
 
 demo/main.stet shows a bulletin as three viewers read it, one of them late and one losing packets.
 Build it with `stet build demo/main.stet -o tmp/demo`.
@@ -84,8 +88,8 @@ cover any series of words, corrections and packets, at any packet size and with 
 - No packet from the sender is refused.
 - `say` and `take_back` queue their update before they return. `take_back` fails only if no word is
   left, and then changes nothing.
-- No packet is too large. Each begins with the oldest live text, and takes as much as fits, and always
-  some if any is waiting.
+- No packet is larger than the size given to `Sender.new`. Each takes the oldest live text until the
+  next word, piece of a long word or correction doesn't fit. It always takes some if any is waiting.
 - All that follows the live text is *refreshes*: true copies of names in the sender's table, or of
   pieces of them. There are none while live text is left waiting, and they don't change how words are
   coded. Otherwise there's at least one, if the table has a name and four bytes are free.
@@ -93,6 +97,7 @@ cover any series of words, corrections and packets, at any packet size and with 
   missing, and before the name's time in the receiver's table runs out.
 - No bytes can make `receive` panic or loop forever. Nor does `next_packet`, until a counter runs out,
   which takes over 300 years of speech.
+- Whatever it's sent, a receiver keeps no name of over 255 bytes.
 
 **Where the proofs stop.** The first three take one Sender, and packets that arrive in order and
 undamaged or not at all. They're about calls that return. All of the proofs rely on Stet's standard
@@ -101,8 +106,9 @@ library, and on memory not running out.
 ## What's only tested
 - That a receiver catches up, in a pause or during speech. The proofs allow a gap for any word after a
   loss. That every name gets its turn, that useful ones get more, that a name's pieces are sent in
-  order, and that a run of unreadable predictions ends are only tested.
+  order, that losses at a steady beat don't shut a name out, and that a run of unreadable predictions
+  ends are only tested.
 - What a receiver does when a sender starts again, and which damaged packets it refuses.
 - That `say` and `take_back` don't panic. The limit on a stream's length is checked at run time.
 - That the bytes are those that the top of wire.stet describes, and how few of them a word takes.
-- `Transcript.text` and `backlog`.
+- `Transcript.text`, `backlog`, and that `has_live_text()` is false once everything has been sent.
