@@ -12,7 +12,7 @@ Add it with `stet add DIR live/captions`, where DIR is this folder.
 import live/captions { Receiver, Sender, Transcript }
 
 fn main() {
-  var sender = Sender.new(16)  // No packet will be larger than 16 bytes.
+  var sender = Sender.new(16, stream: 1)  // No packet will be larger than 16 bytes.
   sender.say("Mayor")
   sender.say("Okafor")
   sender.say("resigns")

@@ -14,6 +14,7 @@ import ./wire
 
 pub type Sender = sender.Sender
 pub type PacketSize = encoder.PacketSize
+pub type StreamNumber = wire.StreamNumber
 pub type NothingToTakeBack = sender.NothingToTakeBack
 
 pub type Receiver = receiver.Receiver

@@ -16,7 +16,7 @@ fn events_of(edit to: Receiver, packets: [List<u8>]) -> List<Event> {
 fn words(text: Str) -> List<Event> { text.words().map(word => Event.word(word)) }
 
 test "a word is in the very next packet, and so is a correction" {
-  var from = Sender.new(16), to = Receiver.new()
+  var from = Sender.new(16, stream: 1), to = Receiver.new()
   for word in "Good evening from Ljubljana.".words() {
     from.say(word)
     expect to.receive(from.next_packet()) == [:word(word)]
@@ -28,13 +28,22 @@ test "a word is in the very next packet, and so is a correction" {
   expect to.receive(from.next_packet()) == []
 }
 
+test "each packet spends one byte on its stream, even if it has no text" (stream: StreamNumber) {
+  var from = Sender.new(9, stream)
+  expect from.next_packet() == [u8(stream), 0]
+  from.say("the")
+  from.take_back()
+  expect from.next_packet() == [u8(stream), 0, 0xa8, 0x01]
+  expect from.next_packet() == [u8(stream), 2]
+}
+
 test "a burst of words fills each packet before it starts the next" {
-  var from = Sender.new(8)
-  expect packets_for(edit from, "the ".repeat(16)).map(packet => packet.size) == [8, 8, 3]
+  var from = Sender.new(9, stream: 1)
+  expect packets_for(edit from, "the ".repeat(16)).map(packet => packet.size) == [9, 9, 4]
 }
 
 test "the backlog counts the bytes that aren't in a packet yet" {
-  var from = Sender.new(8)
+  var from = Sender.new(9, stream: 1)
   for _ in 0..5 { from.say("The") }
   expect from.backlog() == 10
   _ = from.next_packet()
@@ -42,7 +51,7 @@ test "the backlog counts the bytes that aren't in a packet yet" {
 }
 
 test "only a word that was said can be taken back" {
-  var from = Sender.new(8)
+  var from = Sender.new(9, stream: 1)
   expect from.take_back() fails NothingToTakeBack {}
   expect not from.has_live_text()
   from.say("one")
@@ -52,15 +61,15 @@ test "only a word that was said can be taken back" {
 
 test "any text can be a word, at any packet size" {
   word = each("", " ", "a b\n", "\0", "McDonald's", "東京都", "👩‍🚀!", "Llanfair".repeat(200))
-  var from = Sender.new(each(8, 9, 16, 1500)), to = Receiver.new()
+  var from = Sender.new(each(9, 10, 16, 1500), stream: 1), to = Receiver.new()
   from.say(word)
   expect events_of(edit to, packets_for(edit from, "")) == [:word(word)]
 }
 
 test "a packet that can't be read changes nothing" {
-  var from = Sender.new(16), to = Receiver.new()
+  var from = Sender.new(16, stream: 1), to = Receiver.new()
   packets = packets_for(edit from, "heavy rain")
-  expect to.receive(packets[0] + [0x07]) fails Damaged { offset: 4 }
+  expect to.receive(packets[0] + [0x07]) fails Damaged { offset: 5 }
   expect events_of(edit to, packets) == words("heavy rain")
 }
 
@@ -73,7 +82,7 @@ fn spoken(edit from: Sender, text: Str) -> List<List<u8>> {
 }
 
 test "a word that was predicted from a lost one is a gap" {
-  var from = Sender.new(16), to = Receiver.new()
+  var from = Sender.new(16, stream: 1), to = Receiver.new()
   var packets = spoken(edit from, "the prime minister said that heavy rain")
   packets.remove(1)
   expect events_of(edit to, packets)
@@ -81,35 +90,35 @@ test "a word that was predicted from a lost one is a gap" {
 }
 
 test "a run of predictions costs at most seven gaps" {
-  var from = Sender.new(16), to = Receiver.new()
+  var from = Sender.new(16, stream: 1), to = Receiver.new()
   packets = spoken(edit from, "still ".repeat(21))
   events = events_of(edit to, packets[1..])
   expect events == [Event.lost] + List.filled(7, Event.gap) + words("still ".repeat(13))
 }
 
 test "a lost word is reported by the next packet, even if nothing more is said" {
-  var from = Sender.new(16), to = Receiver.new()
+  var from = Sender.new(16, stream: 1), to = Receiver.new()
   _ = spoken(edit from, "Goodnight.")
   expect to.receive(from.next_packet()) == [:lost]
   expect to.receive(from.next_packet()) == []
 }
 
 test "losing a packet with no live text costs nothing" {
-  var from = Sender.new(16), to = Receiver.new()
+  var from = Sender.new(16, stream: 1), to = Receiver.new()
   _ = events_of(edit to, spoken(edit from, "the prime"))
   _ = from.next_packet()
   expect events_of(edit to, spoken(edit from, "minister")) == words("minister")
 }
 
 test "an outage is noticed, even if its length is a round number" {
-  var from = Sender.new(16), to = Receiver.new()
+  var from = Sender.new(16, stream: 1), to = Receiver.new()
   _ = events_of(edit to, spoken(edit from, "the heavy"))
   _ = packets_for(edit from, "prime ".repeat(each(128, 256, 16_384, 65_536)))
   expect events_of(edit to, spoken(edit from, "minister")) == [:lost, :gap]
 }
 
 test "no part of a long word is shown if one of its pieces was lost" {
-  var from = Sender.new(8), to = Receiver.new()
+  var from = Sender.new(9, stream: 1), to = Receiver.new()
   var packets = packets_for(edit from, "pneumonoultramicroscopicsilicovolcano")
   expect packets.size == 4
   missing = each(0..4)
@@ -118,15 +127,15 @@ test "no part of a long word is shown if one of its pieces was lost" {
   expect events_of(edit to, packets) == if missing == 3 { [:lost] } else { [:lost, :gap] }
 }
 
-test "a receiver follows a sender that has started again" {
-  var first = Sender.new(16), second = Sender.new(16), to = Receiver.new()
+test "a receiver follows a sender that has started again with the same stream number" {
+  var first = Sender.new(16, stream: 1), second = Sender.new(16, stream: 1), to = Receiver.new()
   _ = events_of(edit to, spoken(edit first, "the heavy"))
   expect events_of(edit to, spoken(edit second, "a prime minister"))
     == [Event.lost] + words("a prime minister")
 }
 
 test "a new sender's names aren't mistaken for the old one's" {
-  var first = Sender.new(16), second = Sender.new(16), to = Receiver.new()
+  var first = Sender.new(16, stream: 1), second = Sender.new(16, stream: 1), to = Receiver.new()
   _ = events_of(edit to, spoken(edit first, "Okafor is here"))
   expect events_of(edit to, spoken(edit second, "Lindqvist Lindqvist")[1..]) == [:lost, :gap]
 }
@@ -135,12 +144,13 @@ test "a new sender's names aren't mistaken for the old one's" {
 fn live_only(packets: [List<u8>]) -> List<List<u8>> {
   packets.map(bytes => {
     packet = wire.parse(bytes)
-    wire.header(packet.number) + packet.records.flat_map(record => wire.encode(record))
+    wire.header(packet.stream, packet.number)
+      + packet.records.flat_map(record => wire.encode(record))
   })
 }
 
 test "a name whose definition was lost is a gap, and the other names are kept" {
-  var from = Sender.new(16), to = Receiver.new()
+  var from = Sender.new(16, stream: 1), to = Receiver.new()
   var packets = live_only(spoken(edit from, "Okafor to Lindqvist to Okafor to Lindqvist"))
   packets.remove(2)
   expect events_of(edit to, packets)
@@ -148,22 +158,22 @@ test "a name whose definition was lost is a gap, and the other names are kept" {
 }
 
 test "a slot's old name is never shown for its new one" {
-  var from = Sender.new(16), to = Receiver.new()
+  var from = Sender.new(16, stream: 1), to = Receiver.new()
   _ = events_of(edit to, spoken(edit from, "Okafor " + "the ".repeat(255)))
   packets = spoken(edit from, "Lindqvist Lindqvist")
-  expect packets[1][2] == 0x28  // This is the slot that Okafor had.
+  expect packets[1][3] == 0x28  // This is the slot that Okafor had.
   expect to.receive(packets[1]) == [:lost, :gap]
 }
 
 test "a refresh makes up for a lost definition" {
-  var from = Sender.new(16), to = Receiver.new()
+  var from = Sender.new(16, stream: 1), to = Receiver.new()
   _ = spoken(edit from, "Lindqvist")
   expect events_of(edit to, spoken(edit from, "Lindqvist Lindqvist"))
     == [:lost, :gap, :word("Lindqvist")]
 }
 
 test "a receiver that joins late learns a full table, and each name's whole lease" {
-  var from = Sender.new(each(10, 16, 64)), to = Receiver.new()
+  var from = Sender.new(each(11, 16, 64), stream: 1), to = Receiver.new()
   roster = List.filled_by(32, n => "N{n}").join(" ")
   _ = packets_for(edit from, "{roster} {roster}")
   expect events_of(edit to, List.filled_by(32, _ => from.next_packet())) == [:lost]
@@ -176,7 +186,7 @@ test "a receiver that joins late learns a full table, and each name's whole leas
 }
 
 test "a receiver catches up during speech that leaves some bytes free" {
-  var from = Sender.new(16), to = Receiver.new()
+  var from = Sender.new(16, stream: 1), to = Receiver.new()
   _ = spoken(edit from, "Okafor Lindqvist Tanaka")
   _ = events_of(edit to, spoken(edit from, "and then to the"))
   expect events_of(edit to, spoken(edit from, "Tanaka Okafor Lindqvist"))
@@ -184,7 +194,7 @@ test "a receiver catches up during speech that leaves some bytes free" {
 }
 
 test "refreshes leave live text just as it would be without them" {
-  var refreshing = Sender.new(12), busy = Sender.new(12)
+  var refreshing = Sender.new(13, stream: 1), busy = Sender.new(13, stream: 1)
   for word in "Okafor passes to Lindqvist, and Lindqvist's shot beats Tanaka!".words() {
     for _ in 0..5 { _ = refreshing.next_packet() }
     expect live_only(packets_for(edit refreshing, word)) == live_only(packets_for(edit busy, word))
@@ -192,7 +202,7 @@ test "refreshes leave live text just as it would be without them" {
 }
 
 test "nothing is repeated while live text is waiting" {
-  var from = Sender.new(16)
+  var from = Sender.new(16, stream: 1)
   from.say("Al")
   from.say("pneumonoultramicroscopic")
   expect wire.parse(from.next_packet()).refreshes == []
@@ -200,7 +210,7 @@ test "nothing is repeated while live text is waiting" {
 }
 
 test "a receiver catches up on a name that never fits beside the live text" {
-  var from = Sender.new(16), to = Receiver.new()
+  var from = Sender.new(17, stream: 1), to = Receiver.new()
   _ = spoken(edit from, "the ".repeat(200) + "Blaszczykowski")
   _ = from.next_packet()
   speech = "the the the the the Blaszczykowski ".repeat(20)
@@ -220,8 +230,8 @@ test "a name of over 255 bytes isn't kept, however it arrives" {
   )
 
   var to = Receiver.new()
-  _ = to.receive(wire.header(0) + definition)
-  events = to.receive(wire.header(1) + wire.encode(:word(Style {}, :name(0))))
+  _ = to.receive(wire.header(1, 0) + definition)
+  events = to.receive(wire.header(1, 1) + wire.encode(:word(Style {}, :name(0))))
   expect events.last() == if size == 255 { Event.word(name) } else { Event.gap }
 }
 

@@ -8,7 +8,7 @@ import ./vocabulary { WordId }
 import ./wire { Number, Record, Stem }
 
 // A packet needs room for the longest header, and for a record that spells any one byte.
-pub type PacketSize = Size where it >= 8
+pub type PacketSize = Size where it >= 9
 
 // A receiver that misses a word can't read a run of predictions that follows it. So one record in
 // this many is never a prediction, which ends any run.

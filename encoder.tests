@@ -20,7 +20,7 @@ test "a name is spelled once, and then takes one byte" {
 }
 
 test "a name that's too long to repeat in one packet is always spelled" {
-  var encoder = Encoder(8)
+  var encoder = Encoder(9)
   for _ in 0..2 {
     expect encoder.word("Okafor") == [:word(Style {}, :spelled(copy "Okafor".bytes))]
   }
@@ -42,7 +42,7 @@ test "a full table takes no new name until a lease runs out" {
 }
 
 test "a long word is cut into pieces that fill their packets" {
-  var encoder = Encoder(8)
+  var encoder = Encoder(9)
   expect encoder.word("internationalisation,") == [
     :beginning(copy "internation".bytes),
     :word(Style { mark: :comma }, :ending(copy "alisation".bytes)),
@@ -53,12 +53,12 @@ test "any word is decoded exactly, from records that each fit a packet" (
   words: List<Text>,
   extra: u8,
 ) {
-  packet_size = 8 + Int(extra) % 16
+  packet_size = 9 + Int(extra) % 16
   var encoder = Encoder(packet_size), decoder = Decoder()
   for word in words {
     var events = List<Event>()
     for record in encoder.word(word) {
-      expect wire.header(decoder.number).size + wire.encode(record).size <= packet_size
+      expect wire.header(1, decoder.number).size + wire.encode(record).size <= packet_size
       if decoder.apply(record) is some(event) { events.push(event) }
     }
 
@@ -69,6 +69,6 @@ test "any word is decoded exactly, from records that each fit a packet" (
 // This would run out of time if each piece copied those before it.
 test "a word of a megabyte takes linear time" {
   word = "x".repeat(1 << 20)
-  var encoder = Encoder(8), decoder = Decoder()
+  var encoder = Encoder(9), decoder = Decoder()
   expect encoder.word(word).filter_map(record => decoder.apply(record)) == [:word(word)]
 }

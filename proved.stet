@@ -9,11 +9,12 @@ import ./receiver { Receiver }
 import ./replay
 import ./sender { Sender }
 import ./transcript { Item, Transcript }
-import ./wire
+import ./wire { StreamNumber }
 
 pub type Broadcast {
-  // The size that the caller asked for.
+  // The size and the number that the caller asked for.
   packet_size: PacketSize,
+  stream: StreamNumber,
   sender: Sender,
   // Every word and correction that the captioner has made.
   updates: List<Event> = [],
@@ -32,7 +33,7 @@ pub type Broadcast {
   // The rest are what the proofs carry from one call to the next.
   claim every update in @updates { update is :word(_) | :take_back }
   claim @sender.updates() == @updates
-  claim @sender.packet_size() == @packet_size
+  claim @sender.packet_size() == @packet_size and @sender.stream == @stream
   claim replay.gives(@sender.aired(), @steady.decoder, @received)
   claim @steady.decoder.agrees_with(@steady.decoder)
   claim @patchy.decoder.agrees_with(@steady.decoder)
@@ -47,8 +48,8 @@ spec fn words_left(updates: [Event]) -> List<Item> {
   if last is :word(text) { before + [:word(text)] } else { before[..max(before.size - 1, 0)] }
 }
 
-pub fn Broadcast.new(packet_size: PacketSize) -> Broadcast {
-  Broadcast { packet_size, sender: Sender(packet_size) }
+pub fn Broadcast.new(packet_size: PacketSize, stream: StreamNumber) -> Broadcast {
+  Broadcast { packet_size, stream, sender: Sender(packet_size, stream) }
 }
 
 pub fn Broadcast.say(edit self, word: Str) {
@@ -71,8 +72,9 @@ pub fn Broadcast.send(edit self, padding: Size, is_lost: Bool) -> List<Event> fa
   // Neither receiver refuses a packet.
   claim never fails
 
-  // Before its padding, the packet fits the channel.
+  // Before its padding, the packet fits the channel. It says which stream it's from.
   claim wire.packet_bytes(@sender.latest).size <= @packet_size
+  claim @sender.latest.stream == @stream
 
   // The patchy one gets each update that's in the packet, or a gap in place of a word. If it has
   // missed any, it's told so first.

@@ -6,7 +6,7 @@ fn table_of(leases: [Int]) -> Names {
 }
 
 fn next_refreshes(edit rotation: Rotation, known: Names, room: Size) -> List<Refresh> {
-  wire.parse(wire.header(0) + rotation.fill(known, 0, room)).refreshes
+  wire.parse(wire.header(1, 0) + rotation.fill(known, 0, room)).refreshes
 }
 
 // Each refresh of "Ann" takes five bytes.

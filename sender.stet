@@ -4,11 +4,12 @@ import ./encoder { Encoder, PacketSize }
 import ./names
 import ./replay { Reading }
 import ./rotation { Rotation }
-import ./wire { Packet, Record }
+import ./wire { Packet, Record, StreamNumber }
 
 part proofs/sender
 
 pub type Sender {
+  internal readonly stream: StreamNumber,
   encoder: Encoder,
   // The bytes of each record that isn't in a packet yet, oldest first.
   waiting: Deque<List<u8>> = Deque(),
@@ -17,7 +18,7 @@ pub type Sender {
   word_count: Size = 0,
   // What was in the latest packet.
   internal readonly latest: ProofOnly<Packet> =
-    proof_only(Packet { number: 0, records: [], refreshes: [] }),
+    proof_only(Packet { stream: 0, number: 0, records: [], refreshes: [] }),
 }
   // No record can be stuck in the queue for being too large.
   claim @waiting.size <= @encoder.decoder.number
@@ -35,8 +36,11 @@ NothingToTakeBack is Shown {
   fn text(self) -> Text { "there's no word to take back" }
 }
 
-// Starts a stream whose packets have at most this many bytes.
-pub fn Sender.new(packet_size: PacketSize) -> Sender { Sender { encoder: Encoder(packet_size) } }
+// Starts a stream whose packets have at most this many bytes. Its number is all that a receiver has
+// to tell it from other streams, so a restart and a standby each need a different one.
+pub fn Sender.new(packet_size: PacketSize, stream: StreamNumber) -> Sender {
+  Sender { stream, encoder: Encoder(packet_size) }
+}
 
 // Codes a word, with any capitals and punctuation, for the next packet. Any text can be a word.
 pub fn Sender.say(edit self, word: Str) {
@@ -100,7 +104,7 @@ pub fn Sender.backlog(self) -> Int {
 // padded with zeros. Even one with no records is worth sending, since it shows what was lost.
 pub fn Sender.next_packet(edit self) -> List<u8> {
   spec queued = old @waiting.items()
-  spec header = wire.header(old @encoder.decoder.number - queued.size)
+  spec header = wire.header(old @stream, old @encoder.decoder.number - queued.size)
   spec first = (old self).sent_count()
 
   claim never panics except [Encoder.number, Rotation.add_credit]
@@ -108,7 +112,7 @@ pub fn Sender.next_packet(edit self) -> List<u8> {
   claim result.size <= @encoder.packet_size
 
   // The packet takes a receiver that has missed nothing from the last one's end to its own.
-  claim result == wire.packet_bytes(@latest)
+  claim result == wire.packet_bytes(@latest) and @latest.stream == @stream
   claim (old self).aired() is some(before)
     and replay.can_follow(before.decoder, @latest)
     and replay.records(before.decoder, @latest.records) is some(live)
@@ -147,7 +151,7 @@ pub fn Sender.next_packet(edit self) -> List<u8> {
   // Refreshes have no effect on how later words are coded.
   claim identical(@encoder, old @encoder)
 
-  var packet = wire.header(@encoder.number() - @waiting.size)
+  var packet = wire.header(@stream, @encoder.number() - @waiting.size)
   while @waiting.first() is some(record) and record.size <= @encoder.packet_size - packet.size {
     invariant packet == header + joined(queued[..queued.size - @waiting.size])
 
@@ -164,7 +168,7 @@ pub fn Sender.next_packet(edit self) -> List<u8> {
   }
 
   spec sent = @encoder.records[first..@sent_count()]
-  @latest = proof_only(Packet { number: first, records: sent, refreshes })
+  @latest = proof_only(Packet { stream: @stream, number: first, records: sent, refreshes })
   proof {
     flat_map_same(queued[..queued.size - @waiting.size], record => record, sent, wire.record_bytes)
     splits_at(@encoder, first, @sent_count())

@@ -1,7 +1,8 @@
 // The bytes of a packet.
 //
-// The stream's records are numbered from 0. A packet begins with the number of its first record, as
-// a LEB128 varint. Whole records follow, and the first byte of each says what it is:
+// A stream is what one sender sends, and its records are numbered from 0. A packet's header is a
+// byte that says which stream it's from, and then the number of its first record, as a LEB128
+// varint. Whole records follow, and the first byte of each says what it is:
 //
 //   00            padding, which isn't a record
 //   01            take back the last word
@@ -43,6 +44,8 @@ pub const number_limit = 1 << 35
 
 pub type Number = Int where 0 <= it < number_limit
 
+pub type StreamNumber = Int where 0 <= it <= 255
+
 pub type Stem =
   | listed(WordId)
   | predicted(Rank)
@@ -53,7 +56,12 @@ pub type Stem =
 
 pub type Record = word(Style, Stem) | take_back | beginning(List<u8>) | middle(List<u8>)
 
-pub data Packet { number: Number, records: List<Record>, refreshes: List<Refresh> }
+pub data Packet {
+  stream: StreamNumber,
+  number: Number,
+  records: List<Record>,
+  refreshes: List<Refresh>,
+}
 
 // The offset is where the header or record that can't be read begins.
 pub data Damaged { offset: Size }
@@ -84,21 +92,21 @@ const single_byte_piece = 0x80
 
 pub const smallest_piece = 4
 
-pub fn header(number: Number) -> List<u8> {
-  claim result == leb128.encoding(number)
+pub fn header(stream: StreamNumber, number: Number) -> List<u8> {
+  claim result == [u8(stream)] + leb128.encoding(number)
   claim result.size == header_size(number)
 
-  var out = List<u8>()
+  var out: List<u8> = [u8(stream)]
   leb128.put(edit out, u64(number))
   out
 }
 
 pub table header_size(number: Int) -> Size {
-  ..=0x7f       => 1
-  ..=0x3fff     => 2
-  ..=0x1f_ffff  => 3
-  ..=0xfff_ffff => 4
-  else          => 5
+  ..=0x7f       => 2
+  ..=0x3fff     => 3
+  ..=0x1f_ffff  => 4
+  ..=0xfff_ffff => 5
+  else          => 6
 }
 
 pub fn encode(record: Record) -> List<u8> {
@@ -174,11 +182,12 @@ pub fn parse(bytes: [u8]) -> Packet fails Damaged {
     if is_padded(bytes, packet_bytes(sent)) { succeeds and result == sent }
   }
 
-  var at = 0
+  stream = bytes.first() else fail Damaged { offset: 0 }
+  var at = 1
   varint = leb128.read(bytes, edit at) else fail Damaged { offset: 0 }
   if varint >= number_limit { fail Damaged { offset: 0 } }
 
-  var packet = Packet { number: Int(varint), records: [], refreshes: [] }
+  var packet = Packet { stream, number: Int(varint), records: [], refreshes: [] }
   while at < bytes.size {
     invariant every sent: Packet {
       if is_padded(bytes, packet_bytes(sent)) {
@@ -311,7 +320,8 @@ fn read_stem(input: [u8]) -> (Stem, [u8])? {
 // The format, as the claims above use it.
 
 pub spec fn packet_bytes(packet: Packet) -> List<u8> {
-  leb128.encoding(packet.number)
+  [u8(packet.stream)]
+    + leb128.encoding(packet.number)
     + packet.records.flat_map(record_bytes)
     + packet.refreshes.flat_map(refresh_bytes)
 }

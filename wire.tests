@@ -1,8 +1,8 @@
 fn plain(take stem: Stem) -> Record { :word(Style {}, stem) }
 
 test "the format, worked by hand" {
-  expect header(0) == [0x00] and header(300) == [0xac, 0x02]
-  expect header(number_limit - 1).size == 5
+  expect header(7, 0) == [0x07, 0x00] and header(255, 300) == [0xff, 0xac, 0x02]
+  expect header(255, number_limit - 1).size == 6
   expect encode(:take_back) == [0x01]
   expect encode(plain(:listed(0))) == [0xa8] and encode(plain(:listed(87))) == [0xff]
   expect encode(plain(:listed(88))) == [0x08, 0x00] and encode(plain(:listed(345))) == [0x09, 0x01]
@@ -32,14 +32,14 @@ test "a name's pieces, worked by hand" {
 test "a piece that's cut short, or of no known kind, is refused" {
   whole = encoded_piece(:middle(2), each("H", "hi"))
   for size in 1..whole.size {
-    expect parse(header(0) + whole[..size]) fails Damaged { offset: 1 }
+    expect parse(header(1, 0) + whole[..size]) fails Damaged { offset: 2 }
   }
 
-  expect parse([0, 0x07, each(0x60, 0xe0), 0, 0xf0]) fails Damaged { offset: 1 }
+  expect parse([1, 0, 0x07, each(0x60, 0xe0), 0, 0xf0]) fails Damaged { offset: 2 }
 }
 
 test "parsing undoes encoding, with or without padding" (packet: Packet, is_padded: Bool) {
-  var bytes = header(packet.number)
+  var bytes = header(packet.stream, packet.number)
   for record in packet.records { bytes.extend(encode(record)) }
   for refresh in packet.refreshes { bytes.extend(encode_refresh(refresh)) }
   if is_padded { bytes.extend([0, 0, 0]) }
@@ -48,26 +48,27 @@ test "parsing undoes encoding, with or without padding" (packet: Packet, is_padd
 
 test "a header's size is known in advance" {
   number = (1 << each(0..35)) - each(0, 1)
-  expect header(number).size == header_size(number)
+  expect header(each(0, 255), number).size == header_size(number)
 }
 
 test "every word of the vocabulary has its own code" {
   for id in 0..vocabulary.size {
-    expect parse(header(0) + encode(plain(:listed(id)))).records == [plain(:listed(id))]
+    expect parse(header(1, 0) + encode(plain(:listed(id)))).records == [plain(:listed(id))]
   }
 }
 
 test "a failure says where the problem is" {
   expect parse([]) fails Damaged { offset: 0 }
-  expect parse([0x80]) fails Damaged { offset: 0 }
-  expect parse([0x80, 0x80, 0x80, 0x80, 0x80, 0x01]) fails Damaged { offset: 0 }
-  expect parse([0, 0xa8, 0x07]) fails Damaged { offset: 2 }  // The piece is cut short.
-  expect parse([0, 0x0f, 0xff]) fails Damaged { offset: 1 }  // The vocabulary isn't that large.
-  expect parse([0, 0x06, 32, 0xf0]) fails Damaged { offset: 1 }  // There's no such slot.
-  expect parse([0, 0x48, 9, 0xf0, 0xa8]) fails Damaged { offset: 4 }  // Records come first.
-  expect parse([0, 0x48, 9]) fails Damaged { offset: 1 }
-  expect parse([0, 0x08]) fails Damaged { offset: 1 }
-  expect parse([0, 0x11]) fails Damaged { offset: 1 }
-  expect parse([0, 0x11, 0x01]) fails Damaged { offset: 1 }  // Only a word can have a style.
-  expect parse([0, 0x02, 0x31]) fails Damaged { offset: 1 }
+  expect parse([1]) fails Damaged { offset: 0 }
+  expect parse([1, 0x80]) fails Damaged { offset: 0 }
+  expect parse([1, 0x80, 0x80, 0x80, 0x80, 0x80, 0x01]) fails Damaged { offset: 0 }
+  expect parse([1, 0, 0xa8, 0x07]) fails Damaged { offset: 3 }  // The piece is cut short.
+  expect parse([1, 0, 0x0f, 0xff]) fails Damaged { offset: 2 }  // The vocabulary isn't that large.
+  expect parse([1, 0, 0x06, 32, 0xf0]) fails Damaged { offset: 2 }  // There's no such slot.
+  expect parse([1, 0, 0x48, 9, 0xf0, 0xa8]) fails Damaged { offset: 5 }  // Records come first.
+  expect parse([1, 0, 0x48, 9]) fails Damaged { offset: 2 }
+  expect parse([1, 0, 0x08]) fails Damaged { offset: 2 }
+  expect parse([1, 0, 0x11]) fails Damaged { offset: 2 }
+  expect parse([1, 0, 0x11, 0x01]) fails Damaged { offset: 2 }  // Only a word can have a style.
+  expect parse([1, 0, 0x02, 0x31]) fails Damaged { offset: 2 }
 }

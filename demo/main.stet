@@ -16,7 +16,7 @@ type Viewer {
 }
 
 fn main() {
-  var sender = Sender.new(16)
+  var sender = Sender.new(16, stream: 1)
   var viewers = [
     Viewer { title: "From the start", missed_packets: [] },
     Viewer { title: "Joined late", missed_packets: List.filled_by(15, index => index) },

@@ -11,7 +11,7 @@ fn main() -> u8 {
     return 1
   }
 
-  var sender = Sender.new(16), receiver = Receiver.new(), live_bytes = 0
+  var sender = Sender.new(16, stream: 1), receiver = Receiver.new(), live_bytes = 0
   start = Clock.monotonic()
   for word in words {
     sender.say(word)

@@ -6,12 +6,12 @@ import random
 type Speech { sender: Sender, live_size: Int, viewer: Receiver = Receiver.new() }
 
 fn Speech.new(packet_size: Int, spare: Int, names: [Text]) -> Speech {
-  // From here to record 16,384, the header takes two bytes.
-  var sender = Sender.new(packet_size)
+  // From here to record 16,384, the header takes three bytes.
+  var sender = Sender.new(packet_size, stream: 1)
   for _ in 0..128 { sender.say("the") }
   for name in names { sender.say(name) }
   while sender.has_live_text() { _ = sender.next_packet() }
-  Speech { sender, live_size: packet_size - 2 - spare }
+  Speech { sender, live_size: packet_size - 3 - spare }
 }
 
 // Sends a packet that ends with the name, and returns whether the viewer read that.
@@ -51,8 +51,8 @@ fn Speech.unknown(self, names: [Text]) -> List<Text> {
 
 test "four spare bytes are enough for a name, wherever among its pieces a viewer joins" {
   // Each name's whole refresh would need all of a packet.
-  (packet_size, name) = each((8, "Anne"), (16, "Blaszczykowski"), (18, "東京都"))
-  var speech = Speech(packet_size, each(4..packet_size - 2), [name])
+  (packet_size, name) = each((9, "Anne"), (17, "Blaszczykowski"), (19, "東京都"))
+  var speech = Speech(packet_size, each(4..packet_size - 3), [name])
   for _ in 0..each(0..name.size) { _ = speech.mention(name, is_lost: true) }
 
   // At a byte a packet, this allows for the rest of one turn and all of the next.
@@ -62,7 +62,7 @@ test "four spare bytes are enough for a name, wherever among its pieces a viewer
 
 test "the longest name is learned from pieces" {
   name = "A" + "a".repeat(254)
-  var speech = Speech(133, 8, [name])
+  var speech = Speech(134, 8, [name])
   for _ in 0..29 { expect not speech.mention(name) }
   expect speech.mention(name)
 }
@@ -71,7 +71,7 @@ const roster: List<Text> =
   List.filled_by(32, n => if n % 4 == 0 { "Blaszczykow{n}" } else { "Na{n}" })
 
 test "a viewer learns a full table of long and short names during speech, and then keeps it" {
-  var speech = Speech(16, each(4..=13), roster)
+  var speech = Speech(17, each(4..=13), roster)
 
   // That's enough rounds to send every name twice, at a byte a packet.
   for _ in 0..12 { _ = speech.gaps_in_round(roster) }
@@ -80,7 +80,7 @@ test "a viewer learns a full table of long and short names during speech, and th
 
 test "a long name that's seldom said isn't crowded out by short ones that often are" {
   short_names: List<Text> = ["Al", "Bo", "Cy", "Di"]
-  var speech = Speech(16, each(4..=13), short_names + ["Blaszczykowski"])
+  var speech = Speech(17, each(4..=13), short_names + ["Blaszczykowski"])
   for round in 0..20 {
     for _ in 0..5 { _ = speech.gaps_in_round(short_names) }
     if round == 5 { speech.viewer = Receiver.new() }
@@ -90,7 +90,7 @@ test "a long name that's seldom said isn't crowded out by short ones that often 
 }
 
 test "a viewer catches up during speech while a quarter of the packets are lost" {
-  var speech = Speech(16, each(4..=13), ["Blaszczykowski"]), rng = random.new(each(1, 2, 3))
+  var speech = Speech(17, each(4..=13), ["Blaszczykowski"]), rng = random.new(each(1, 2, 3))
   for _ in 0..200 {
     _ = speech.mention("Blaszczykowski", is_lost: rng.below(4) == 0)
   }
@@ -101,7 +101,7 @@ test "a viewer catches up during speech while a quarter of the packets are lost"
 test "a viewer catches up while one packet is lost in each round of the names" {
   // Each packet has room for just one of these.
   names = List.filled_by(each(2, 10), n => "Okafor{n}")
-  var speech = Speech(16, 13, names)
+  var speech = Speech(17, 13, names)
   for index in 0..200 {
     _ = speech.mention(names[index % names.size], is_lost: index % names.size == 0)
   }
@@ -120,7 +120,7 @@ test "a viewer catches up during uneven speech, if some packets have room" (
 ) {
   names = List.filled_by(name_sizes.size, n => "Q{n}" + "a".repeat(name_sizes[n] - 2))
   rhythm = spares + [4]
-  var speech = Speech(16, 4, names)
+  var speech = Speech(17, 4, names)
   for index in 0..2 * names.sum(name => name.size) * rhythm.size {
     speech.live_size = 14 - rhythm[index % rhythm.size]
     _ = speech.mention(names[index % names.size])
@@ -140,7 +140,7 @@ test "a viewer catches up under any repeating pattern of losses, if some packets
   rhythm = losses + [false]
 
   // A packet has room for a third of a name, for one name, or for two.
-  var speech = Speech(16, each(4, 6, 13), names), rounds = 0
+  var speech = Speech(17, each(4, 6, 13), names), rounds = 0
   while not speech.unknown(names).is_empty() and rounds < 300 {
     for at, is_lost in rhythm {
       _ = speech.mention(names[(rounds + at) % names.size], is_lost)
@@ -154,6 +154,6 @@ test "a viewer catches up under any repeating pattern of losses, if some packets
 
 // NOTES.md tells users of this limit.
 test "three spare bytes are too few for a piece" {
-  var speech = Speech(16, 3, ["Okafor"])
+  var speech = Speech(17, 3, ["Okafor"])
   for _ in 0..50 { expect not speech.mention("Okafor") }
 }

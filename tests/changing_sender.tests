@@ -31,7 +31,7 @@ test "a new sender's words and corrections aren't mixed up with the old one's" {
     ("he is not", "and now sport", "< weather", "[...] weather"),
   )
 
-  var first = Sender.new(16), second = Sender.new(16)
+  var first = Sender.new(16, stream: 1), second = Sender.new(16, stream: 2)
   _ = spoken(edit second, missed)
   expect screen_after(spoken(edit first, before) + spoken(edit second, after))
     == "{before} {screen}"

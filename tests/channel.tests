@@ -18,7 +18,7 @@ type Studio {
 }
 
 fn Studio.new(packet_size: Int) -> Studio {
-  Studio { packet_size, sender: Sender.new(packet_size) }
+  Studio { packet_size, sender: Sender.new(packet_size, stream: 1) }
 }
 
 fn Studio.say(edit self, word: Str) {
@@ -97,7 +97,7 @@ const phrases: List<Text> = [
 type Step = phrase(u8) | say(Text) | take_back | send | lose | rejoin
 
 test "any short program is received exactly, or with gaps" (steps: List<Step>, extra: u8) {
-  var studio = Studio(8 + Int(extra) % 24)
+  var studio = Studio(9 + Int(extra) % 24)
   for step in steps {
     match step {
       :phrase(pick) => for word in phrases[Int(pick) % phrases.size].words() { studio.say(word) }
@@ -117,7 +117,7 @@ test "any short program is received exactly, or with gaps" (steps: List<Step>, e
 // names than a table could hold.
 test "a long program with outages is received exactly, or with gaps" {
   set_time_limit(120s)
-  var studio = Studio(each(8, 12, 40)), rng = random.new(each(1, 2)), outage = 0
+  var studio = Studio(each(9, 13, 41)), rng = random.new(each(1, 2)), outage = 0
   for _ in 0..6000 {
     match rng.below(10) {
       0 => studio.take_back()
@@ -135,9 +135,9 @@ test "a long program with outages is received exactly, or with gaps" {
   studio.expect_caught_up(List.filled_by(150, n => "N{n}"))
 }
 
-// At record 16,384 the header takes a third byte, and "Okafor" no longer fits in a refresh.
+// At record 16,384 the header takes a fourth byte, and "Okafor" no longer fits in a refresh.
 test "a late viewer catches up as the header grows" {
-  var studio = Studio(11)
+  var studio = Studio(12)
   for _ in 0..each(130, 164, 166) {
     studio.say("Okafor")
     for _ in 0..99 { studio.say("the") }
