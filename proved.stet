@@ -1,7 +1,8 @@
 // The rules, proved of the calls that a user makes. This file is only here for its proofs.
 //
 // A Broadcast joins a real Sender to two real Receivers, and has a method for each thing that can
-// happen on air. Its claims hold after any series of those.
+// happen on air. Its claims hold after any series of those. Other senders appear only as bytes that
+// don't have this one's stream number, so the claims hold for each of any number of senders.
 import ./decoder { Decoder, Event }
 import ./encoder { PacketSize }
 import ./names { Refresh, Slot }
@@ -22,9 +23,10 @@ pub type Broadcast {
   steady: Receiver = Receiver(),
   received: List<Event> = [],
   screen: Transcript = Transcript(),
-  // This one may join late, and lose any packets.
+  // This one may join late, lose any packets, and hear other streams in between.
   patchy: Receiver = Receiver(),
   has_missed_updates: Bool = false,
+  is_on_other_stream: Bool = false,
 }
   // An unbroken stream gives each update exactly, and lacks only those that are still waiting.
   claim @received.is_prefix_of(@updates)
@@ -36,8 +38,10 @@ pub type Broadcast {
   claim @sender.packet_size() == @packet_size and @sender.stream == @stream
   claim replay.gives(@sender.aired(), @steady.decoder, @received)
   claim @steady.decoder.agrees_with(@steady.decoder)
-  claim @patchy.decoder.agrees_with(@steady.decoder)
-  claim if @has_missed_updates { @patchy.decoder.number < @steady.decoder.number }
+  claim @is_on_other_stream or @patchy.decoder.agrees_with(@steady.decoder)
+  claim if @has_missed_updates and not @is_on_other_stream {
+    @patchy.decoder.number < @steady.decoder.number
+  }
 
 // The words that were said and not taken back.
 spec fn words_left(updates: [Event]) -> List<Item> {
@@ -65,6 +69,15 @@ pub fn Broadcast.take_back(edit self) {
 pub fn Broadcast.join_late(edit self) {
   @patchy = Receiver()
   @has_missed_updates = not @received.is_empty()
+  @is_on_other_stream = false
+}
+
+// The patchy receiver is given a packet of another stream, or one that can't be read.
+pub fn Broadcast.interrupt(edit self, bytes: [u8]) {
+  proved require bytes.first() != u8(@stream)
+
+  _ = @patchy.receive(bytes) catch _ { return }
+  @is_on_other_stream = true
 }
 
 // Sends a packet, padded with that many zeros, and returns the patchy receiver's events.
@@ -77,13 +90,13 @@ pub fn Broadcast.send(edit self, padding: Size, is_lost: Bool) -> List<Event> fa
   claim @sender.latest.stream == @stream
 
   // The patchy one gets each update that's in the packet, or a gap in place of a word. If it has
-  // missed any, it's told so first.
+  // missed any, or comes from another stream, it's told so first.
   claim if succeeds and not is_lost {
     is_told = result.first() is some(:lost)
     shown = if is_told { result[1..] } else { result }
     (old @received).is_prefix_of(@received)
       and replay.is_same_or_gaps(shown, @received[old @received.size..])
-      and (is_told or not old @has_missed_updates)
+      and (is_told or not (old @has_missed_updates or old @is_on_other_stream))
   }
 
   spec truth = @steady.decoder
@@ -110,7 +123,32 @@ pub fn Broadcast.send(edit self, padding: Size, is_lost: Bool) -> List<Event> fa
   }
 
   @has_missed_updates = false
+  @is_on_other_stream = false
   @patchy.receive(packet)
+}
+
+// A real Receiver and its Transcript, which may be given any bytes at all.
+pub type Viewer {
+  receiver: Receiver = Receiver(),
+  screen: Transcript = Transcript(),
+  // The stream of the last packet that was read, and what was on the screen when its turn began.
+  stream: StreamNumber? = none,
+  earlier: List<Item> = [],
+}
+  // A stream's corrections never remove what other streams put there.
+  claim @earlier.is_prefix_of(@screen.items)
+  // That's because a loss stands between them.
+  claim @earlier.is_empty() or @screen.items[@earlier.size - 1..].has(:lost)
+  claim if @stream is none { @screen.items.is_empty() }
+
+pub fn Viewer.new() -> Viewer { Viewer {} }
+
+pub fn Viewer.hear(edit self, bytes: [u8]) {
+  events = @receiver.receive(bytes) catch _ { return }
+  stream: StreamNumber = bytes[0]
+  if @stream != stream { @earlier = @screen.items }
+  @stream = stream
+  for event in events { @screen.apply(event) }
 }
 
 // A whole refresh gives the viewer the name, for as long as the sender has it.

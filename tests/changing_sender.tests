@@ -1,5 +1,5 @@
 // One receiver hears several senders, as it does after a restart or a cut to a standby.
-import captions { Event, Receiver, Sender, Transcript }
+import captions { Event, Item, Receiver, Sender, Transcript }
 
 type Viewer { receiver: Receiver = Receiver.new(), screen: Transcript = Transcript.new() }
 
@@ -35,4 +35,80 @@ test "a new sender's words and corrections aren't mixed up with the old one's" {
   _ = spoken(edit second, missed)
   expect screen_after(spoken(edit first, before) + spoken(edit second, after))
     == "{before} {screen}"
+}
+
+// A sender, with a plain list of its unsent updates and a receiver that gets all of its packets.
+type Station { sender: Sender, updates: List<Event> = [], monitor: Receiver = Receiver.new() }
+
+fn Station.say(edit self, word: Str) {
+  if word == "<" {
+    @sender.take_back() catch _ { return }
+    @updates.push(:take_back)
+  } else {
+    @sender.say(word)
+    @updates.push(:word(word))
+  }
+}
+
+// Returns the next packet, and the updates that it completes.
+fn Station.send(edit self) -> (List<u8>, List<Event>) {
+  packet = @sender.next_packet()
+  later = @updates.split_off(@monitor.receive(packet).size)
+  (packet, replace(edit @updates, later))
+}
+
+const phrases: List<Text> = [
+  "",
+  "<",
+  "< <",
+  "thank you",
+  "good",
+  "evening",
+  "Okafor",
+  "Lindqvist",
+  "Llanfairpwllgwyngyll",
+  "pneumonoultramicroscopic",
+]
+
+type Source = main | restarted | standby
+data Turn { source: Source, phrase: u8, is_lost: Bool }
+
+test "however senders are interleaved, each word and correction is its own sender's" (
+  turns: List<Turn>,
+  first_stream: u8,
+  extra: u8,
+) {
+  var stations = [u8(0), 1, 128].map(offset => Station {
+    sender: Sender.new(9 + Int(extra) % 24, first_stream +% offset),
+  })
+
+  // The newcomer joined at the last change of sender, when the screen showed `earlier`.
+  var viewer = Viewer {}, followed: Source? = none
+  var newcomer = Receiver.new(), earlier = List<Item>()
+  for turn in turns {
+    edit station = stations[Int(turn.source)]
+    for word in phrases[Int(turn.phrase) % phrases.size].words() { station.say(word) }
+    (packet, sent) = station.send()
+    if turn.is_lost { continue }
+
+    is_change = followed is some(last) and last != turn.source
+    followed = turn.source
+    if is_change {
+      newcomer = Receiver.new()
+      earlier = viewer.screen.items
+    }
+
+    events = viewer.hear([packet])
+    seen = events.filter(event => event is not :lost)
+    expect seen.size == sent.size
+    for i, event in seen {
+      expect event == sent[i] or (event is :gap and sent[i] is :word(_))
+    }
+
+    expect viewer.screen.items.first_items(earlier.size) == earlier
+
+    var expected = newcomer.receive(packet)
+    if is_change and expected.first() is not some(:lost) { expected.insert(0, :lost) }
+    expect events == expected
+  }
 }
