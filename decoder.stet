@@ -28,7 +28,8 @@ pub fn Decoder.new() -> Decoder { Decoder { names: Names() } }
 
 // Goes on from another point in the stream, and forgets whatever may not be true there.
 pub fn Decoder.skip_to(edit self, number: Number) {
-  // An earlier number may come from a new sender, which knows nothing of the old one's leases.
+  // An earlier number may come from a new sender that has the old one's stream number, and knows
+  // nothing of its leases.
   if number < @number { @names = Names() }
   @number = number
   @previous = :unknown

@@ -38,6 +38,8 @@ pub type Broadcast {
   claim @sender.packet_size() == @packet_size and @sender.stream == @stream
   claim replay.gives(@sender.aired(), @steady.decoder, @received)
   claim @steady.decoder.agrees_with(@steady.decoder)
+  claim @steady.stream is none or @steady.stream == @stream
+  claim @is_on_other_stream == (@patchy.stream is some(followed) and followed != @stream)
   claim @is_on_other_stream or @patchy.decoder.agrees_with(@steady.decoder)
   claim if @has_missed_updates and not @is_on_other_stream {
     @patchy.decoder.number < @steady.decoder.number
@@ -104,8 +106,9 @@ pub fn Broadcast.send(edit self, padding: Size, is_lost: Bool) -> List<Event> fa
   proof {
     prove wire.is_padded(packet, wire.packet_bytes(@sender.latest))
     replay.hear_packet(truth, truth, @sender.latest)
-    replay.hear_packet(@patchy.decoder, truth, @sender.latest)
-    replay.miss_records(@patchy.decoder, truth, @sender.latest.records)
+    viewer = if @is_on_other_stream { Decoder() } else { @patchy.decoder }
+    replay.hear_packet(viewer, truth, @sender.latest)
+    replay.miss_records(viewer, truth, @sender.latest.records)
   }
 
   events = @steady.receive(packet)
@@ -140,6 +143,7 @@ pub type Viewer {
   // That's because a loss stands between them.
   claim @earlier.is_empty() or @screen.items[@earlier.size - 1..].has(:lost)
   claim if @stream is none { @screen.items.is_empty() }
+  claim @stream == @receiver.stream
 
 pub fn Viewer.new() -> Viewer { Viewer {} }
 
@@ -148,7 +152,14 @@ pub fn Viewer.hear(edit self, bytes: [u8]) {
   stream: StreamNumber = bytes[0]
   if @stream != stream { @earlier = @screen.items }
   @stream = stream
-  for event in events { @screen.apply(event) }
+  for at, event in events {
+    invariant @earlier.is_prefix_of(@screen.items)
+    invariant @earlier.is_empty()
+      or @screen.items[@earlier.size - 1..].has(:lost)
+      or (at == 0 and events.first() is some(:lost))
+
+    @screen.apply(event)
+  }
 }
 
 // A whole refresh gives the viewer the name, for as long as the sender has it.

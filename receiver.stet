@@ -1,30 +1,50 @@
 // Turns packets back into the captioner's updates.
 import ./decoder { Decoder, Event }
 import ./replay
-import ./wire { Damaged }
+import ./wire { Damaged, StreamNumber }
 
-pub type Receiver { internal readonly decoder: Decoder }
+pub type Receiver {
+  // The stream of the last packet that could be read. The decoder knows nothing of any other.
+  internal readonly stream: StreamNumber? = none,
+  internal readonly decoder: Decoder,
+}
 
-// A receiver can start at any packet of a stream.
+// A receiver can start at any packet of any stream.
 pub fn Receiver.new() -> Receiver { Receiver { decoder: Decoder() } }
 
 // Returns what the packet adds to the captions. A packet that can't be read changes nothing.
+// One from another stream gives one `:lost`, and is then read as if the receiver had just joined.
 pub fn Receiver.receive(edit self, bytes: [u8]) -> List<Event> fails Damaged {
   claim never panics
   claim terminates
   claim if fails { identical(self, old self) }
 
+  // It follows the packet's stream, and says so if that's a change.
+  claim if succeeds {
+    bytes.size > 0
+      and @stream == Int(bytes[0])
+      and (old @stream is none or old @stream == @stream or result.first() is some(:lost))
+  }
+
   // It gives its decoder the header, each record and each refresh, and returns each event.
   claim if wire.parse(bytes) returns packet {
-    succeeds and replay.gives(replay.packet(old @decoder, packet), @decoder, result)
+    replayed = if (old self).is_change(packet.stream) {
+      replay.change_to(packet)
+    } else {
+      replay.packet(old @decoder, packet)
+    }
+
+    succeeds and replay.gives(replayed, @decoder, result)
   }
 
   packet = wire.parse(bytes)
+  is_change = @is_change(packet.stream)
   var events = List<Event>()
-  if packet.number != @decoder.number {
-    @decoder.skip_to(packet.number)
-    events.push(:lost)
-  }
+  if is_change or packet.number != @decoder.number { events.push(:lost) }
+
+  @stream = packet.stream
+  if is_change { @decoder = Decoder() }
+  if packet.number != @decoder.number { @decoder.skip_to(packet.number) }
 
   spec start = @decoder
   spec notice = events
@@ -45,4 +65,8 @@ pub fn Receiver.receive(edit self, bytes: [u8]) -> List<Event> fails Damaged {
   }
 
   events
+}
+
+fn Receiver.is_change(self, stream: StreamNumber) -> Bool {
+  @stream is some(followed) and followed != stream
 }

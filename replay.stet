@@ -17,6 +17,13 @@ pub spec fn packet(start: Decoder, heard: Packet) -> Reading? {
   Reading { decoder: try refreshes(live.decoder, heard.refreshes), events: notice + live.events }
 }
 
+// A change of stream is one loss, and then the packet as a new decoder reads it.
+pub spec fn change_to(heard: Packet) -> Reading? {
+  joined = try packet(Decoder(), heard)
+  notice: List<Event> = if heard.number == 0 { [:lost] } else { [] }
+  Reading { decoder: joined.decoder, events: notice + joined.events }
+}
+
 pub spec fn records(start: Decoder, heard: [Record]) -> Reading? {
   claim if result is some(end) { end.decoder.number == start.number + heard.size }
   claim if result is some(end) {

@@ -178,6 +178,7 @@ fn with_spelling(start: [u8], text: [u8]) -> List<u8> {
 }
 
 pub fn parse(bytes: [u8]) -> Packet fails Damaged {
+  claim if succeeds { bytes.size > 0 and result.stream == bytes[0] }
   claim every sent: Packet {
     if is_padded(bytes, packet_bytes(sent)) { succeeds and result == sent }
   }

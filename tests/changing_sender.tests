@@ -1,5 +1,5 @@
 // One receiver hears several senders, as it does after a restart or a cut to a standby.
-import captions { Event, Item, Receiver, Sender, Transcript }
+import captions { Damaged, Event, Item, Receiver, Sender, StreamNumber, Transcript }
 
 type Viewer { receiver: Receiver = Receiver.new(), screen: Transcript = Transcript.new() }
 
@@ -31,10 +31,62 @@ test "a new sender's words and corrections aren't mixed up with the old one's" {
     ("he is not", "and now sport", "< weather", "[...] weather"),
   )
 
-  var first = Sender.new(16, stream: 1), second = Sender.new(16, stream: 2)
+  (old_stream, new_stream) = each((1, 2), (0, 255))
+  var first = Sender.new(16, old_stream), second = Sender.new(16, new_stream)
   _ = spoken(edit second, missed)
   expect screen_after(spoken(edit first, before) + spoken(edit second, after))
     == "{before} {screen}"
+}
+
+test "a new receiver reports a loss only if it missed some of its first stream" {
+  var from = Sender.new(16, each(0, 7, 255)), viewer = Viewer {}
+  packets = spoken(edit from, "Mayor Okafor resigns < returns.")
+  expect not viewer.hear(packets).has(:lost)
+  expect viewer.screen.text() == "Mayor Okafor returns."
+  expect screen_after(packets[1..]) == "[...] Okafor returns."
+}
+
+test "a new sender that's heard from its start is read whole, even if it has the same number" {
+  var first = Sender.new(16, stream: 1), second = Sender.new(16, each(2, 1))
+  expect screen_after(spoken(edit first, "good night") + spoken(edit second, "hello again"))
+    == "good night [...] hello again"
+}
+
+test "going back to an earlier stream is one more change" {
+  var first = Sender.new(16, stream: 1), second = Sender.new(16, stream: 2)
+  before = spoken(edit first, "Okafor arrested") + spoken(edit second, "Lindqvist wins")
+  expect screen_after(before + spoken(edit first, "Okafor smiles"))
+    == "Okafor arrested [...] Lindqvist wins [...] [?] smiles"
+}
+
+test "a new stream's names are learned from packets with no text" {
+  var first = Sender.new(16, stream: 1), second = Sender.new(16, stream: 2)
+  _ = spoken(edit second, "Lindqvist wins")
+  before = spoken(edit first, "Okafor arrested") + List.filled_by(10, _ => second.next_packet())
+  expect screen_after(before + spoken(edit second, "Lindqvist smiles"))
+    == "Okafor arrested [...] Lindqvist smiles"
+}
+
+fn long_word(stream: StreamNumber, letter: Str) -> List<List<u8>> {
+  var from = Sender.new(16, stream), packets = List<List<u8>>()
+  from.say(letter.repeat(60))
+  while from.has_live_text() { packets.push(from.next_packet()) }
+  packets
+}
+
+test "the pieces of two streams' words are never joined" {
+  expect screen_after(long_word(1, "a")[..1] + long_word(2, "e")[1..]) == "[...] [?]"
+}
+
+test "a packet that can't be read doesn't change which stream is followed" {
+  var first = Sender.new(16, stream: 1), second = Sender.new(16, stream: 2), viewer = Viewer {}
+  cut_short = copy spoken(edit second, "Lindqvist")[0][..7]
+  for text in ["Okafor arrested", "Okafor smiles"] {
+    expect viewer.receiver.receive(cut_short) fails Damaged { offset: 2 }
+    expect not viewer.hear(spoken(edit first, text)).has(:lost)
+  }
+
+  expect viewer.screen.text() == "Okafor arrested Okafor smiles"
 }
 
 // A sender, with a plain list of its unsent updates and a receiver that gets all of its packets.
