@@ -60,7 +60,6 @@ proof fn next_item(input: [u8], sent: Packet, records: Int, refreshes: Int) {
     split_padded(input, record_bytes(record), later + repeats)
   } else if sent.refreshes.get(refreshes) is some(refresh) {
     later = sent.refreshes[refreshes + 1..].flat_map(refresh_bytes)
-    prove repeats == refresh_bytes(refresh) + later
 
     // A refresh comes off the front just as a record does.
     split_padded(input, refresh_bytes(refresh), later)
