@@ -1,25 +1,20 @@
 # Notes
 
 ## Open questions
-- **What is the channel?** SPEC.md doesn't say. We take it to carry packets of a fixed greatest
-  size, in order, and to lose some of them whole. It has to drop a damaged packet itself, since the
-  format spends nothing on a checksum.
-- **What if the lost packet held a correction?** The receiver can't know. It leaves the word that was
-  taken back on the screen, with a gap after it, and doesn't blank words that are probably right.
-  The word also stays if its correction arrives, but something between the two was lost: "he is
-  guilty of", two corrections and "innocent" read "he is guilty [...] innocent" if "of" is lost. The
-  alternative is to turn each word that may have been taken back into a gap.
-- **Can a sender restart?** A packet whose number is lower than expected is taken as a new start: the
-  receiver reports a loss, forgets its names and goes on from there. So a repeated or late packet
-  shows its words again, after a gap. Packets don't name their sender, so a receiver that hears
-  nothing until a new sender's count has reached the old one's could show a wrong word, with no
-  warning. Having heard "Okafor arrested", and missed a new sender's "Lindqvist wins", it shows that
-  sender's next "Lindqvist" as "Okafor". If that can happen, the caller has to make a new Receiver.
-  The alternative is a new format that spends a byte or more of each packet on naming its sender.
-- **Should a word have a greatest length?** Any text can be a word, so a receiver keeps a long word's
-  pieces until it ends. A sender that never ends one costs it up to two bytes for each byte sent.
-- **Are any receivers from before pieces in use?** We take it that none are. One would refuse a packet
-  that has a piece of a name (code 07), and so lose its live text too. Update receivers first.
+- **May the stream's byte cost a word that only just fitted?** We take it that it may, since the byte
+  is within the packet's size. Words are coded just as they would be without it in packets one byte
+  smaller. So a long word can take more pieces, and "Blaszczykowski" needs 17-byte packets to be kept
+  as a name. In 16-byte ones it's spelled each time, in 13 bytes.
+
+Settled by the owner:
+- The channel may lose packets. It keeps the rest in order, doesn't repeat them, and drops damaged
+  ones. There's no checksum.
+- A word has no greatest length, so a receiver keeps a long word's pieces until it ends.
+- Words that may have been taken back during a loss aren't blanked, since most of them are right.
+  README.md warns of it.
+- No name needs repeating in a packet with under four free bytes, or with live text left waiting.
+- Two senders with the same stream number can't be told apart, except that a lower count is a new
+  start. So rules 3 and 7 need their numbers to differ.
 
 ## Rules that must always hold
 1. A word goes out as soon as the channel has room for it. It never waits for later text.
@@ -28,6 +23,10 @@
 4. Repeating names never delays live text, and no packet is larger than the channel allows.
 5. If I join late or lose a packet, I catch up, without having to ask the sender for anything.
 6. No packet, whatever is in it, crashes my receiver.
+7. However packets from senders with different stream numbers are lost or interleaved, each word that
+   I'm shown is the one that its packet's sender said. One sender's correction never removes another's
+   word.
+8. All of these hold for every stream number.
 
 ## Other rules
 - A name is a word outside the vocabulary that begins with a capital or a character that isn't ASCII.
@@ -40,7 +39,6 @@
 - A name that doesn't fit in a packet's spare bytes is repeated in pieces, over several packets.
 - About one packet in 50 has the same turns as the one before, so that losses at a steady beat don't
   always fall on the same name.
-- If live text fills every packet, no name is repeated, and a late receiver's gaps last that long. A
-  packet counts as full if it has under four bytes free, or if it leaves live text waiting.
+- If live text fills every packet, no name is repeated, and a late receiver's gaps last that long.
 - In a Transcript, a correction never reaches across a lost stretch, and losses in a row show once.
 - A stream has room for 2^35 records, which is over 300 years of speech. After that the Sender panics.

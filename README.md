@@ -33,7 +33,7 @@ fn main() {
 
 | Call | What it does |
 |-|-|
-| `Sender.new(packet_size)` | Starts a stream. Packets need at least 8 bytes, and 16 leave room for most names. |
+| `Sender.new(packet_size, stream)` | Starts a stream with that number, from 0 to 255 (see below). Packets need at least 9 bytes, and 16 leave room for most names. |
 | `say(word)` | Codes a word, with its capitals and punctuation. Any text can be a word. |
 | `take_back()` | Takes back the last word that's left. It fails if there's none. |
 | `next_packet()` | Returns the waiting live text, and then names in any room that's left. You may pad it with zeros. |
@@ -46,19 +46,35 @@ fn main() {
 | `:word(text)` | This word was said. | The word |
 | `:gap` | One word was said, but this receiver lacks its definition, its start or the word that predicts it. | `[?]` |
 | `:take_back` | The last word or gap was taken back. If none is left since the last `:lost`, remove nothing. | |
-| `:lost` | Some words or corrections were missed. | `[...]` |
+| `:lost` | Some words or corrections were missed, or the stream changed. | `[...]` |
 
-**The channel** may lose any packets, but it must keep the rest in order and drop damaged ones. There's
-no checksum, so a flipped bit can give a wrong word. **A Receiver follows one Sender,** so make a new
-one when the viewer changes channel, or after an outage in which the sender may have started again.
-Otherwise it can show a wrong word. Both ends need the same files in english/. The format is at the
-top of wire.stet.
+**The channel** may lose any packets, but it must keep the rest in order, never repeat one, and drop
+damaged ones. There's no checksum, so a flipped bit can give a wrong word. Both ends need the same
+files in english/. The format is at the top of wire.stet.
 
 **A word that was taken back can stay on the screen,** with `[...]` after it, if the correction was
 lost, or anything between the word and its correction was.
 
 demo/main.stet shows a bulletin as three viewers read it, one of them late and one losing packets.
 Build it with `stet build demo/main.stet -o tmp/demo`.
+
+## Choosing stream numbers
+Every packet says which stream it's from. A Receiver follows the stream of the first packet that it
+can read. When it reads one from another stream, it reports one `:lost`, forgets the old stream, and
+goes on as if it had just joined. Going back to an earlier stream is one more such change.
+
+**Two senders with the same number can't be told apart.** If a packet's count is lower than the
+receiver expects, it reports a loss and takes that as a new start. But if it hears nothing until the
+new sender's count has reached the old one's, it can show a wrong word or remove a right one, with no
+warning. So give each new Sender a number that no receiver may still be following:
+- **For a restart,** use a new number each time, and not one that's fixed in the settings. Keep the
+  last one where it survives a crash, and save the next before you send a packet. Go through all your
+  numbers before you use one again, since a viewer's outage may span several restarts. A random number
+  would match the last one once in 256 times.
+- **For a standby,** use numbers that the main encoder never does. For instance, give the main one 0,
+  2, 4 and so on, and the standby 1, 3, 5. Each adds 2, modulo 256, whenever it starts a Sender.
+- **For a change of channel,** one Receiver will do if no two channels share a number. Otherwise make
+  a new Receiver and a new Transcript.
 
 ## Size and speed
 demo/measure.stet reports these for the text on its standard input.
@@ -69,23 +85,29 @@ demo/measure.stet reports these for the text on its standard input.
 | The Gettysburg Address | 5.4 | 2.4 |
 | Newton's *Opticks* | 5.6 | 2.6 |
 
-Each packet also has a header. That's two bytes for the first 90 minutes or so of speech, and three for
-the next week. It's a count that never wraps, so no outage can go unnoticed. Sending and receiving a
-word takes about two microseconds.
+Each packet also has a header. That's three bytes for the first 90 minutes or so of speech, and four
+for the next week. One byte is the stream number, and the rest is a count that never wraps, so no
+outage can go unnoticed. Sending and receiving a word takes about two microseconds.
 
 The vocabulary and its predictions were written by hand, and not trained on real captions. Capitals
 cost a byte a word, so for all-capital captions, send ordinary text and raise it on the screen.
 
 ## What's proved
-The first three are about the real calls and their bytes, from `say` to `receive` (proved.stet). They
-cover any series of words, corrections and packets, at any packet size and with any padding.
-- A receiver that gets every packet returns exactly the words and corrections that were made, in
-  order. It has had them all whenever `has_live_text()` is false. Its Transcript's `items` are just
-  the words that those leave.
+The first five are about the real calls and their bytes, from `say` to `receive` (proved.stet). They
+cover any series of words, corrections and packets, at any packet size and stream number, and with any
+padding.
+- A receiver that gets every packet of one stream, and no others, returns exactly the words and
+  corrections that were made, in order. It has had them all whenever `has_live_text()` is false. Its
+  Transcript's `items` are just the words that those leave.
 - Whichever packets a receiver loses, and however late it joins, each packet that it gets gives just
   that packet's words and corrections, except that a word may be a gap. If it has missed any, `:lost`
   comes first.
-- No packet from the sender is refused.
+- That still holds if packets with other stream numbers, or ones that can't be read, come in between.
+  After a packet from another stream, `:lost` comes first.
+- Whatever a receiver is sent, no correction removes anything that was in its Transcript before the
+  last change of stream.
+- No packet from the sender is refused, and each has the stream number given to `Sender.new`.
+- A packet that's refused changes nothing, including which stream is followed.
 - `say` and `take_back` queue their update before they return. `take_back` fails only if no word is
   left, and then changes nothing.
 - No packet is larger than the size given to `Sender.new`. Each takes the oldest live text until the
@@ -99,16 +121,17 @@ cover any series of words, corrections and packets, at any packet size and with 
   which takes over 300 years of speech.
 - Whatever it's sent, a receiver keeps no name of over 255 bytes.
 
-**Where the proofs stop.** The first three take one Sender, and packets that arrive in order and
-undamaged or not at all. They're about calls that return. All of the proofs rely on Stet's standard
-library, and on memory not running out.
+**Where the proofs stop.** The first three take it that no two Senders have the same number, and that
+each one's packets arrive once, in order and undamaged, or not at all. The first five are about calls
+that return. All of the proofs rely on Stet's standard library, and on memory not running out.
 
 ## What's only tested
 - That a receiver catches up, in a pause or during speech. The proofs allow a gap for any word after a
   loss. That every name gets its turn, that useful ones get more, that a name's pieces are sent in
   order, that losses at a steady beat don't shut a name out, and that a run of unreadable predictions
   ends are only tested.
-- What a receiver does when a sender starts again, and which damaged packets it refuses.
+- What a receiver does when a sender starts again with the same stream number, and which damaged
+  packets it refuses.
 - That `say` and `take_back` don't panic. The limit on a stream's length is checked at run time.
 - That the bytes are those that the top of wire.stet describes, and how few of them a word takes.
 - `Transcript.text`, `backlog`, and that `has_live_text()` is false once everything has been sent.

@@ -9,7 +9,7 @@ pub type Event =
   | word(Text)
   | gap  // One word was said here, but this receiver doesn't know which.
   | take_back  // The last word or gap that's still shown was taken back.
-  | lost  // Some words or corrections were missed here, and this receiver doesn't know how many.
+  | lost  // The stream changed here, or an unknown number of words and corrections were missed.
 
 // The last record, as far as predictions go. It's unknown if it was lost, or was itself predicted
 // from an unknown one.
