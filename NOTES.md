@@ -1,10 +1,11 @@
 # Notes
 
 ## Open questions
-- **May the stream's byte cost a word that only just fitted?** We take it that it may, since the byte
-  is within the packet's size. Words are coded just as they would be without it in packets one byte
-  smaller. So a long word can take more pieces, and "Blaszczykowski" needs 17-byte packets to be kept
-  as a name. In 16-byte ones it's spelled each time, in 13 bytes.
+- **Is "three times as long" meant for every single viewer?** We take it to mean on average, where a
+  viewer loses packets or few packets have room. One who hears just the packets that repeats took
+  would have learned a name from the first of them before, and no way of sharing can prevent that.
+- **May a loss wait for a later one?** We take it that it must, since the later one may have taken its
+  words back. So if the later one can't be repaired, an earlier one that's still open stays too.
 
 Settled by the owner:
 - The channel may lose packets. It keeps the rest in order, doesn't repeat them, and drops damaged
@@ -13,20 +14,30 @@ Settled by the owner:
 - Words that may have been taken back during a loss aren't blanked, since most of them are right.
   README.md warns of it.
 - No name needs repeating in a packet with under four free bytes, or with live text left waiting.
+  Names share that room with repeats, so a late viewer may take three times as long to learn them.
+- A word needn't be repeated if it leaves under four free bytes in a packet of its own, or goes in
+  pieces.
+- The stream's byte may cost a word that only just fitted.
 - Two senders with the same stream number can't be told apart, except that a lower count is a new
-  start. So rules 3 and 7 need their numbers to differ.
+  start. So rules 3, 7 and 9 need their numbers to differ.
 
 ## Rules that must always hold
 1. A word goes out as soon as the channel has room for it. It never waits for later text.
 2. If no packet is lost, I see every word and every correction, exactly as the captioner made them.
 3. Whatever I missed, I'm never shown another word in place of the one that was said. I see a gap.
-4. Repeating names never delays live text, and no packet is larger than the channel allows.
+4. Repeating names or updates never delays live text, and no packet is larger than the channel allows.
 5. If I join late or lose a packet, I catch up, without having to ask the sender for anything.
 6. No packet, whatever is in it, crashes my receiver.
 7. However packets from senders with different stream numbers are lost or interleaved, each word that
    I'm shown is the one that its packet's sender said. One sender's correction never removes another's
    word.
 8. All of these hold for every stream number.
+9. Whatever I lose or hear, a repair shows me only words that were said, each once and in its place,
+   and removes only words that were taken back. It never shows one that had been taken back by then.
+10. If I've missed only updates among the latest 16, and no word that needn't be repeated, any 50
+    packets in a row of a pause give me the screen of a viewer who missed nothing.
+11. The `[...]` for a change of stream or a new start is never repaired, and nothing before it changes.
+12. The memory that either end keeps for repairs doesn't grow with a program or a pause.
 
 ## Other rules
 - A name is a word outside the vocabulary that begins with a capital or a character that isn't ASCII.
@@ -39,6 +50,10 @@ Settled by the owner:
 - A name that doesn't fit in a packet's spare bytes is repeated in pieces, over several packets.
 - About one packet in 50 has the same turns as the one before, so that losses at a steady beat don't
   always fall on the same name.
-- If live text fills every packet, no name is repeated, and a late receiver's gaps last that long.
+- If live text fills every packet, nothing is repeated, and a late receiver's gaps last that long.
+- Repeats have first call on the room in three packets of seven, or four if long words have put them
+  behind. Names have it in the rest, and each gets what the other leaves.
+- Each `:lost` is a loss of its own, even where two in a row show as one `[...]`. If only the later one
+  is repaired, its words appear after the `[...]`.
 - In a Transcript, a correction never reaches across a lost stretch, and losses in a row show once.
 - A stream has room for 2^35 records, which is over 300 years of speech. After that the Sender panics.
