@@ -13,7 +13,8 @@
 //   06 n text     a new name, which takes slot n of the table (names.stet)
 //   07 k n text   a refresh that has one piece of a name (see below)
 //   08-0f n       a word of the vocabulary, by its place after the common ones
-//   10-27         a style for the word that follows, as 8 * case + mark
+//   10 k records  a repeat of records from earlier packets (see below)
+//   11-27         a style for the word that follows, as 8 * case + mark
 //   28-47         a name from the table, by its slot
 //   48-67 n text  a refresh: the name in a slot, whose lease has n periods left
 //   68-a7         a word that's predicted from the previous one, by its rank
@@ -30,6 +31,10 @@
 //
 // If the piece is a single byte, k has 80 added, and the byte is sent as it is and not spelled. So
 // four spare bytes are enough for a piece of any name.
+//
+// Repeats come last. Each has from 1 to 16 records in a row, just as they were first sent. Its age,
+// from 1 to 16, is how far the first one's number is below the header's, and k is
+// 16 * (age - 1) + (count - 1).
 import leb128
 import ./names { Portion, Refresh, Slot, slot_count }
 import ./spelling
@@ -56,11 +61,20 @@ pub type Stem =
 
 pub type Record = word(Style, Stem) | take_back | beginning(List<u8>) | middle(List<u8>)
 
+// How many of the records before a packet it can repeat.
+pub const repeat_window = 16
+
+pub type Age = Int where 1 <= it <= repeat_window
+pub type Run = List<Record> where 1 <= it.size <= repeat_window
+
+pub data Repeat { age: Age, records: Run }
+
 pub data Packet {
   stream: StreamNumber,
   number: Number,
   records: List<Record>,
   refreshes: List<Refresh>,
+  repeats: List<Repeat> = [],
 }
 
 // The offset is where the header or record that can't be read begins.
@@ -79,6 +93,7 @@ const ending_code = 0x05
 const new_name_code = 0x06
 const piece_code = 0x07
 const first_listed = 0x08
+const repeat_code = 0x10  // This would be the plain style, which is never sent.
 const first_style = 0x10
 const first_name = 0x28
 const first_refresh = 0x48
@@ -91,6 +106,7 @@ const ending_piece = 0x40
 const single_byte_piece = 0x80
 
 pub const smallest_piece = 4
+pub const repeat_prefix_size = 2
 
 pub fn header(stream: StreamNumber, number: Number) -> List<u8> {
   claim result == [u8(stream)] + leb128.encoding(number)
@@ -140,6 +156,13 @@ fn encode_piece(key: u8, lease_or_offset: u8, text: [u8]) -> List<u8> {
   }
 
   with_spelling([piece_code, key, lease_or_offset], text)
+}
+
+// Returns what goes before the records of a repeat.
+pub fn repeat_prefix(age: Age, count: Int) -> [u8; repeat_prefix_size] {
+  require 1 <= count <= repeat_window
+
+  [repeat_code, u8(repeat_window * (age - 1) + count - 1)]
 }
 
 // Whether there's room for a refresh of this name, or for the name as a new one with no style.
@@ -211,7 +234,12 @@ pub fn parse(bytes: [u8]) -> Packet fails Damaged {
     } else if read_refresh(bytes[at..]) is some((refresh, rest)) {
       packet.refreshes.push(refresh)
       at = bytes.size - rest.size
-    } else if packet.refreshes.is_empty() and read_record(bytes[at..]) is some((record, rest)) {
+    } else if read_repeat(bytes[at..]) is some((repeat, rest)) {
+      packet.repeats.push(repeat)
+      at = bytes.size - rest.size
+    } else if packet.refreshes.is_empty()
+        and packet.repeats.is_empty()
+        and read_record(bytes[at..]) is some((record, rest)) {
       packet.records.push(record)
       at = bytes.size - rest.size
     } else {
@@ -261,6 +289,19 @@ fn portion_of(kind: Int, lease_or_offset: u8) -> Portion? {
   none
 }
 
+fn read_repeat(input: [u8]) -> (Repeat, [u8])? {
+  if input.first() != repeat_code { return none }
+  key = Int(try input.get(1))
+  var records = List<Record>(), at = repeat_prefix_size
+  for _ in 0..key % repeat_window + 1 {
+    (record, rest) = try read_record(input[at..])
+    records.push(record)
+    at = input.size - rest.size
+  }
+
+  (Repeat { age: key / repeat_window + 1, records }, input[at..])
+}
+
 fn read_record(input: [u8]) -> (Record, [u8])? {
   claim if result is some(found) { found.1.size < input.size }
   claim every sent: Record {
@@ -282,7 +323,7 @@ fn read_record(input: [u8]) -> (Record, [u8])? {
 }
 
 fn read_style(input: [u8]) -> (Style, [u8]) {
-  if input.first() is some(code) and first_style <= code < first_name {
+  if input.first() is some(code) and first_style < code < first_name {
     index = Int(code) - first_style
     return (Style { case: Case.all[index / 8], mark: Mark.all[index % 8] }, input[1..])
   }
@@ -325,6 +366,7 @@ pub spec fn packet_bytes(packet: Packet) -> List<u8> {
     + leb128.encoding(packet.number)
     + packet.records.flat_map(record_bytes)
     + packet.refreshes.flat_map(refresh_bytes)
+    + packet.repeats.flat_map(repeat_bytes)
 }
 
 // Whether the bytes are the contents, followed by any number of zeros.
@@ -387,6 +429,15 @@ spec fn piece_bytes(key: Int, lease_or_offset: u8, text: [u8]) -> List<u8> {
   }
 
   [u8(piece_code), u8(key), lease_or_offset] + spelling.encoding(text)
+}
+
+pub spec fn repeat_bytes(repeat: Repeat) -> List<u8> {
+  opaque
+
+  claim result.size > 0 and result[0] == repeat_code
+
+  key = repeat_window * (repeat.age - 1) + repeat.records.size - 1
+  [u8(repeat_code), u8(key)] + repeat.records.flat_map(record_bytes)
 }
 
 pub spec fn record_size(record: Record) -> Int {

@@ -38,10 +38,28 @@ test "a piece that's cut short, or of no known kind, is refused" {
   expect parse([1, 0, 0x07, each(0x60, 0xe0), 0, 0xf0]) fails Damaged { offset: 2 }
 }
 
+test "a repeat, worked by hand" {
+  expect repeat_prefix(1, 1) == [0x10, 0x00] and repeat_prefix(16, 16) == [0x10, 0xff]
+  packet = parse([1, 9, 0xa9, 0x10, 0x21, 0xa8, 0x01, 0x00])
+  expect packet.records == [plain(:listed(1))]
+  expect packet.repeats == [Repeat { age: 3, records: [plain(:listed(0)), :take_back] }]
+}
+
+test "a repeat with too few or too many records is refused" {
+  whole: List<u8> = [1, 9, 0x10, 0x21, 0xa8, 0x01]
+  expect parse(whole[..each(3..6)]) fails Damaged { offset: 2 }
+  expect parse(whole + [0xa8]) fails Damaged { offset: 6 }
+}
+
 test "parsing undoes encoding, with or without padding" (packet: Packet, is_padded: Bool) {
   var bytes = header(packet.stream, packet.number)
   for record in packet.records { bytes.extend(encode(record)) }
   for refresh in packet.refreshes { bytes.extend(encode_refresh(refresh)) }
+  for repeat in packet.repeats {
+    bytes.extend(repeat_prefix(repeat.age, repeat.records.size))
+    for record in repeat.records { bytes.extend(encode(record)) }
+  }
+
   if is_padded { bytes.extend([0, 0, 0]) }
   expect parse(bytes) == packet
 }
