@@ -1,0 +1,35 @@
+// Makes a repeater whose records have these sizes. Each one's bytes are all its position.
+fn repeater_of(sizes: [Int]) -> Repeater {
+  var repeater = Repeater()
+  repeater.remember(List.filled_by(sizes.size, at => List.filled(sizes[at], u8(at))))
+  repeater
+}
+
+test "records in a row share a prefix, and only the latest 16 are kept" {
+  var repeater = repeater_of(List.filled(20, 1))
+
+  // In speech the latest six are chosen first, so it takes two prefixes until the others meet them.
+  (room, is_pause) = each((18, true), (19, false), (100, true), (100, false))
+  expect repeater.fill(room, is_pause) == [u8(0x10), 0xff] + List.filled_by(16, at => u8(4 + at))
+}
+
+test "a record that doesn't fit is passed over, and keeps its place" {
+  var repeater = repeater_of([1, 4, 1])
+  expect repeater.fill(6, is_pause: true) == [0x10, 0x20, 0, 0x10, 0x00, 2]
+  expect repeater.fill(6, is_pause: true) == [0x10, 0x10, 1, 1, 1, 1]
+}
+
+test "in a pause all 16 take turns, and in speech the latest six do" {
+  var repeater = repeater_of(List.filled(16, 1))
+  expect List.filled_by(32, _ => Int(repeater.fill(3, is_pause: true)[2]))
+    == List.filled_by(32, turn => turn % 16)
+  expect List.filled_by(8, _ => Int(repeater.fill(3, is_pause: false)[2]))
+    == [10, 11, 12, 13, 14, 15, 10, 11]
+}
+
+test "a repeater is behind if it has room for an older record that it has never repeated" {
+  var repeater = repeater_of([4, 1, 1])
+  expect repeater.is_behind(6) and not repeater.is_behind(5)
+  _ = repeater.fill(6, is_pause: false)
+  expect not repeater.is_behind(6)
+}
