@@ -34,12 +34,13 @@ test "each packet spends one byte on its stream, even if it has no text" (stream
   from.say("the")
   from.take_back()
   expect from.next_packet() == [u8(stream), 0, 0xa8, 0x01]
-  expect from.next_packet() == [u8(stream), 2]
+  expect from.next_packet() == [u8(stream), 2, 0x10, 0x11, 0xa8, 0x01]
 }
 
 test "a burst of words fills each packet before it starts the next" {
   var from = Sender.new(9, stream: 1)
-  expect packets_for(edit from, "the ".repeat(16)).map(packet => packet.size) == [9, 9, 4]
+  expect live_only(packets_for(edit from, "the ".repeat(16))).map(packet => packet.size)
+    == [9, 9, 4]
 }
 
 test "the backlog counts the bytes that aren't in a packet yet" {
@@ -140,7 +141,7 @@ test "a new sender's names aren't mistaken for the old one's" {
   expect events_of(edit to, spoken(edit second, "Lindqvist Lindqvist")[1..]) == [:lost, :gap]
 }
 
-// Removes the refreshes, as if the channel had had no room for them.
+// Removes the refreshes and repeats, as if the channel had had no room for them.
 fn live_only(packets: [List<u8>]) -> List<List<u8>> {
   packets.map(bytes => {
     packet = wire.parse(bytes)
@@ -167,16 +168,16 @@ test "a slot's old name is never shown for its new one" {
 
 test "a refresh makes up for a lost definition" {
   var from = Sender.new(16, stream: 1), to = Receiver.new()
-  _ = spoken(edit from, "Lindqvist")
-  expect events_of(edit to, spoken(edit from, "Lindqvist Lindqvist"))
-    == [:lost, :gap, :word("Lindqvist")]
+  _ = spoken(edit from, "Lindqvist " + "the ".repeat(16))  // That's too long ago for a repair.
+  expect events_of(edit to, spoken(edit from, "Lindqvist Lindqvist Lindqvist"))
+    == [:lost, :gap, :gap, :word("Lindqvist")]
 }
 
 test "a receiver that joins late learns a full table, and each name's whole lease" {
   var from = Sender.new(each(11, 16, 64), stream: 1), to = Receiver.new()
   roster = List.filled_by(32, n => "N{n}").join(" ")
   _ = packets_for(edit from, "{roster} {roster}")
-  expect events_of(edit to, List.filled_by(32, _ => from.next_packet())) == [:lost]
+  expect events_of(edit to, List.filled_by(64, _ => from.next_packet())) == [:lost]
 
   // One mention's lease would have run out by now.
   _ = events_of(edit to, live_only(packets_for(edit from, "the ".repeat(400))))
@@ -188,7 +189,7 @@ test "a receiver that joins late learns a full table, and each name's whole leas
 test "a receiver catches up during speech that leaves some bytes free" {
   var from = Sender.new(16, stream: 1), to = Receiver.new()
   _ = spoken(edit from, "Okafor Lindqvist Tanaka")
-  _ = events_of(edit to, spoken(edit from, "and then to the"))
+  _ = events_of(edit to, spoken(edit from, "and then to the ".repeat(2)))
   expect events_of(edit to, spoken(edit from, "Tanaka Okafor Lindqvist"))
     == words("Tanaka Okafor Lindqvist")
 }

@@ -17,7 +17,8 @@ const longest_idle = 64
 
 type Idle = Int where 0 <= it <= longest_idle
 
-data Recent { bytes: List<u8>, idle: Idle = longest_idle }
+// A record was alone if it was the only one in its packet.
+data Recent { bytes: List<u8>, was_alone: Bool, idle: Idle = longest_idle }
 
 // Says which of the recent records are to be repeated.
 type Choice = [Bool; repeat_window]
@@ -31,16 +32,19 @@ pub fn Repeater.new() -> Repeater { Repeater {} }
 
 // Keeps the bytes of each record of a packet, for those that follow it.
 pub fn Repeater.remember(edit self, take records: List<List<u8>>) {
+  was_alone = records.size == 1
   for bytes in take records {
     if @recent.size == repeat_window { @recent.remove(0) }
-    @recent.push(Recent { bytes })
+    @recent.push(Recent { bytes, was_alone })
   }
 }
 
-// Whether an overdue record would fit in the room.
+// Whether an overdue record would fit in the room. Speech with several records in a packet doesn't
+// count, since it would always be behind.
 pub fn Repeater.is_behind(self, room: Size) -> Bool {
   older = @recent[..max(@recent.size + 1 - overdue_age, 0)]
   older.any(each => each.idle == longest_idle and repeat_prefix_size + each.bytes.size <= room)
+    and @recent.all(each => each.was_alone)
 }
 
 // Returns repeats that take at most `room` bytes in all.

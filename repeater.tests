@@ -1,7 +1,7 @@
 // Makes a repeater whose records have these sizes. Each one's bytes are all its position.
 fn repeater_of(sizes: [Int]) -> Repeater {
   var repeater = Repeater()
-  repeater.remember(List.filled_by(sizes.size, at => List.filled(sizes[at], u8(at))))
+  for at, size in sizes { repeater.remember([List.filled(size, u8(at))]) }
   repeater
 }
 
@@ -31,5 +31,11 @@ test "a repeater is behind if it has room for an older record that it has never 
   var repeater = repeater_of([4, 1, 1])
   expect repeater.is_behind(6) and not repeater.is_behind(5)
   _ = repeater.fill(6, is_pause: false)
+  expect not repeater.is_behind(6)
+}
+
+test "fast speech doesn't put a repeater behind" {
+  var repeater = repeater_of([4, 1, 1])
+  repeater.remember([[3], [4]])
   expect not repeater.is_behind(6)
 }

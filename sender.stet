@@ -2,8 +2,10 @@
 import ./decoder { Decoder, Event }
 import ./encoder { Encoder, PacketSize }
 import ./names
+import ./repeater { Repeater }
 import ./replay { Reading }
 import ./rotation { Rotation }
+import ./turns { Turn, Turns }
 import ./wire { Packet, Record, StreamNumber }
 
 part proofs/sender
@@ -14,6 +16,8 @@ pub type Sender {
   // The bytes of each record that isn't in a packet yet, oldest first.
   waiting: Deque<List<u8>> = Deque(),
   rotation: Rotation = Rotation(),
+  repeater: Repeater = Repeater(),
+  turns: Turns = Turns(),
   // How many words have been said and not taken back.
   word_count: Size = 0,
   // What was in the latest packet.
@@ -101,7 +105,7 @@ pub fn Sender.backlog(self) -> Int {
 }
 
 // Returns what to send now. Call it whenever the channel can take a packet. The packet may be
-// padded with zeros. Even one with no records is worth sending, since it shows what was lost.
+// padded with zeros. Even one with no records is worth sending, since it repairs what was lost.
 pub fn Sender.next_packet(edit self) -> List<u8> {
   spec queued = old @waiting.items()
   spec header = wire.header(old @stream, old @encoder.decoder.number - queued.size)
@@ -151,21 +155,37 @@ pub fn Sender.next_packet(edit self) -> List<u8> {
   // Refreshes have no effect on how later words are coded.
   claim identical(@encoder, old @encoder)
 
-  var packet = wire.header(@stream, @encoder.number() - @waiting.size)
+  var packet = wire.header(@stream, @encoder.number() - @waiting.size), live = List<List<u8>>()
   while @waiting.first() is some(record) and record.size <= @encoder.packet_size - packet.size {
     invariant packet == header + joined(queued[..queued.size - @waiting.size])
 
     packet.extend(record)
-    @waiting.pop_front()
+    if @waiting.pop_front() is some(bytes) { live.push(bytes) }
   }
 
   // The encoder's table is the one after the last record, so it can only be sent once they all are.
+  // And a repeat could show a word whose correction is still waiting.
   spec var refreshes = List<names.Refresh>()
   if @waiting.is_empty() {
     spare = @encoder.packet_size - packet.size
-    packet.extend(@rotation.fill(@encoder.decoder.names, @encoder.number(), spare))
+    is_pause = live.is_empty()
+
+    // A turn would be wasted on speech that leaves no room for a piece of a name.
+    turn: Turn = if is_pause or spare >= wire.smallest_piece { @turns.next() } else { :names }
+    repeats_first = turn == :repeats or (turn == :reserve and @repeater.is_behind(spare))
+
+    var repeats = List<u8>()
+    if repeats_first { repeats = @repeater.fill(spare, is_pause) }
+    packet.extend(@rotation.fill(@encoder.decoder.names, @encoder.number(), spare - repeats.size))
+    if not repeats_first {
+      repeats = @repeater.fill(@encoder.packet_size - packet.size, is_pause)
+    }
+
+    packet.extend(repeats)
     spec refreshes = @rotation.latest
   }
+
+  @repeater.remember(live)
 
   spec sent = @encoder.records[first..@sent_count()]
   @latest = proof_only(Packet { stream: @stream, number: first, records: sent, refreshes })

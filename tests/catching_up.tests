@@ -55,15 +55,15 @@ test "four spare bytes are enough for a name, wherever among its pieces a viewer
   var speech = Speech(packet_size, each(4..packet_size - 3), [name])
   for _ in 0..each(0..name.size) { _ = speech.mention(name, is_lost: true) }
 
-  // At a byte a packet, this allows for the rest of one turn and all of the next.
-  for _ in 0..2 * name.size - 1 { _ = speech.mention(name) }
+  // At a byte in two packets, this allows for the rest of one turn and all of the next.
+  for _ in 0..2 * (2 * name.size - 1) { _ = speech.mention(name) }
   for _ in 0..20 { expect speech.mention(name) }
 }
 
 test "the longest name is learned from pieces" {
   name = "A" + "a".repeat(254)
   var speech = Speech(134, 8, [name])
-  for _ in 0..29 { expect not speech.mention(name) }
+  for _ in 0..52 { expect not speech.mention(name) }
   expect speech.mention(name)
 }
 
@@ -73,8 +73,8 @@ const roster: List<Text> =
 test "a viewer learns a full table of long and short names during speech, and then keeps it" {
   var speech = Speech(17, each(4..=13), roster)
 
-  // That's enough rounds to send every name twice, at a byte a packet.
-  for _ in 0..12 { _ = speech.gaps_in_round(roster) }
+  // That's enough rounds to send every name twice, at a byte in two packets.
+  for _ in 0..24 { _ = speech.gaps_in_round(roster) }
   for _ in 0..10 { expect speech.gaps_in_round(roster) == 0 }
 }
 
@@ -91,7 +91,7 @@ test "a long name that's seldom said isn't crowded out by short ones that often 
 
 test "a viewer catches up during speech while a quarter of the packets are lost" {
   var speech = Speech(17, each(4..=13), ["Blaszczykowski"]), rng = random.new(each(1, 2, 3))
-  for _ in 0..200 {
+  for _ in 0..600 {
     _ = speech.mention("Blaszczykowski", is_lost: rng.below(4) == 0)
   }
 
