@@ -19,6 +19,7 @@ pub type NothingToTakeBack = sender.NothingToTakeBack
 
 pub type Receiver = receiver.Receiver
 pub type Event = decoder.Event
+pub type Repair = transcript.Repair
 pub type Damaged = wire.Damaged
 
 pub type Transcript = transcript.Transcript

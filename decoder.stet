@@ -2,6 +2,7 @@
 // Decoder too, which has missed nothing, and codes each word for it.
 import ./names { Names, Refresh }
 import ./styles { Style }
+import ./transcript { Repair }
 import ./vocabulary { Rank, WordId }
 import ./wire { Number, Record, Stem }
 
@@ -10,6 +11,7 @@ pub type Event =
   | gap  // One word was said here, but this receiver doesn't know which.
   | take_back  // The last word or gap that's still shown was taken back.
   | lost  // The stream changed here, or an unknown number of words and corrections were missed.
+  | repair(Repair)  // What was missed has been repeated, and this puts the screen right.
 
 // The last record, as far as predictions go. It's unknown if it was lost, or was itself predicted
 // from an unknown one.

@@ -4,6 +4,9 @@ import ./decoder { Event }
 // A gap stands for one word, and `lost` for a stretch of unknown length.
 pub type Item = word(Text) | gap | lost
 
+// Remove that many items from the end of the screen, and then add these words and gaps.
+pub data Repair { removed: Size, added: List<Item> }
+
 pub type Transcript { pub readonly items: List<Item> }
 
 pub fn Transcript.new() -> Transcript { Transcript { items: [] } }
@@ -18,6 +21,7 @@ pub fn Transcript.apply(edit self, event: Event) {
     :lost => @items == if last is some(:lost) { before } else { before + [:lost] }
     :take_back => @items
       == if last is some(:word(_) | :gap) { before[..before.size - 1] } else { before }
+    :repair(repair) => @items == before[..max(before.size - repair.removed, 0)] + repair.added
   }
 
   // A correction that reaches a lost stretch may be meant for a word inside it, so it stops there.
@@ -27,6 +31,11 @@ pub fn Transcript.apply(edit self, event: Event) {
     :gap => @items.push(:gap)
     :lost => if not ends_in_loss { @items.push(:lost) }
     :take_back => if not ends_in_loss { _ = @items.pop() }
+    :repair(repair) => {
+      // A transcript that was begun after its receiver may not have them all.
+      @items.truncate(max(@items.size - repair.removed, 0))
+      @items.extend(repair.added)
+    }
   }
 }
 

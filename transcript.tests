@@ -19,3 +19,10 @@ test "a correction never reaches across a loss" {
 test "losses in a row are shown once" {
   expect text_after([:lost, :lost, :word("so"), :lost]) == "[...] so [...]"
 }
+
+test "a repair replaces the last items, or all that there are" {
+  repair = Event.repair(Repair { removed: 3, added: [:gap, :word("innocent")] })
+  expect text_after([:word("is"), :word("guilty"), :lost, :word("innocent"), repair])
+    == "is [?] innocent"
+  expect text_after([:word("innocent"), repair]) == "[?] innocent"
+}
