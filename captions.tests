@@ -84,7 +84,7 @@ fn spoken(edit from: Sender, text: Str) -> List<List<u8>> {
 
 test "a word that was predicted from a lost one is a gap" {
   var from = Sender.new(16, stream: 1), to = Receiver.new()
-  var packets = spoken(edit from, "the prime minister said that heavy rain")
+  var packets = live_only(spoken(edit from, "the prime minister said that heavy rain"))
   packets.remove(1)
   expect events_of(edit to, packets)
     == words("the") + [:lost, :gap, :gap] + words("that heavy rain")
@@ -92,7 +92,7 @@ test "a word that was predicted from a lost one is a gap" {
 
 test "a run of predictions costs at most seven gaps" {
   var from = Sender.new(16, stream: 1), to = Receiver.new()
-  packets = spoken(edit from, "still ".repeat(21))
+  packets = live_only(spoken(edit from, "still ".repeat(21)))
   events = events_of(edit to, packets[1..])
   expect events == [Event.lost] + List.filled(7, Event.gap) + words("still ".repeat(13))
 }
@@ -100,7 +100,8 @@ test "a run of predictions costs at most seven gaps" {
 test "a lost word is reported by the next packet, even if nothing more is said" {
   var from = Sender.new(16, stream: 1), to = Receiver.new()
   _ = spoken(edit from, "Goodnight.")
-  expect to.receive(from.next_packet()) == [:lost]
+  expect to.receive(from.next_packet())
+    == [:lost, :repair(Repair { removed: 1, added: [:word("Goodnight.")] })]
   expect to.receive(from.next_packet()) == []
 }
 

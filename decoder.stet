@@ -40,6 +40,13 @@ pub fn Decoder.skip_to(edit self, number: Number) {
 
 pub fn Decoder.refresh(edit self, refresh: Refresh) { @names.refresh(refresh, @number) }
 
+// Takes in what another decoder knows, which came to the same point without missing as much.
+pub fn Decoder.learn_from(edit self, other: Decoder) {
+  @previous = other.previous
+  @pieces = other.pieces
+  @names.learn_from(other.names, @number)
+}
+
 pub fn Decoder.apply(edit self, record: Record) -> Event? {
   claim if record is :word(style, stem) {
     if (old self).text_of(stem) is some(text) {

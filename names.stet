@@ -98,6 +98,16 @@ fn Entry.add_piece(edit self, offset: Offset, piece: [u8], is_last: Bool) {
   @is_partial = not is_last
 }
 
+// Adds the names that another table of the same stream holds. If both have a lease on a slot, it's
+// for the same name, so the longer one is kept.
+pub fn Names.learn_from(edit self, other: Names, number: Size) {
+  for slot in 0..slot_count {
+    text = other.get(slot, number) else continue
+    expires = max(@entries[slot].expires, other.entries[slot].expires)
+    @entries[slot] = Entry { text, expires }
+  }
+}
+
 // Extends the lease of the slot's name, if it has one.
 pub fn Names.mention(edit self, slot: Slot, number: Size) {
   period = number / period_size

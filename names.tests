@@ -76,3 +76,15 @@ test "a first piece renews the lease of a name that's known" {
   names.hear(:beginning(mention_lease), "O")
   expect names.find("Okafor", 255) == 0
 }
+
+test "a table that learns from another keeps its own names, and the longer of two leases" {
+  var names = Names(), other = Names()
+  names.hear(:beginning(9), "Oka")
+  names.define(1, "Xu", 1, 0)
+  other.define(0, "Okafor", 1, 0)
+  other.define(2, "Tanaka", 2, 0)
+  names.learn_from(other, 0)
+  expect names.find("Okafor", 71) == 0 and names.get(0, 72) is none
+  expect names.find("Xu", 7) == 1
+  expect names.find("Tanaka", 15) == 2 and names.get(2, 16) is none
+}

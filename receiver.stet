@@ -1,5 +1,6 @@
 // Turns packets back into the captioner's updates.
 import ./decoder { Decoder, Event }
+import ./history { History }
 import ./replay
 import ./wire { Damaged, StreamNumber }
 
@@ -7,6 +8,7 @@ pub type Receiver {
   // The stream of the last packet that could be read. The decoder knows nothing of any other.
   internal readonly stream: StreamNumber? = none,
   internal readonly decoder: Decoder,
+  internal readonly history: History = History(),
 }
 
 // A receiver can start at any packet of any stream.
@@ -14,6 +16,7 @@ pub fn Receiver.new() -> Receiver { Receiver { decoder: Decoder() } }
 
 // Returns what the packet adds to the captions. A packet that can't be read changes nothing.
 // One from another stream gives one `:lost`, and is then read as if the receiver had just joined.
+// If the packet repairs a loss, that's its last event.
 pub fn Receiver.receive(edit self, bytes: [u8]) -> List<Event> fails Damaged {
   claim never panics
   claim terminates
@@ -42,6 +45,12 @@ pub fn Receiver.receive(edit self, bytes: [u8]) -> List<Event> fails Damaged {
   var events = List<Event>()
   if is_change or packet.number != @decoder.number { events.push(:lost) }
 
+  if is_change or packet.number < @decoder.number {
+    @history.start_again()
+  } else if packet.number > @decoder.number {
+    @history.miss(@decoder, packet.number)
+  }
+
   @stream = packet.stream
   if is_change { @decoder = Decoder() }
   if packet.number != @decoder.number { @decoder.skip_to(packet.number) }
@@ -53,7 +62,9 @@ pub fn Receiver.receive(edit self, bytes: [u8]) -> List<Event> fails Damaged {
       and identical(live.decoder, @decoder)
       and events == notice + live.events
 
-    if @decoder.apply(record) is some(event) { events.push(event) }
+    event = @decoder.apply(record)
+    @history.hear(record, event)
+    if take event is some(shown) { events.push(shown) }
   }
 
   spec after_records = @decoder
@@ -64,6 +75,7 @@ pub fn Receiver.receive(edit self, bytes: [u8]) -> List<Event> fails Damaged {
     @decoder.refresh(refresh)
   }
 
+  if @history.repair(edit @decoder, packet) is some(repair) { events.push(:repair(repair)) }
   events
 }
 

@@ -14,6 +14,6 @@ test "each viewer reads the bulletin, or gaps in it" {
     "Joined late:",
     "  [...] river rose five feet last night, {end}",
     "Lost three packets:",
-    "  {start} [...] says [...] [?] {middle} river rose five feet [...] [?] {end}",
+    "  {start} Okafor says heavy rain {middle} river rose five feet last night, {end}",
   ]
 }

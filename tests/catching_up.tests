@@ -26,7 +26,7 @@ fn Speech.mention(edit self, name: Str, is_lost: Bool = false) -> Bool {
   expect not @sender.has_live_text()
   if is_lost { return false }
 
-  events = @viewer.receive(packet)
+  events = @viewer.receive(packet).filter(event => event is not :repair(_))
   expect events.last() == Event.word(name) or events.last() == Event.gap
   events.last() != Event.gap
 }

@@ -1,27 +1,6 @@
 // One receiver hears several senders, as it does after a restart or a cut to a standby.
-import captions { Damaged, Event, Item, Receiver, Sender, StreamNumber, Transcript }
-
-type Viewer { receiver: Receiver = Receiver.new(), screen: Transcript = Transcript.new() }
-
-fn Viewer.hear(edit self, packets: [List<u8>]) -> List<Event> {
-  events = packets.flat_map(packet => @receiver.receive(packet))
-  for event in events { @screen.apply(event) }
-  events
-}
-
-fn screen_after(packets: [List<u8>]) -> Text {
-  var viewer = Viewer {}
-  _ = viewer.hear(packets)
-  viewer.screen.text()
-}
-
-// Sends each update in a packet of its own. A "<" is a correction.
-fn spoken(edit from: Sender, text: Str) -> List<List<u8>> {
-  text.words().map(word => {
-    if word == "<" { from.take_back() } else { from.say(word) }
-    from.next_packet()
-  })
-}
+import captions { Damaged, Event, Item, Receiver, Sender, StreamNumber }
+import ./helpers { Viewer, screen_after, spoken }
 
 test "a new sender's words and corrections aren't mixed up with the old one's" {
   (before, missed, after, screen) = each(
@@ -43,7 +22,10 @@ test "a new receiver reports a loss only if it missed some of its first stream" 
   packets = spoken(edit from, "Mayor Okafor resigns < returns.")
   expect not viewer.hear(packets).has(:lost)
   expect viewer.screen.text() == "Mayor Okafor returns."
-  expect screen_after(packets[1..]) == "[...] Okafor returns."
+
+  var late = Viewer {}
+  expect late.hear(packets[1..]).first() == Event.lost
+  expect late.screen.text() == "Mayor Okafor returns."
 }
 
 test "a new sender that's heard from its start is read whole, even if it has the same number" {
@@ -122,6 +104,10 @@ const phrases: List<Text> = [
   "pneumonoultramicroscopic",
 ]
 
+fn live_events(events: [Event]) -> List<Event> {
+  events.filter(event => event is :word(_) | :gap | :take_back)
+}
+
 type Source = main | restarted | standby
 data Turn { source: Source, phrase: u8, is_lost: Bool }
 
@@ -134,7 +120,7 @@ test "however senders are interleaved, each word and correction is its own sende
     sender: Sender.new(9 + Int(extra) % 24, first_stream +% offset),
   })
 
-  // The newcomer joined at the last change of sender, when the screen showed `earlier`.
+  // The newcomer came from a silent stream at the last change, when the screen showed `earlier`.
   var viewer = Viewer {}, followed: Source? = none
   var newcomer = Receiver.new(), earlier = List<Item>()
   for turn in turns {
@@ -147,11 +133,12 @@ test "however senders are interleaved, each word and correction is its own sende
     followed = turn.source
     if is_change {
       newcomer = Receiver.new()
+      _ = newcomer.receive([first_stream +% 2, 0])
       earlier = viewer.screen.items
     }
 
     events = viewer.hear([packet])
-    seen = events.filter(event => event is not :lost)
+    seen = live_events(events)
     expect seen.size == sent.size
     for i, event in seen {
       expect event == sent[i] or (event is :gap and sent[i] is :word(_))
@@ -159,8 +146,10 @@ test "however senders are interleaved, each word and correction is its own sende
 
     expect viewer.screen.items.first_items(earlier.size) == earlier
 
-    var expected = newcomer.receive(packet)
-    if is_change and expected.first() is not some(:lost) { expected.insert(0, :lost) }
-    expect events == expected
+    expect events == newcomer.receive(packet)
+    if is_change {
+      var joiner = Receiver.new()
+      expect events == [Event.lost] + live_events(joiner.receive(packet))
+    }
   }
 }

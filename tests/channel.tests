@@ -62,6 +62,14 @@ fn Studio.send(edit self, is_lost: Bool) {
   if @has_missed_updates { expect seen.first() is some(:lost) }
   if seen.first() is some(:lost) { seen.remove(0) }
   @has_missed_updates = false
+
+  // A repair ends the screen with the words that are left now, or gaps in their places.
+  if seen.last() is some(:repair(repair)) {
+    left = @words[@words.size - repair.added.size..]
+    for i, item in repair.added { expect item is :gap or item == :word(left[i]) }
+    _ = seen.pop()
+  }
+
   expect seen.size == sent.size
   for i, event in seen {
     expect event == sent[i] or (event is :gap and sent[i] is :word(_))

@@ -1,0 +1,27 @@
+import captions { Event, Receiver, Sender, Transcript }
+
+pub data Viewer { receiver: Receiver = Receiver.new(), screen: Transcript = Transcript.new() }
+
+pub fn Viewer.hear(edit self, packets: [List<u8>]) -> List<Event> {
+  events = packets.flat_map(packet => @receiver.receive(packet))
+  for event in events { @screen.apply(event) }
+  events
+}
+
+pub fn screen_after(packets: [List<u8>]) -> Text {
+  var viewer = Viewer {}
+  _ = viewer.hear(packets)
+  viewer.screen.text()
+}
+
+// Sends each update in a packet of its own. A "<" is a correction.
+pub fn spoken(edit from: Sender, text: Str) -> List<List<u8>> {
+  text.words().map(word => {
+    if word == "<" { from.take_back() } else { from.say(word) }
+    from.next_packet()
+  })
+}
+
+pub fn pause(edit from: Sender, length: Size = 50) -> List<List<u8>> {
+  List.filled_by(length, _ => from.next_packet())
+}

@@ -1,0 +1,124 @@
+// What a viewer sees as repeats put a loss right. Packets have 16 bytes unless a test says not.
+import captions { Event, Item, Repair, Sender }
+import ./helpers { Viewer, pause, screen_after, spoken }
+
+// Returns the packets that arrive. An update that begins with "~" is lost.
+fn heard(edit from: Sender, text: Str) -> List<List<u8>> {
+  text.words().list().flat_map(word => {
+    packets = spoken(edit from, word.trim_prefix("~"))
+    if word.starts_with("~") { [] } else { packets }
+  })
+}
+
+fn screen_after_pause(text: Str) -> Text {
+  var from = Sender.new(16, stream: 1)
+  screen_after(heard(edit from, text) + pause(edit from))
+}
+
+fn ever_shows(packets: [List<u8>], word: Str) -> Bool {
+  var viewer = Viewer {}
+  packets.any(packet => {
+    _ = viewer.hear([packet])
+    viewer.screen.items.has(Item.word(word))
+  })
+}
+
+test "a correction is carried out, whichever packets are lost" {
+  var from = Sender.new(16, stream: 1)
+  packets = spoken(edit from, "he is guilty < innocent").filter(_ => each(true, false))
+  expect screen_after(packets + pause(edit from)) == "he is innocent"
+}
+
+test "a repair is one event, after the packet's live ones" {
+  var from = Sender.new(16, stream: 1), viewer = Viewer {}
+  _ = viewer.hear(heard(edit from, "he is guilty ~<"))
+  expect viewer.hear(heard(edit from, "innocent"))
+    == [:lost, :word("innocent"), :repair(Repair { removed: 3, added: [:word("innocent")] })]
+  expect viewer.hear(pause(edit from)) == []
+}
+
+test "a lost word that was taken back is never shown" {
+  (text, word, screen) = each(
+    ("he is ~guilty ~< innocent", "guilty", "he is innocent"),
+    ("he is not ~here < < there", "here", "he is there"),
+  )
+
+  var from = Sender.new(16, stream: 1)
+  packets = heard(edit from, text) + pause(edit from)
+  expect screen_after(packets) == screen and not ever_shows(packets, word)
+}
+
+test "nor is it shown while its correction is waiting behind a long word" {
+  var from = Sender.new(16, stream: 1)
+  var packets = heard(edit from, "he is ~guilty")
+  for word in ["of", "internationalisation"] { from.say(word) }
+  for _ in 0..3 { from.take_back() }
+  packets.append(pause(edit from))
+  expect screen_after(packets) == "he is" and not ever_shows(packets, "guilty")
+}
+
+// This fills a packet, so it's never repeated, and nothing is repeated beside it.
+const full: Text = "a".repeat(25)
+
+test "nor is it shown if its correction is in a later loss that can't be repaired" {
+  var from = Sender.new(16, stream: 1)
+  packets = heard(edit from, "he is ~guilty {full} ~< ~< ~{full}") + pause(edit from)
+  expect screen_after(packets) == "he is [...] {full} [...]" and not ever_shows(packets, "guilty")
+}
+
+test "a repair fills the gaps that the loss caused" {
+  text = each(
+    "Mayor ~Okafor said that Okafor will stay",
+    "we ~thank you all ~very much",
+    "~Lindqvist Lindqvist ~the ~prime minister said Lindqvist",
+  )
+
+  expect screen_after_pause(text) == text.replace("~", "")
+}
+
+const sixteen =
+  "one two three four five six seven eight nine ten eleven twelve thirteen fourteen fifteen sixteen"
+
+test "16 updates are repaired however long the pause has been, and 17 aren't" {
+  (missed, screen) = each((sixteen, sixteen), ("zero {sixteen}", "[...]"))
+  var from = Sender.new(16, stream: 1)
+  packets = spoken(edit from, "good evening")
+  _ = spoken(edit from, missed) + pause(edit from, 1000)
+  expect screen_after(packets + pause(edit from)) == "good evening {screen}"
+}
+
+test "a loss that can't be repaired doesn't stop a later one" {
+  var from = Sender.new(16, stream: 1)
+  first = heard(edit from, "good evening {"~the ".repeat(1000)} Okafor resigns") + pause(edit from)
+  expect screen_after(first + heard(edit from, "and ~thank you") + pause(edit from))
+    == "good evening [...] Okafor resigns and thank you"
+}
+
+test "that holds if the two show as one, and a repaired correction stops at the first" {
+  var from = Sender.new(16, stream: 1)
+  first = heard(edit from, "he is not ~{full}") + pause(edit from)
+  expect screen_after(first + heard(edit from, "~< ~here") + pause(edit from))
+    == "he is not [...] here"
+}
+
+test "a change of stream is never repaired, but a later loss is" {
+  var first = Sender.new(16, stream: 1), second = Sender.new(16, stream: 2)
+  packets =
+    heard(edit first, "he is not") + heard(edit second, "~and ~now ~sport < weather ~is next")
+  expect screen_after(packets + pause(edit second)) == "he is not [...] weather is next"
+}
+
+test "a new sender's repeats repair neither the change nor the old one's loss" {
+  var first = Sender.new(16, stream: 1), second = Sender.new(16, each(1, 2))
+  packets = heard(edit first, "he is ~not {full}") + heard(edit second, "~and now the ~good news")
+  expect screen_after(packets + pause(edit second)) == "he is [...] {full} [...] now the good news"
+}
+
+test "a late viewer still learns the names, and one who missed nothing gets no repair" {
+  text = "Okafor Lindqvist Xu {"the ".repeat(80)}Okafor Lindqvist Xu"
+  var from = Sender.new(16, stream: 1), steady = Viewer {}, late = Viewer {}
+  packets = spoken(edit from, text) + pause(edit from)
+  words = text.words().map(word => Event.word(word))
+  expect steady.hear(packets[..86]) == words and steady.hear(packets[86..]) == []
+  expect late.hear(packets[43..]) == [Event.lost] + words[43..]
+}
