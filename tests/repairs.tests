@@ -1,5 +1,6 @@
 // What a viewer sees as repeats put a loss right. Packets have 16 bytes unless a test says not.
 import captions { Event, Item, Repair, Sender }
+import random
 import ./helpers { Viewer, pause, screen_after, spoken }
 
 // Returns the packets that arrive. An update that begins with "~" is lost.
@@ -121,4 +122,27 @@ test "a late viewer still learns the names, and one who missed nothing gets no r
   words = text.words().map(word => Event.word(word))
   expect steady.hear(packets[..86]) == words and steady.hear(packets[86..]) == []
   expect late.hear(packets[43..]) == [Event.lost] + words[43..]
+}
+
+const bulletin: [u8] = embed "bulletin.txt"
+
+test "in speech, nine losses in ten are repaired within six packets" {
+  var from = Sender.new(16, stream: 1), rng = random.new(1), lost_count = 0, repaired_count = 0
+  packets = spoken(edit from, bulletin.utf8_lossy())
+  for _ in 0..40 {
+    var viewer = Viewer {}, open = List<Int>()
+    for index, packet in packets {
+      if index < packets.size - 6 and rng.below(20) == 0 {
+        open.push(index)
+        lost_count += 1
+      } else if viewer.hear([packet]).last() is some(:repair(repair)) {
+        // Each packet has one word, so this shows how far back the repair goes.
+        first = index + 1 - repair.added.size
+        repaired_count += open.count(lost => lost >= max(first, index - 6))
+        open.retain(lost => lost < first)
+      }
+    }
+  }
+
+  expect lost_count > 400 and 10 * repaired_count >= 9 * lost_count
 }

@@ -1,0 +1,110 @@
+// How soon the sender's spare bytes let a viewer catch up.
+import random
+import ./receiver { Receiver }
+import ./transcript { Item, Transcript }
+
+fn screen_after(packets: [List<u8>]) -> List<Item> {
+  var receiver = Receiver(), screen = Transcript()
+  for event in packets.flat_map(packet => receiver.receive(packet)) { screen.apply(event) }
+  screen.items
+}
+
+// Returns the packets that carry the text. A "<" is a correction.
+fn Sender.send(edit self, text: Str) -> List<List<u8>> {
+  for word in text.words() {
+    if word == "<" {
+      @take_back() catch _ {}
+    } else {
+      @say(word)
+    }
+  }
+
+  var packets: List<List<u8>> = [@next_packet()]
+  while @has_live_text() { packets.push(@next_packet()) }
+  packets
+}
+
+// Whether each of the packet's updates is a correction, or a whole word that leaves four bytes.
+fn must_be_repeated(packet: Packet, packet_size: Int) -> Bool {
+  for at, record in packet.records {
+    if record is :take_back { continue }
+    if record is :beginning(_) | :middle(_) | :word(_, :ending(_)) { return false }
+    used = wire.header_size(packet.number + at) + wire.encode(record).size
+    if packet_size - used < 4 { return false }
+  }
+
+  true
+}
+
+const phrases = "|<|< < <|still|thank you|Heavy rain,|Okafor|Xu's|levee|pneumonoultramicroscopic"
+
+test "any 50 packets of a pause repair all that was missed of the latest 16 updates" {
+  packet_size = each(9, 10, 11, 13, 16, 23, 64)
+  var sender = Sender(packet_size, stream: 1), rng = random.new(each(0..40))
+
+  // The header grows at record 128, which leaves less room than the words before it had.
+  var packets =
+    sender.send("Al Bo Cy Okafor ".repeat(rng.below(2)) + "the ".repeat(rng.below(2) * 110))
+
+  // At worst, each word only just has to be repeated, and needs a packet to itself.
+  is_worst = rng.below(3) == 0
+  choices: List<Text> = if is_worst {
+    ["a".repeat(2 * packet_size - 15)]
+  } else {
+    phrases.split('|').map(phrase => copy phrase)
+  }
+
+  for _ in 0..rng.between(10, 30) {
+    packets.append(sender.send(choices[rng.below(choices.size)]))
+  }
+
+  odds = rng.between(1, 3)
+  heard = packets.filter(bytes => {
+    packet = wire.parse(bytes)
+    packet.number < sender.encoder.number() - 16
+      or not must_be_repeated(packet, packet_size)
+      or rng.below(odds) > 0
+  })
+
+  for _ in 0..rng.below(100) { _ = sender.next_packet() }
+  expect screen_after(heard + List.filled_by(50, _ => sender.next_packet()))
+    == screen_after(packets)
+}
+
+// Returns how many of the packets a new receiver takes to learn all of the names.
+fn time_to_learn(roster: Str, packets: [List<u8>]) -> Int {
+  var receiver = Receiver(), count = 0
+  while roster.words()
+      .any(name => receiver.decoder.names.find(name, receiver.decoder.number) is none) {
+    _ = receiver.receive(packets[count])
+    count += 1
+  }
+
+  count
+}
+
+test "late viewers learn names in three times as long, at most, as if nothing else were repeated" {
+  set_time_limit(120s)
+  roster = each("Okafor", "Okafor Lindqvist Xu", "Al Bo Cy Di Ekaterina Fu Gwendolyn")
+  rhythm = each("", "the", "the|", "levee", "The The The The the", "the|The The The The the")
+    .split('|')
+    .list()
+  var sender = Sender(16, stream: 1)
+  _ = sender.send("the ".repeat(128) + "{roster} ".repeat(8))
+
+  // This rotation has all of the spare room to itself.
+  var rotation = Rotation(), shared = List<List<u8>>(), unshared = List<List<u8>>()
+  for index in 0..240 {
+    shared.append(sender.send(rhythm[index % rhythm.size]))
+    packet = wire.parse(shared[index])
+    live = wire.header(1, packet.number) + packet.records.flat_map(record => wire.encode(record))
+    unshared.push(
+      live + rotation.fill(sender.encoder.decoder.names, sender.encoder.number(), 16 - live.size)
+    )
+  }
+
+  times = List.filled_by(30, join => time_to_learn(roster, shared[join..]))
+  limits = List.filled_by(30, join => 3 * time_to_learn(roster, unshared[join..]))
+  expect times.sum() <= limits.sum()
+  expect times.all(time => limits.any(limit => time <= limit))
+}
