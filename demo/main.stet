@@ -13,14 +13,26 @@ type Viewer {
   missed_packets: List<Int>,
   receiver: Receiver = Receiver.new(),
   screen: Transcript = Transcript.new(),
+  // How the screen ended, before and after each repair.
+  repairs: List<Text> = [],
 }
+
+fn Viewer.hear(edit self, packet: [u8]) {
+  for event in @receiver.receive(packet) {
+    before = @last_words()
+    @screen.apply(event)
+    if event is :repair(_) { @repairs.push("{before} -> {@last_words()}") }
+  }
+}
+
+fn Viewer.last_words(self) -> Text { @screen.text().words().list().last_items(4).join(" ") }
 
 fn main() {
   var sender = Sender.new(16, stream: 1)
   var viewers = [
     Viewer { title: "From the start", missed_packets: [] },
     Viewer { title: "Joined late", missed_packets: List.filled_by(15, index => index) },
-    Viewer { title: "Lost three packets", missed_packets: [3, 5, 21] },
+    Viewer { title: "Lost three packets", missed_packets: [3, 18, 21] },
   ]
 
   for index, word in bulletin.words().list() {
@@ -28,9 +40,12 @@ fn main() {
     packet = sender.next_packet()
     for edit viewer in viewers {
       if viewer.missed_packets.has(index) { continue }
-      for event in viewer.receiver.receive(packet) { viewer.screen.apply(event) }
+      viewer.hear(packet)
     }
   }
 
-  for viewer in viewers { Console.print("{viewer.title}:\n  {viewer.screen.text()}") }
+  for viewer in viewers {
+    Console.print("{viewer.title}:\n  {viewer.screen.text()}")
+    for repair in viewer.repairs { Console.print("  Repaired: {repair}") }
+  }
 }

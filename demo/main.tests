@@ -1,6 +1,6 @@
 import system { FakeLog, FakeStdout }
 
-test "each viewer reads the bulletin, or gaps in it" {
+test "each viewer reads the bulletin, and the one who loses packets has them repaired" {
   var stdout = FakeStdout.new()
   code = with Console = edit stdout, Log = FakeLog.new() { main() }
   expect code == 0
@@ -15,5 +15,8 @@ test "each viewer reads the bulletin, or gaps in it" {
     "  [...] river rose five feet last night, {end}",
     "Lost three packets:",
     "  {start} Okafor says heavy rain {middle} river rose five feet last night, {end}",
+    "  Repaired: says heavy rain has -> says heavy rain has",
+    "  Repaired: rose nine [...] five -> The river rose five",
+    "  Repaired: five feet [...] [?] -> five feet last night,",
   ]
 }
