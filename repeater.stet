@@ -3,7 +3,9 @@
 // Those that have gone longest without a repeat come first. So in a pause, each that fits is in one
 // of any 16 packets where repeats have first call. Speech leaves too little room for them all, so
 // there the latest few come before the rest.
-import ./wire { repeat_prefix_size, repeat_window }
+import ./wire { Record, Repeat, repeat_prefix_size, repeat_window }
+
+part proofs/repeater
 
 // How many of the latest records come first in speech.
 const fresh_count = 6
@@ -26,17 +28,36 @@ type Choice = [Bool; repeat_window]
 pub type Repeater {
   // The last records that were sent, oldest first.
   recent: List<Recent> = [],
+  // Every record that was sent, and the repeats that `fill` last returned.
+  pub readonly sent: ProofOnly<List<Record>> = proof_only([]),
+  pub readonly latest: ProofOnly<List<Repeat>> = proof_only([]),
 }
+  claim @recent.size == min(@sent.size, repeat_window)
+  claim every i, each in @recent {
+    each.bytes == wire.record_bytes(@sent[@sent.size - @recent.size + i])
+  }
 
 pub fn Repeater.new() -> Repeater { Repeater {} }
 
 // Keeps the bytes of each record of a packet, for those that follow it.
-pub fn Repeater.remember(edit self, take records: List<List<u8>>) {
-  was_alone = records.size == 1
-  for bytes in take records {
+pub fn Repeater.remember(edit self, take live: List<List<u8>>, records: ProofOnly<List<Record>>) {
+  proved require live.size == records.size,
+    every i, bytes in live { bytes == wire.record_bytes(records[i]) }
+  claim never panics
+  claim @sent == old @sent + records
+
+  was_alone = live.size == 1
+  for at, bytes in take live {
+    invariant @recent.size == min(@sent.size + at, repeat_window)
+    invariant every i, each in @recent {
+      each.bytes == wire.record_bytes((@sent + records)[@sent.size + at - @recent.size + i])
+    }
+
     if @recent.size == repeat_window { @recent.remove(0) }
     @recent.push(Recent { bytes, was_alone })
   }
+
+  @sent = proof_only(@sent + records)
 }
 
 // Whether an overdue record would fit in the room. Speech with several records in a packet doesn't
@@ -49,45 +70,109 @@ pub fn Repeater.is_behind(self, room: Size) -> Bool {
 
 // Returns repeats that take at most `room` bytes in all.
 pub fn Repeater.fill(edit self, room: Size, is_pause: Bool) -> List<u8> {
+  claim never panics
+  claim result.size <= room and @latest.size <= repeat_window
+  claim result == @latest.flat_map(wire.repeat_bytes)
+  claim @sent == old @sent and every repeat in @latest { repeat.is_copy_from(@sent) }
+
   chosen = @choose(room, is_pause)
+  out = @encode(chosen)
   for at, edit each in @recent {
     each.idle = if chosen[at] { 0 } else { min(each.idle + 1, longest_idle) }
   }
 
-  @encode(chosen)
+  out
 }
 
 fn Repeater.choose(self, room: Size, is_pause: Bool) -> Choice {
+  claim never panics
+  claim total_cost(@recent, result, @recent.size) <= room
+
   first_fresh = if is_pause { 0 } else { @recent.size - fresh_count }
   var due = List.filled_by(@recent.size, at => at)
   due.sort_by(at => (at < first_fresh, -@recent[at].idle))
 
   var chosen: Choice = [false; repeat_window], used = 0
-  for at in due {
+  proof costs_nothing(@recent, chosen, @recent.size)
+  for turn, at in due {
+    invariant total_cost(@recent, chosen, @recent.size) <= used <= room
+    invariant every later in due[turn..] { not chosen[later] }
+
     // Records in a row share one prefix.
     var cost = repeat_prefix_size + @recent[at].bytes.size
     if at > 0 and chosen[at - 1] { cost -= repeat_prefix_size }
     if at + 1 < @recent.size and chosen[at + 1] { cost -= repeat_prefix_size }
     if cost > room - used { continue }
 
+    spec before = chosen
     chosen[at] = true
+    proof adds_cost(@recent, before, chosen, at, @recent.size)
     used += cost
   }
 
   chosen
 }
 
-fn Repeater.encode(self, chosen: Choice) -> List<u8> {
+fn Repeater.encode(edit self, chosen: Choice) -> List<u8> {
+  claim never panics
+  claim @recent == old @recent and @sent == old @sent
+  claim result.size == total_cost(@recent, chosen, @recent.size) and @latest.size <= repeat_window
+  claim result == @latest.flat_map(wire.repeat_bytes)
+  claim every repeat in @latest { repeat.is_copy_from(@sent) }
+
   var out = List<u8>(), start = 0
+  spec var repeats = List<Repeat>()
   for at in 0..@recent.size {
+    invariant 0 <= start <= at and every i in start..at { chosen[i] }
+    invariant if start < at { at < @recent.size and chosen[at] }
+    invariant start == 0 or start == @recent.size or not chosen[start - 1] or not chosen[start]
+    invariant out.size == total_cost(@recent, chosen, start)
+    invariant out == repeats.flat_map(wire.repeat_bytes) and repeats.size <= at
+    invariant every repeat in repeats { repeat.is_copy_from(@sent) }
+
     if not chosen[at] {
       start = at + 1
     } else if at + 1 == @recent.size or not chosen[at + 1] {
-      out.extend(wire.repeat_prefix(@recent.size - start, at + 1 - start))
-      for each in @recent[start..at + 1] { out.extend(each.bytes) }
+      out.extend(@encode_run(start, at + 1))
+      spec repeats = repeats + [@run(start, at + 1)]
+      proof run_cost(@recent, chosen, start, at + 1)
       start = at + 1
     }
   }
 
+  @latest = proof_only(repeats)
   out
+}
+
+fn Repeater.encode_run(self, start: Size, end: Size) -> List<u8> {
+  proved require start < end <= @recent.size
+  claim never panics
+  claim result == wire.repeat_bytes(@run(start, end))
+  claim result.size == repeat_prefix_size + @recent[start..end].sum(each => each.bytes.size)
+
+  proof flat_map_same(
+    @recent[start..end],
+    each => each.bytes,
+    @run(start, end).records,
+    wire.record_bytes,
+  )
+  var out = List<u8>()
+  out.extend(wire.repeat_prefix(@recent.size - start, end - start))
+  spec prefix = out
+  for at, each in @recent[start..end] {
+    invariant out == prefix + @recent[start..end][..at].flat_map(done => done.bytes)
+    invariant out.size
+      == repeat_prefix_size + @recent[start..start + at].sum(done => done.bytes.size)
+
+    out.extend(each.bytes)
+  }
+
+  out
+}
+
+spec fn Repeater.run(self, start: Int, end: Int) -> Repeat {
+  require 0 <= start < end <= @recent.size
+
+  first = @sent.size - @recent.size
+  Repeat { age: @recent.size - start, records: @sent[first + start..first + end] }
 }

@@ -1,7 +1,11 @@
-// Makes a repeater whose records have these sizes. Each one's bytes are all its position.
+// Remembers a packet with a record of each size. Each one's bytes are all its position.
+fn Repeater.add_packet(edit self, position: Int, sizes: [Int]) {
+  @remember(sizes.map(size => List.filled(size, u8(position))), proof_only([]))
+}
+
 fn repeater_of(sizes: [Int]) -> Repeater {
   var repeater = Repeater()
-  for at, size in sizes { repeater.remember([List.filled(size, u8(at))]) }
+  for at, size in sizes { repeater.add_packet(at, [size]) }
   repeater
 }
 
@@ -36,6 +40,6 @@ test "a repeater is behind if it has room for an older record that it has never 
 
 test "fast speech doesn't put a repeater behind" {
   var repeater = repeater_of([4, 1, 1])
-  repeater.remember([[3], [4]])
+  repeater.add_packet(3, [1, 1])
   expect not repeater.is_behind(6)
 }

@@ -82,6 +82,11 @@ pub spec fn honors_leases(truth: Decoder, sent: [Record]) -> Bool {
     and before.decoder.honors_leases(last)
 }
 
+// Whether a sender may begin with these records.
+pub spec fn is_stream(sent: [Record]) -> Bool {
+  honors_leases(Decoder(), sent) and records(Decoder(), sent) is not none
+}
+
 // Whether a sender may send this packet next.
 pub spec fn can_follow(truth: Decoder, sent: Packet) -> Bool {
   sent.number == truth.number

@@ -30,6 +30,7 @@ pub type Sender {
   // The queue has the bytes of just the latest records.
   claim @encoder.records.size == @encoder.decoder.number
   claim encodes(@waiting.items(), @encoder.records, @encoder.records.size - @waiting.size)
+  claim @repeater.sent == @encoder.records[..@encoder.records.size - @waiting.size]
   claim @word_count
     == @encoder.events.count(event => event is :word(_))
       - @encoder.events.count(event => event is :take_back)
@@ -125,6 +126,8 @@ pub fn Sender.next_packet(edit self) -> List<u8> {
     and after.events.is_prefix_of(@updates())
     and (@has_live_text() or after.events == @updates())
 
+  claim @sent() == (old self).sent() + @latest.records and replay.is_stream(@sent())
+
   // The packet begins with the oldest live text, and the rest stays in the queue.
   claim @waiting.size <= queued.size and @waiting.items() == queued[queued.size - @waiting.size..]
   claim (header + joined(queued[..queued.size - @waiting.size])).is_prefix_of(result)
@@ -136,28 +139,31 @@ pub fn Sender.next_packet(edit self) -> List<u8> {
       and result.size + @waiting[0].size > @encoder.packet_size
   }
 
-  // All that follows the live text is true refreshes of the table.
+  // All that follows the live text is true refreshes of the table, and true repeats.
   claim result
     == header
       + joined(queued[..queued.size - @waiting.size])
       + @latest.refreshes.flat_map(wire.refresh_bytes)
+      + @latest.repeats.flat_map(wire.repeat_bytes)
   claim every refresh in @latest.refreshes {
     @encoder.decoder.names.confirms(refresh, @encoder.decoder.number)
   }
 
-  claim if @waiting.size > 0 { @latest.refreshes.is_empty() }
+  claim every repeat in @latest.repeats { repeat.is_copy_from((old self).sent()) }
+  claim if @waiting.size > 0 { @latest.refreshes.is_empty() and @latest.repeats.is_empty() }
 
   // If there's a name to repeat, four spare bytes are never wasted.
   claim if @waiting.size == 0 and @encoder.decoder.names.has_any(@encoder.decoder.number) {
     @latest.refreshes.size > 0 or @encoder.packet_size - result.size < 4
   }
 
-  // Refreshes have no effect on how later words are coded.
+  // Refreshes and repeats have no effect on how later words are coded.
   claim identical(@encoder, old @encoder)
 
   var packet = wire.header(@stream, @encoder.number() - @waiting.size), live = List<List<u8>>()
   while @waiting.first() is some(record) and record.size <= @encoder.packet_size - packet.size {
     invariant packet == header + joined(queued[..queued.size - @waiting.size])
+    invariant live == queued[..queued.size - @waiting.size]
 
     packet.extend(record)
     if @waiting.pop_front() is some(bytes) { live.push(bytes) }
@@ -166,6 +172,7 @@ pub fn Sender.next_packet(edit self) -> List<u8> {
   // The encoder's table is the one after the last record, so it can only be sent once they all are.
   // And a repeat could show a word whose correction is still waiting.
   spec var refreshes = List<names.Refresh>()
+  spec var repeated = List<wire.Repeat>()
   if @waiting.is_empty() {
     spare = @encoder.packet_size - packet.size
     is_pause = live.is_empty()
@@ -183,12 +190,14 @@ pub fn Sender.next_packet(edit self) -> List<u8> {
 
     packet.extend(repeats)
     spec refreshes = @rotation.latest
+    spec repeated = @repeater.latest
   }
 
-  @repeater.remember(live)
-
-  spec sent = @encoder.records[first..@sent_count()]
-  @latest = proof_only(Packet { stream: @stream, number: first, records: sent, refreshes })
+  spec sent = @encoder.records[first..first + live.size]
+  @repeater.remember(live, proof_only(sent))
+  @latest = proof_only(
+    Packet { stream: @stream, number: first, records: sent, refreshes, repeats: repeated }
+  )
   proof {
     flat_map_same(queued[..queued.size - @waiting.size], record => record, sent, wire.record_bytes)
     splits_at(@encoder, first, @sent_count())
@@ -203,9 +212,10 @@ internal spec fn Sender.packet_size(self) -> PacketSize { @encoder.packet_size }
 internal spec fn Sender.updates(self) -> [Event] { @encoder.events }
 
 // What the packets so far have told a receiver that had them all.
-internal spec fn Sender.aired(self) -> Reading? {
-  replay.records(Decoder(), @encoder.records[..@sent_count()])
-}
+internal spec fn Sender.aired(self) -> Reading? { replay.records(Decoder(), @sent()) }
+
+// Every record that has been in a packet.
+internal spec fn Sender.sent(self) -> [Record] { @encoder.records[..@sent_count()] }
 
 spec fn Sender.sent_count(self) -> Int { @encoder.records.size - @waiting.size }
 

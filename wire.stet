@@ -217,16 +217,29 @@ pub fn parse(bytes: [u8]) -> Packet fails Damaged {
       if is_padded(bytes, packet_bytes(sent)) {
         packet.records.is_prefix_of(sent.records)
           and packet.refreshes.is_prefix_of(sent.refreshes)
-          and is_left(bytes[at..], sent, packet.records.size, packet.refreshes.size)
+          and packet.repeats.is_prefix_of(sent.repeats)
+          and is_left(
+            bytes[at..],
+            sent,
+            packet.records.size,
+            packet.refreshes.size,
+            packet.repeats.size,
+          )
       }
     }
 
     prove every sent: Packet {
       if is_padded(bytes, packet_bytes(sent)) {
-        comes_next(bytes[at..], sent, packet.records.size, packet.refreshes.size)
+        comes_next(
+          bytes[at..],
+          sent,
+          packet.records.size,
+          packet.refreshes.size,
+          packet.repeats.size,
+        )
       }
     } by {
-      next_item(bytes[at..], sent, packet.records.size, packet.refreshes.size)
+      next_item(bytes[at..], sent, packet.records.size, packet.refreshes.size, packet.repeats.size)
     }
 
     if bytes[at] == padding {
@@ -290,10 +303,34 @@ fn portion_of(kind: Int, lease_or_offset: u8) -> Portion? {
 }
 
 fn read_repeat(input: [u8]) -> (Repeat, [u8])? {
+  claim if result is some(found) { found.1.size < input.size and input[0] == repeat_code }
+  claim every sent: Repeat {
+    if input.starts_with(repeat_bytes(sent)) {
+      result is some(found) and found.0 == sent and found.1 == input[repeat_bytes(sent).size..]
+    }
+  }
+
   if input.first() != repeat_code { return none }
   key = Int(try input.get(1))
   var records = List<Record>(), at = repeat_prefix_size
-  for _ in 0..key % repeat_window + 1 {
+  for index in 0..key % repeat_window + 1 {
+    invariant records.size == index and repeat_prefix_size <= at <= input.size
+    invariant every sent: Repeat {
+      if input.starts_with(repeat_bytes(sent)) {
+        key == repeat_key(sent)
+          and records.is_prefix_of(sent.records)
+          and at == repeat_prefix_size + records.flat_map(record_bytes).size
+      }
+    }
+
+    prove every sent: Repeat {
+      if input.starts_with(repeat_bytes(sent)) {
+        index < sent.records.size and input[at..].starts_with(record_bytes(sent.records[index]))
+      }
+    } by {
+      next_repeated(input, sent, records)
+    }
+
     (record, rest) = try read_record(input[at..])
     records.push(record)
     at = input.size - rest.size
@@ -378,6 +415,7 @@ pub spec fn record_bytes(record: Record) -> List<u8> {
   opaque
 
   claim result.size > 0 and result[0] != padding and not is_refresh_code(result[0])
+  claim result[0] != repeat_code
 
   match record {
     :take_back => [take_back_code]
@@ -436,8 +474,17 @@ pub spec fn repeat_bytes(repeat: Repeat) -> List<u8> {
 
   claim result.size > 0 and result[0] == repeat_code
 
-  key = repeat_window * (repeat.age - 1) + repeat.records.size - 1
-  [u8(repeat_code), u8(key)] + repeat.records.flat_map(record_bytes)
+  [u8(repeat_code), u8(repeat_key(repeat))] + repeat.records.flat_map(record_bytes)
+}
+
+// Whether the repeat is true, in a packet that follows these records.
+pub spec fn Repeat.is_copy_from(self, earlier: [Record]) -> Bool {
+  @records.size <= @age <= earlier.size
+    and every i, record in @records { record == earlier[earlier.size - @age + i] }
+}
+
+spec fn repeat_key(repeat: Repeat) -> Int {
+  repeat_window * (repeat.age - 1) + repeat.records.size - 1
 }
 
 pub spec fn record_size(record: Record) -> Int {

@@ -4,6 +4,7 @@ part of sender
 // Any stretch of an encoder's records can be replayed from where those before it ended.
 proof fn splits_at(stream: Encoder, start: Int, end: Int) {
   require 0 <= start <= end <= stream.records.size
+  claim replay.is_stream(stream.records[..end])
   claim replay.records(Decoder(), stream.records[..start]) is some(before)
     and before.decoder.number == start
     and replay.honors_leases(before.decoder, stream.records[start..end])
