@@ -25,12 +25,13 @@ test "a repair leaves the screen as if its events had come in place of the loss"
   var screen = Transcript(), outline = Outline {}
   show(edit screen, edit outline, events_of(earlier, "earlier"))
   before = outline
+  start = copy screen.items
 
   events = events_of(meant.filter(step => step != :lost), "meant")
   var expected = copy screen, expected_outline = copy outline
   show(edit expected, edit expected_outline, events)
 
   show(edit screen, edit outline, [Event.lost] + events_of(since, "since"))
-  screen.apply(:repair(outline.redraw(before, events.map(event => some(event)))))
+  screen.apply(:repair(outline.redraw(before, events.map(event => some(event)), proof_only(start))))
   expect screen.items == expected.items and outline == expected_outline
 }

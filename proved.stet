@@ -134,31 +134,43 @@ pub fn Broadcast.send(edit self, padding: Size, is_lost: Bool) -> List<Event> fa
 pub type Viewer {
   receiver: Receiver = Receiver(),
   screen: Transcript = Transcript(),
-  // The stream of the last packet that was read, and what was on the screen when its turn began.
+  // The stream of the last packet that was read, and what was on the screen at the last change of
+  // stream or new start, with the "[...]" for that.
   stream: StreamNumber? = none,
   earlier: List<Item> = [],
 }
-  // A stream's corrections never remove what other streams put there.
+  // No correction or repair ever changes that.
   claim @earlier.is_prefix_of(@screen.items)
-  // That's because a loss stands between them.
-  claim @earlier.is_empty() or @screen.items[@earlier.size - 1..].has(:lost)
-  claim if @stream is none { @screen.items.is_empty() }
+  // The receiver keeps at most 16 records for repairs.
+  claim @receiver.history.size() <= 16
+  // The rest are what the proofs carry from one call to the next.
+  claim @screen.items == @receiver.history.screen() and @earlier == @receiver.history.earlier
   claim @stream == @receiver.stream
 
 pub fn Viewer.new() -> Viewer { Viewer {} }
 
 pub fn Viewer.hear(edit self, bytes: [u8]) {
-  events = @receiver.receive(bytes) catch _ { return }
-  stream: StreamNumber = bytes[0]
-  if @stream != stream { @earlier = @screen.items }
-  @stream = stream
-  for at, event in events {
-    invariant @earlier.is_prefix_of(@screen.items)
-    invariant @earlier.is_empty()
-      or @screen.items[@earlier.size - 1..].has(:lost)
-      or (at == 0 and events.first() is some(:lost))
+  packet = wire.parse(bytes) catch _ {
+    _ = @receiver.receive(bytes) catch _ {}
+    return
+  }
 
-    @screen.apply(event)
+  if (@stream is some(last) and last != bytes[0]) or packet.number < @receiver.decoder.number {
+    @earlier = @screen.items
+    if @earlier.last() is not some(:lost) { @earlier.push(:lost) }
+  }
+
+  @stream = Int(bytes[0])
+  show(edit @screen, @receiver.receive(bytes))
+}
+
+fn show(edit screen: Transcript, events: [Event]) {
+  claim screen.items == transcript.after_all(old screen.items, events)
+
+  for at, event in events {
+    invariant screen.items == transcript.after_all(old screen.items, events[..at])
+
+    screen.apply(event)
   }
 }
 

@@ -1,8 +1,10 @@
 // Turns packets back into the captioner's updates.
 import ./decoder { Decoder, Event }
 import ./history { History }
+import ./names { Refresh }
 import ./replay
-import ./wire { Damaged, StreamNumber }
+import ./transcript
+import ./wire { Damaged, Packet, Record, StreamNumber }
 
 pub type Receiver {
   // The stream of the last packet that could be read. The decoder knows nothing of any other.
@@ -10,6 +12,7 @@ pub type Receiver {
   internal readonly decoder: Decoder,
   internal readonly history: History = History(),
 }
+  claim @history.told.size == @decoder.number
 
 // A receiver can start at any packet of any stream.
 pub fn Receiver.new() -> Receiver { Receiver { decoder: Decoder() } }
@@ -29,54 +32,134 @@ pub fn Receiver.receive(edit self, bytes: [u8]) -> List<Event> fails Damaged {
       and (old @stream is none or old @stream == @stream or result.first() is some(:lost))
   }
 
-  // It gives its decoder the header, each record and each refresh, and returns each event.
+  // It gives its decoder the header, each record and each refresh, and returns each event. Only a
+  // repair can follow those, and only for a receiver that has missed something.
   claim if wire.parse(bytes) returns packet {
-    replayed = if (old self).is_change(packet.stream) {
+    is_change = (old self).is_change(packet.stream)
+    replayed = if is_change {
       replay.change_to(packet)
     } else {
       replay.packet(old @decoder, packet)
     }
 
-    succeeds and replay.gives(replayed, @decoder, result)
+    has_missed = is_change or packet.number != old @decoder.number or (old @history).size() > 0
+    succeeds
+      and replayed is some(live)
+      and (has_missed or @history.size() == 0)
+      and if result.last() is some(:repair(repair)) {
+        has_missed and not packet.repeats.is_empty() and result == live.events + [:repair(repair)]
+      } else {
+        identical(live.decoder, @decoder) and result == live.events
+      }
   }
 
-  packet = wire.parse(bytes)
-  is_change = @is_change(packet.stream)
-  var events = List<Event>()
-  if is_change or packet.number != @decoder.number { events.push(:lost) }
+  // It knows what its events do to the screen. A repair's words and gaps are the end of that.
+  claim if succeeds {
+    @history.screen() == transcript.after_all((old @history).screen(), result)
+  }
 
-  if is_change or packet.number < @decoder.number {
-    @history.start_again()
-  } else if packet.number > @decoder.number {
+  claim if succeeds and result.last() is some(:repair(repair)) { repair.ends(@history.screen()) }
+
+  // A change of stream or a new start closes the screen so far.
+  claim if wire.parse(bytes) returns packet {
+    @history.earlier
+      == if (old self).is_new_start(packet) {
+        transcript.after((old @history).screen(), :lost)
+      } else {
+        old @history.earlier
+      }
+  }
+
+  claim if succeeds { @history.size() <= 16 }
+
+  packet = wire.parse(bytes)
+  spec screen = @history.screen()
+  var events = List<Event>()
+  if @read_header(packet) { events.push(:lost) }
+  @read_records(packet.records, edit events, proof_only(screen))
+  @read_refreshes(packet.refreshes)
+  if @history.repair(edit @decoder, packet) is some(repair) { events.push(:repair(repair)) }
+  events
+}
+
+// Goes to where the packet begins, and returns whether that's a loss.
+fn Receiver.read_header(edit self, packet: Packet) -> Bool {
+  spec start = if (old self).is_change(packet.stream) { Decoder() } else { old @decoder }
+  spec screen = (old @history).screen()
+
+  claim never panics
+  claim result == ((old self).is_change(packet.stream) or packet.number != old @decoder.number)
+  claim @stream == packet.stream and identical(@decoder, replay.header(start, packet.number))
+  claim if result {
+    @history.screen() == transcript.after(screen, :lost)
+  } else {
+    identical(@history, old @history)
+  }
+
+  claim @history.earlier
+    == if (old self).is_new_start(packet) { @history.screen() } else { old @history.earlier }
+
+  is_change = @is_change(packet.stream)
+  is_loss = is_change or packet.number != @decoder.number
+  if @is_new_start(packet) {
+    @history.start_again(proof_only(packet.number))
+  } else if is_loss {
     @history.miss(@decoder, packet.number)
   }
 
   @stream = packet.stream
   if is_change { @decoder = Decoder() }
   if packet.number != @decoder.number { @decoder.skip_to(packet.number) }
+  is_loss
+}
 
-  spec start = @decoder
-  spec notice = events
-  for at, record in packet.records {
-    invariant replay.records(start, packet.records[..at]) is some(live)
+// Adds each record's event to those that the packet has given so far, which began at that `screen`.
+fn Receiver.read_records(
+  edit self,
+  records: [Record],
+  edit events: List<Event>,
+  screen: ProofOnly<List<transcript.Item>>,
+) {
+  proved require @decoder.number < wire.number_limit
+  proved require @history.screen() == transcript.after_all(screen, events)
+  claim never panics
+  claim replay.records(old @decoder, records) is some(live)
+    and identical(live.decoder, @decoder)
+    and events == old events + live.events
+  claim @history.screen() == transcript.after_all(screen, events)
+  claim @stream == old @stream and @history.earlier == old @history.earlier
+  claim if (old @history).size() == 0 { @history.size() == 0 }
+
+  for at, record in records {
+    invariant replay.records(old @decoder, records[..at]) is some(live)
       and identical(live.decoder, @decoder)
-      and events == notice + live.events
+      and events == old events + live.events
+    invariant @history.screen() == transcript.after_all(screen, events)
+    invariant @history.told.size == @decoder.number and @history.earlier == old @history.earlier
+    invariant if (old @history).size() == 0 { @history.size() == 0 }
 
     event = @decoder.apply(record)
     @history.hear(record, event)
     if take event is some(shown) { events.push(shown) }
   }
+}
 
-  spec after_records = @decoder
-  for at, refresh in packet.refreshes {
-    invariant replay.refreshes(after_records, packet.refreshes[..at]) is some(end)
+fn Receiver.read_refreshes(edit self, refreshes: [Refresh]) {
+  claim never panics
+  claim replay.refreshes(old @decoder, refreshes) is some(end) and identical(end, @decoder)
+  claim @stream == old @stream and identical(@history, old @history)
+
+  for at, refresh in refreshes {
+    invariant replay.refreshes(old @decoder, refreshes[..at]) is some(end)
       and identical(end, @decoder)
 
     @decoder.refresh(refresh)
   }
+}
 
-  if @history.repair(edit @decoder, packet) is some(repair) { events.push(:repair(repair)) }
-  events
+// A lower count can only come from a new sender that has the old one's stream number.
+fn Receiver.is_new_start(self, packet: Packet) -> Bool {
+  @is_change(packet.stream) or packet.number < @decoder.number
 }
 
 fn Receiver.is_change(self, stream: StreamNumber) -> Bool {

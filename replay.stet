@@ -27,7 +27,7 @@ pub spec fn change_to(heard: Packet) -> Reading? {
 pub spec fn records(start: Decoder, heard: [Record]) -> Reading? {
   claim if result is some(end) { end.decoder.number == start.number + heard.size }
   claim if result is some(end) {
-    every event in end.events { event is not :lost }
+    every event in end.events { event is :word(_) | :gap | :take_back }
   }
 
   last = heard.last() else return Reading { decoder: start, events: [] }

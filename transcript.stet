@@ -12,17 +12,7 @@ pub type Transcript { pub readonly items: List<Item> }
 pub fn Transcript.new() -> Transcript { Transcript { items: [] } }
 
 pub fn Transcript.apply(edit self, event: Event) {
-  spec before = old @items
-  spec last = before.last()
-
-  claim match event {
-    :word(text) => @items == before + [:word(text)]
-    :gap => @items == before + [:gap]
-    :lost => @items == if last is some(:lost) { before } else { before + [:lost] }
-    :take_back => @items
-      == if last is some(:word(_) | :gap) { before[..before.size - 1] } else { before }
-    :repair(repair) => @items == before[..max(before.size - repair.removed, 0)] + repair.added
-  }
+  claim @items == after(old @items, event)
 
   // A correction that reaches a lost stretch may be meant for a word inside it, so it stops there.
   ends_in_loss = @items.last() is some(:lost)
@@ -48,4 +38,35 @@ pub fn Transcript.text(self) -> Text {
   })
 
   shown.join(" ")
+}
+
+// The screen after an event.
+pub spec fn after(items: [Item], event: Event) -> [Item] {
+  last = items.last()
+  match event {
+    :word(text) => items + [:word(text)]
+    :gap => items + [:gap]
+    :lost => if last is some(:lost) { items } else { items + [:lost] }
+    :take_back => if last is some(:word(_) | :gap) { items[..items.size - 1] } else { items }
+    :repair(repair) => items[..max(items.size - repair.removed, 0)] + repair.added
+  }
+}
+
+pub spec fn after_all(items: [Item], events: [Event]) -> [Item] {
+  last = events.last() else return items
+  after(after_all(items, events[..events.size - 1]), last)
+}
+
+// The screen after some records, given the event of each. A piece of a long word may have none.
+pub spec fn drawn(items: [Item], told: [Event?]) -> [Item] {
+  if told.is_empty() { return items }
+  before = drawn(items, told[..told.size - 1])
+  if told[told.size - 1] is some(event) { after(before, event) } else { before }
+}
+
+// Whether the repair's items are just words and gaps, and the screen ends with them.
+pub spec fn Repair.ends(self, items: [Item]) -> Bool {
+  not @added.has(:lost)
+    and @added.size <= items.size
+    and items[items.size - @added.size..] == @added
 }
