@@ -42,6 +42,15 @@ pub fn Decoder.refresh(edit self, refresh: Refresh) { @names.refresh(refresh, @n
 
 // Takes in what another decoder knows, which came to the same point without missing as much.
 pub fn Decoder.learn_from(edit self, other: Decoder) {
+  claim @number == old @number
+  claim every truth: Decoder {
+    if @number == other.number == truth.number
+        and (old self).agrees_with(truth)
+        and other.agrees_with(truth) {
+      @agrees_with(truth)
+    }
+  }
+
   @previous = other.previous
   @pieces = other.pieces
   @names.learn_from(other.names, @number)

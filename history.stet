@@ -7,7 +7,9 @@
 // its words back.
 import ./decoder { Decoder, Event }
 import ./outline { Outline }
+import ./replay { is_stream }
 import ./transcript { Item, Repair, drawn }
+import ./truth { is_true_decoder }
 import ./wire { Number, Packet, Record, repeat_window }
 
 part proofs/history
@@ -47,6 +49,9 @@ pub fn History.start_again(edit self, number: ProofOnly<Number>) {
   claim never panics
   claim @screen() == transcript.after((old self).screen(), :lost) and @earlier == @screen()
   claim @told == all_lost(number)
+  claim every sent: [Record] {
+    if number <= sent.size { @agrees_with(sent) }
+  }
 
   @earlier = proof_only(transcript.after(@screen(), :lost))
   @told = proof_only(all_lost(number))
@@ -61,6 +66,11 @@ pub fn History.miss(edit self, decoder: Decoder, number: Number) {
   claim never panics
   claim @screen() == transcript.after((old self).screen(), :lost) and @earlier == old @earlier
   claim @told == old @told + all_lost(number - decoder.number)
+  claim every sent: [Record] {
+    if (old self).agrees_with(sent) and is_true_decoder(sent, decoder) and number <= sent.size {
+      @agrees_with(sent)
+    }
+  }
 
   count = number - decoder.number
   proof {
@@ -92,6 +102,14 @@ pub fn History.hear(edit self, record: Record, event: Event?) {
     }
 
   claim if (old self).size() == 0 { @size() == 0 }
+  claim every sent: [Record] {
+    number = old @told.size
+    if (old self).agrees_with(sent)
+        and sent.get(number) == record
+        and truth.is_true_event(sent, number, event) {
+      @agrees_with(sent)
+    }
+  }
 
   proof grows_slowly(@earlier, @told)
   if not @entries.is_empty() { @entries.push(Entry { record, event }) }
@@ -113,9 +131,25 @@ pub fn History.repair(edit self, edit decoder: Decoder, packet: Packet) -> Repai
 
   claim @size() <= repeat_window
   claim if (old self).size() == 0 { @size() == 0 and result is none }
+  claim every sent: [Record] {
+    if truth.is_latest(sent, packet)
+        and sent.size == @told.size
+        and (old self).agrees_with(sent)
+        and is_true_decoder(sent, old decoder) {
+      @agrees_with(sent) and is_true_decoder(sent, decoder)
+    }
+  }
 
   if @entries.is_empty() { return none }
   for repeat in packet.repeats {
+    invariant every sent: [Record] {
+      if truth.is_latest(sent, packet)
+          and sent.size == @told.size
+          and (old self).agrees_with(sent) {
+        @agrees_with(sent)
+      }
+    }
+
     @fill_in(@entries.size - packet.records.size - repeat.age, repeat.records)
   }
 
@@ -134,8 +168,21 @@ fn History.fill_in(edit self, start: Int, records: [Record]) {
   proved require -outline.size_limit <= start <= outline.size_limit
   claim never panics
   claim @told == old @told and @earlier == old @earlier and @entries.size == old @entries.size
+  claim every sent: [Record] {
+    if (old self).agrees_with(sent) and truth.has_run(sent, @first() + start, records) {
+      @agrees_with(sent)
+    }
+  }
 
   for at, record in records {
+    invariant @entries.size == old @entries.size and every i, entry in @entries {
+      was = (old @entries)[i]
+      entry.event == was.event
+        and identical(entry.checkpoint, was.checkpoint)
+        and (entry.record == was.record
+          or (0 <= i - start < records.size and entry.record == records[i - start]))
+    }
+
     edit entry = @entries.get(start + at) else continue
     if entry.record is none { entry.record = record }
   }
@@ -160,6 +207,11 @@ fn History.redo_from(edit self, start: Size, edit decoder: Decoder) -> Repair {
   claim decoder.number == @told.size == old @told.size and @earlier == old @earlier
   claim keeps_all_shown(old @told, @told)
   claim is_applied(result, (old self).screen(), @screen())
+  claim every sent: [Record] {
+    if is_stream(sent) and (old self).agrees_with(sent) and is_true_decoder(sent, old decoder) {
+      @agrees_with(sent) and is_true_decoder(sent, decoder)
+    }
+  }
 
   checkpoint = @entries[start].checkpoint else panic("no loss begins here")
   var reader = copy checkpoint.decoder
@@ -190,13 +242,27 @@ fn reread(edit reader: Decoder, entries: [Entry]) -> List<Event?> {
   claim never panics
   claim result.size == entries.size and reader.number == old reader.number + entries.size
   claim every i, event in result { can_replace(event, entries[i].event) }
+  claim every sent: [Record] {
+    if can_trust(sent, old reader, entries) { is_true_reading(sent, reader, result) }
+  }
 
   var events = List<Event?>()
   for at, entry in entries {
     invariant events.size == at and reader.number == old reader.number + at
     invariant every i, event in events { can_replace(event, entries[i].event) }
+    invariant every sent: [Record] {
+      if can_trust(sent, old reader, entries) { is_true_reading(sent, reader, events) }
+    }
 
+    spec before = reader
     event = reader.apply(entry.record else panic("a record is still missing"))
+    prove every sent: [Record] {
+      if can_trust(sent, old reader, entries) {
+        is_true_decoder(sent, reader) and truth.is_true_event(sent, before.number, event)
+      }
+    } by {
+      truth.read_record(sent, before)
+    }
 
     // A word that was shown stays. Its name may have come in a refresh since the checkpoint.
     events.push(if entry.event is some(:lost | :gap) { event } else { entry.event })
@@ -236,6 +302,17 @@ pub spec fn History.screen(self) -> [Item] {
 
   drawn(@earlier, @told)
 }
+
+// Whether all that it holds, and all that the viewer has been told, is true of these records.
+pub spec fn History.agrees_with(self, sent: [Record]) -> Bool {
+  truth.is_true_account(sent, @told) and every i, entry in @entries {
+    (entry.record is none or entry.record == sent.get(@first() + i))
+      and if entry.checkpoint is some(saved) { is_true_decoder(sent, saved.decoder) } else { true }
+  }
+}
+
+// The number of the first entry's record.
+spec fn History.first(self) -> Int { @told.size - @entries.size }
 
 // How many records are kept.
 pub spec fn History.size(self) -> Int { @entries.size }

@@ -5,12 +5,16 @@
 // don't have this one's stream number, so the claims hold for each of any number of senders.
 import ./decoder { Decoder, Event }
 import ./encoder { PacketSize }
+import ./history
 import ./names { Refresh, Slot }
 import ./receiver { Receiver }
 import ./replay
 import ./sender { Sender }
 import ./transcript { Item, Transcript }
+import ./truth
 import ./wire { StreamNumber }
+
+part proofs/proved
 
 pub type Broadcast {
   // The size and the number that the caller asked for.
@@ -25,6 +29,7 @@ pub type Broadcast {
   screen: Transcript = Transcript(),
   // This one may join late, lose any packets, and hear other streams in between.
   patchy: Receiver = Receiver(),
+  patchy_screen: Transcript = Transcript(),
   has_missed_updates: Bool = false,
   is_on_other_stream: Bool = false,
 }
@@ -32,6 +37,10 @@ pub type Broadcast {
   claim @received.is_prefix_of(@updates)
   claim @sender.has_live_text() or @received == @updates
   claim @screen.items == words_left(@received)
+  // Repairs or not, the patchy screen is what comes of applying this stream's updates once each and
+  // in order, with a gap for some words and a loss for some updates.
+  claim @patchy_screen.items == transcript.drawn(@patchy.history.earlier, @patchy.history.told)
+  claim @is_on_other_stream or truth.is_true_account(@sender.sent(), @patchy.history.told)
   // The rest are what the proofs carry from one call to the next.
   claim every update in @updates { update is :word(_) | :take_back }
   claim @sender.updates() == @updates
@@ -41,6 +50,8 @@ pub type Broadcast {
   claim @steady.stream is none or @steady.stream == @stream
   claim @is_on_other_stream == (@patchy.stream is some(followed) and followed != @stream)
   claim @is_on_other_stream or @patchy.decoder.agrees_with(@steady.decoder)
+  claim @is_on_other_stream or @patchy.agrees_with(@sender.sent())
+  claim @steady.history.size() == 0 and @screen.items == transcript.after_all([], @received)
   claim if @has_missed_updates and not @is_on_other_stream {
     @patchy.decoder.number < @steady.decoder.number
   }
@@ -55,6 +66,7 @@ spec fn words_left(updates: [Event]) -> List<Item> {
 }
 
 pub fn Broadcast.new(packet_size: PacketSize, stream: StreamNumber) -> Broadcast {
+  proof truth.starts_true([])
   Broadcast { packet_size, stream, sender: Sender(packet_size, stream) }
 }
 
@@ -69,7 +81,9 @@ pub fn Broadcast.take_back(edit self) {
 }
 
 pub fn Broadcast.join_late(edit self) {
+  proof truth.starts_true(@sender.sent())
   @patchy = Receiver()
+  @patchy_screen = Transcript()
   @has_missed_updates = not @received.is_empty()
   @is_on_other_stream = false
 }
@@ -78,7 +92,8 @@ pub fn Broadcast.join_late(edit self) {
 pub fn Broadcast.interrupt(edit self, bytes: [u8]) {
   proved require bytes.first() != u8(@stream)
 
-  _ = @patchy.receive(bytes) catch _ { return }
+  events = @patchy.receive(bytes) catch _ { return }
+  show(edit @patchy_screen, events)
   @is_on_other_stream = true
 }
 
@@ -92,31 +107,49 @@ pub fn Broadcast.send(edit self, padding: Size, is_lost: Bool) -> List<Event> fa
   claim @sender.latest.stream == @stream
 
   // The patchy one gets each update that's in the packet, or a gap in place of a word. If it has
-  // missed any, or comes from another stream, it's told so first.
+  // missed any, or comes from another stream, it's told so first. Only a repair can follow.
   claim if succeeds and not is_lost {
     is_told = result.first() is some(:lost)
-    shown = if is_told { result[1..] } else { result }
+    live = if result.last() is some(:repair(_)) { result[..result.size - 1] } else { result }
+    shown = if is_told { live[1..] } else { live }
     (old @received).is_prefix_of(@received)
       and replay.is_same_or_gaps(shown, @received[old @received.size..])
       and (is_told or not (old @has_missed_updates or old @is_on_other_stream))
   }
 
-  spec truth = @steady.decoder
+  // After its last "[...]", its screen then has the last words that the steady one has.
+  claim if succeeds and not is_lost {
+    truth.is_end_of(truth.since_loss(@patchy_screen.items), @screen.items)
+  }
+
+  // A repair adds only the last of the words that the captioner has said and not taken back.
+  claim if succeeds and result.last() is some(:repair(repair)) {
+    truth.is_end_of(repair.added, words_left(@updates))
+  }
+
+  // It undoes no word or correction, so only a true correction can take a word off the screen.
+  claim old @is_on_other_stream
+    or (@patchy.history.earlier == old @patchy.history.earlier
+      and history.keeps_all_shown(old @patchy.history.told, @patchy.history.told))
+
+  spec meant = @steady.decoder
+  spec sent_before = @sender.sent()
   packet = @sender.next_packet() + List.filled(padding, u8(0))
   proof {
     prove wire.is_padded(packet, wire.packet_bytes(@sender.latest))
-    replay.hear_packet(truth, truth, @sender.latest)
+    replay.hear_packet(meant, meant, @sender.latest)
     viewer = if @is_on_other_stream { Decoder() } else { @patchy.decoder }
-    replay.hear_packet(viewer, truth, @sender.latest)
-    replay.miss_records(viewer, truth, @sender.latest.records)
+    replay.hear_packet(viewer, meant, @sender.latest)
+    replay.miss_records(viewer, meant, @sender.latest.records)
+    stays_right(@patchy, sent_before, @sender.sent())
+    prove @patchy.is_ready_for(@sender.latest, @sender.sent())
   }
 
   events = @steady.receive(packet)
-  for at, event in events {
-    invariant @screen.items == words_left(@received + events[..at])
-
-    prove event == @updates[@received.size + at]
-    @screen.apply(event)
+  show(edit @screen, events)
+  proof {
+    applies_in_parts([], @received, events)
+    leaves_words(@updates, @received + events)
   }
 
   @received.extend(events)
@@ -127,7 +160,34 @@ pub fn Broadcast.send(edit self, padding: Size, is_lost: Bool) -> List<Event> fa
 
   @has_missed_updates = false
   @is_on_other_stream = false
-  @patchy.receive(packet)
+  deliver(edit @patchy, edit @patchy_screen, packet, @sender)
+}
+
+// Gives a viewer the sender's latest packet.
+fn deliver(edit to: Receiver, edit screen: Transcript, bytes: [u8], from: Sender) -> List<Event>
+    fails wire.Damaged {
+  proved require wire.is_padded(bytes, wire.packet_bytes(from.latest))
+  proved require to.is_ready_for(from.latest, from.sent()), screen.items == to.history.screen()
+  claim never fails
+  claim screen.items == to.history.screen() and to.stream == from.latest.stream
+  claim to.agrees_with(from.sent())
+  claim from.aired() is some(meant) and replay.is_in_step(to.decoder, meant.decoder)
+  claim from.aired() is some(meant)
+    and truth.is_end_of(truth.since_loss(screen.items), transcript.after_all([], meant.events))
+  claim if succeeds and result.last() is some(:repair(repair)) {
+    not from.latest.repeats.is_empty()
+      and from.aired() is some(meant)
+      and truth.is_end_of(repair.added, transcript.after_all([], meant.events))
+  }
+
+  events = to.receive(bytes)
+  show(edit screen, events)
+  proof {
+    truth.ends_truly(from.sent(), to.history.earlier, to.history.told)
+    truth.is_up_to_date(from.sent(), to.decoder)
+  }
+
+  events
 }
 
 // A real Receiver and its Transcript, which may be given any bytes at all.

@@ -1,9 +1,9 @@
 // Turns packets back into the captioner's updates.
 import ./decoder { Decoder, Event }
 import ./history { History }
-import ./names { Refresh }
 import ./replay
 import ./transcript
+import ./truth
 import ./wire { Damaged, Packet, Record, StreamNumber }
 
 pub type Receiver {
@@ -72,12 +72,25 @@ pub fn Receiver.receive(edit self, bytes: [u8]) -> List<Event> fails Damaged {
 
   claim if succeeds { @history.size() <= 16 }
 
+  // If it was right about a stream, it still is after that stream's next packet.
+  claim if wire.parse(bytes) returns packet {
+    every sent: [Record] {
+      if (old self).is_ready_for(packet, sent) { @agrees_with(sent) }
+    }
+  }
+
+  claim if wire.parse(bytes) returns packet {
+    @decoder.number == packet.number + packet.records.size
+      and ((old self).is_new_start(packet)
+        or history.keeps_all_shown(old @history.told, @history.told))
+  }
+
   packet = wire.parse(bytes)
   spec screen = @history.screen()
   var events = List<Event>()
   if @read_header(packet) { events.push(:lost) }
   @read_records(packet.records, edit events, proof_only(screen))
-  @read_refreshes(packet.refreshes)
+  @read_refreshes(packet)
   if @history.repair(edit @decoder, packet) is some(repair) { events.push(:repair(repair)) }
   events
 }
@@ -98,6 +111,14 @@ fn Receiver.read_header(edit self, packet: Packet) -> Bool {
 
   claim @history.earlier
     == if (old self).is_new_start(packet) { @history.screen() } else { old @history.earlier }
+
+  claim (old self).is_new_start(packet) or (old @history.told).is_prefix_of(@history.told)
+  claim every sent: [Record] {
+    if (old self).is_ready_for(packet, sent) { @agrees_with(sent) }
+  } by {
+    truth.starts_true(sent)
+    truth.read_header(sent, start, packet.number)
+  }
 
   is_change = @is_change(packet.stream)
   is_loss = is_change or packet.number != @decoder.number
@@ -129,6 +150,10 @@ fn Receiver.read_records(
   claim @history.screen() == transcript.after_all(screen, events)
   claim @stream == old @stream and @history.earlier == old @history.earlier
   claim if (old @history).size() == 0 { @history.size() == 0 }
+  claim (old @history.told).is_prefix_of(@history.told)
+  claim every sent: [Record] {
+    if (old self).can_read(records, sent) { @agrees_with(sent) }
+  }
 
   for at, record in records {
     invariant replay.records(old @decoder, records[..at]) is some(live)
@@ -137,20 +162,42 @@ fn Receiver.read_records(
     invariant @history.screen() == transcript.after_all(screen, events)
     invariant @history.told.size == @decoder.number and @history.earlier == old @history.earlier
     invariant if (old @history).size() == 0 { @history.size() == 0 }
+    invariant (old @history.told).is_prefix_of(@history.told)
+    invariant every sent: [Record] {
+      if (old self).can_read(records, sent) { @agrees_with(sent) }
+    }
 
+    spec before = @decoder
     event = @decoder.apply(record)
+    prove every sent: [Record] {
+      if (old self).can_read(records, sent) {
+        truth.is_true_decoder(sent, @decoder) and truth.is_true_event(sent, before.number, event)
+      }
+    } by {
+      truth.read_record(sent, before)
+    }
+
     @history.hear(record, event)
     if take event is some(shown) { events.push(shown) }
   }
 }
 
-fn Receiver.read_refreshes(edit self, refreshes: [Refresh]) {
+fn Receiver.read_refreshes(edit self, packet: Packet) {
   claim never panics
-  claim replay.refreshes(old @decoder, refreshes) is some(end) and identical(end, @decoder)
+  claim replay.refreshes(old @decoder, packet.refreshes) is some(end) and identical(end, @decoder)
   claim @stream == old @stream and identical(@history, old @history)
+  claim every sent: [Record] {
+    if truth.is_latest(sent, packet)
+        and @decoder.number == sent.size
+        and (old self).agrees_with(sent) {
+      @agrees_with(sent)
+    }
+  } by {
+    truth.read_refreshes(sent, old @decoder, packet)
+  }
 
-  for at, refresh in refreshes {
-    invariant replay.refreshes(old @decoder, refreshes[..at]) is some(end)
+  for at, refresh in packet.refreshes {
+    invariant replay.refreshes(old @decoder, packet.refreshes[..at]) is some(end)
       and identical(end, @decoder)
 
     @decoder.refresh(refresh)
@@ -164,4 +211,19 @@ fn Receiver.is_new_start(self, packet: Packet) -> Bool {
 
 fn Receiver.is_change(self, stream: StreamNumber) -> Bool {
   @stream is some(followed) and followed != stream
+}
+
+// Whether all that it believes and has shown of its stream is true of these records.
+internal spec fn Receiver.agrees_with(self, sent: [Record]) -> Bool {
+  @history.agrees_with(sent) and truth.is_true_decoder(sent, @decoder)
+}
+
+// Whether the packet is the latest of a stream that's new to it, or that it's right about so far.
+internal spec fn Receiver.is_ready_for(self, packet: Packet, sent: [Record]) -> Bool {
+  truth.is_latest(sent, packet)
+    and (@is_change(packet.stream) or (@agrees_with(sent) and @decoder.number <= packet.number))
+}
+
+spec fn Receiver.can_read(self, records: [Record], sent: [Record]) -> Bool {
+  replay.is_stream(sent) and @agrees_with(sent) and truth.has_run(sent, @decoder.number, records)
 }

@@ -5,6 +5,7 @@ import ./names
 import ./repeater { Repeater }
 import ./replay { Reading }
 import ./rotation { Rotation }
+import ./truth
 import ./turns { Turn, Turns }
 import ./wire { Packet, Record, StreamNumber }
 
@@ -126,7 +127,7 @@ pub fn Sender.next_packet(edit self) -> List<u8> {
     and after.events.is_prefix_of(@updates())
     and (@has_live_text() or after.events == @updates())
 
-  claim @sent() == (old self).sent() + @latest.records and replay.is_stream(@sent())
+  claim @sent() == (old self).sent() + @latest.records and truth.is_latest(@sent(), @latest)
 
   // The packet begins with the oldest live text, and the rest stays in the queue.
   claim @waiting.size <= queued.size and @waiting.items() == queued[queued.size - @waiting.size..]

@@ -34,6 +34,22 @@ spec fn can_replace(event: Event?, shown: Event?) -> Bool {
   event is not some(:lost | :repair(_)) and (shown is some(:lost | :gap) or event == shown)
 }
 
+// Whether the reader is right about the stream, and so are the entries that it's about to read.
+spec fn can_trust(sent: [Record], reader: Decoder, entries: [Entry]) -> Bool {
+  is_stream(sent) and is_true_decoder(sent, reader) and every i, entry in entries {
+    entry.record == sent.get(reader.number + i)
+      and (entry.event is some(:lost) or truth.is_true_event(sent, reader.number + i, entry.event))
+  }
+}
+
+// Whether the reader is right about the stream, and so are the events of the last records that it
+// read.
+spec fn is_true_reading(sent: [Record], reader: Decoder, events: [Event?]) -> Bool {
+  is_true_decoder(sent, reader) and every i, event in events {
+    truth.is_true_event(sent, reader.number - events.size + i, event)
+  }
+}
+
 proof fn draws_in_parts(items: [Item], first: [Event?], second: [Event?]) {
   claim drawn(items, first + second) == drawn(drawn(items, first), second)
 

@@ -13,7 +13,7 @@ proof fn hear_header(viewer: Decoder, truth: Decoder, number: Number) {
   claim is_in_step(header(viewer, number), truth)
 }
 
-proof fn hear_record(viewer: Decoder, truth: Decoder, heard: Record) {
+pub proof fn hear_record(viewer: Decoder, truth: Decoder, heard: Record) {
   require is_in_step(viewer, truth), truth.honors_leases(heard)
   claim if record(truth, heard) is some(meant) and record(viewer, heard) is some(shown) {
     is_in_step(shown.0, meant.0)
@@ -47,7 +47,7 @@ proof fn hear_refresh(viewer: Decoder, truth: Decoder, heard: Refresh) {
   }
 }
 
-proof fn hear_refreshes(viewer: Decoder, truth: Decoder, heard: [Refresh]) {
+pub proof fn hear_refreshes(viewer: Decoder, truth: Decoder, heard: [Refresh]) {
   require is_in_step(viewer, truth),
     every each in heard { truth.names.confirms(each, truth.number) }
   claim if refreshes(viewer, heard) is some(next) { is_in_step(next, truth) }
