@@ -41,6 +41,7 @@ pub fn Decoder.skip_to(edit self, number: Number) {
 pub fn Decoder.refresh(edit self, refresh: Refresh) { @names.refresh(refresh, @number) }
 
 // Takes in what another decoder knows, which came to the same point without missing as much.
+// Its pieces are left out, since nothing is repeated in the middle of a long word.
 pub fn Decoder.learn_from(edit self, other: Decoder) {
   claim @number == old @number
   claim every truth: Decoder {
@@ -52,7 +53,6 @@ pub fn Decoder.learn_from(edit self, other: Decoder) {
   }
 
   @previous = other.previous
-  @pieces = other.pieces
   @names.learn_from(other.names, @number)
 }
 

@@ -77,6 +77,24 @@ test "a repair fills the gaps that the loss caused" {
   expect screen_after_pause(text) == text.replace("~", "")
 }
 
+test "a loss is repaired whole or not at all" {
+  expect screen_after_pause("he is ~not ~{full} ~at all") == "he is [...] all"
+}
+
+test "a repair keeps a name that a late viewer has learned since the loss" {
+  var from = Sender.new(16, stream: 1), viewer = Viewer {}
+  _ = spoken(edit from, "Okafor " + "the ".repeat(each(20..28)))
+
+  // These leave room for the name but not for the lost word, which has to wait for the pause.
+  word = "a".repeat(17)
+  _ = viewer.hear(heard(edit from, "{full} ~{word} levee levee levee levee"))
+  from.say("Okafor")
+  _ = viewer.hear(heard(edit from, "levee"))
+  expect viewer.screen.text() == "[...] {full} [...] levee levee levee levee Okafor levee"
+  _ = viewer.hear(pause(edit from))
+  expect viewer.screen.text() == "[...] {full} {word} levee levee levee levee Okafor levee"
+}
+
 const sixteen =
   "one two three four five six seven eight nine ten eleven twelve thirteen fourteen fifteen sixteen"
 
