@@ -25,7 +25,7 @@ fn Viewer.hear(edit self, packet: [u8]) {
   }
 }
 
-fn Viewer.last_words(self) -> Text { @screen.text().words().list().last_items(4).join(" ") }
+fn Viewer.last_words(self) -> Text { @screen.text().words().list().last_items(6).join(" ") }
 
 fn main() {
   var sender = Sender.new(16, stream: 1)

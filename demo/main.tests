@@ -15,8 +15,8 @@ test "each viewer reads the bulletin, and the one who loses packets has them rep
     "  [...] river rose five feet last night, {end}",
     "Lost three packets:",
     "  {start} Okafor says heavy rain {middle} river rose five feet last night, {end}",
-    "  Repaired: says heavy rain has -> says heavy rain has",
-    "  Repaired: rose nine [...] five -> The river rose five",
-    "  Repaired: five feet [...] [?] -> five feet last night,",
+    "  Repaired: Mayor [...] says heavy rain has -> Mayor Okafor says heavy rain has",
+    "  Repaired: The river rose nine [...] five -> Lindqvist Park. The river rose five",
+    "  Repaired: river rose five feet [...] [?] -> river rose five feet last night,",
   ]
 }
