@@ -1,9 +1,13 @@
 # Notes
 
 ## Open questions
-- **Is "three times as long" meant for every single viewer?** We take it to mean on average, where a
-  viewer loses packets or few packets have room. One who hears just the packets that repeats took
-  would have learned a name from the first of them before, and no way of sharing can prevent that.
+- **Is "three times as long" meant for every single viewer?** We take it to mean on average, where it's
+  about 1.7 times. A viewer who'd have learned a name from the very packet that repeats took can wait
+  longer than three times, and no way of sharing prevents that. It mostly happens under losses at a
+  steady beat, or where few packets have room. The worst that we found is hearing just every seventh
+  packet, which takes about six times as long, and in some speech over 20. The names are still learned.
+- **Are two losses that show as one `[...]` one loss or two?** We take each `:lost` as a loss of its own,
+  so that one that can't be repaired doesn't stop the next. The later one's words then follow the `[...]`.
 - **May a loss wait for a later one?** We take it that it must, since the later one may have taken its
   words back. So if the later one can't be repaired, an earlier one that's still open stays too.
 
@@ -53,7 +57,5 @@ Settled by the owner:
 - If live text fills every packet, nothing is repeated, and a late receiver's gaps last that long.
 - Repeats have first call on the room in three packets of seven, or four if long words have put them
   behind. Names have it in the rest, and each gets what the other leaves.
-- Each `:lost` is a loss of its own, even where two in a row show as one `[...]`. If only the later one
-  is repaired, its words appear after the `[...]`.
 - In a Transcript, a correction never reaches across a lost stretch, and losses in a row show once.
 - A stream has room for 2^35 records, which is over 300 years of speech. After that the Sender panics.

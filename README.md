@@ -4,7 +4,7 @@ correction becomes whole bytes as soon as it's made. A word is predicted from th
 up in a fixed vocabulary of 1,710 words or a table of 32 newly heard names, or else spelled out.
 Spare bytes repeat the names in rotation, so a receiver that joins late or loses a packet catches up.
 Until then it shows a gap. A name that doesn't fit goes in pieces, so four spare bytes a packet are
-enough.
+enough. They also repeat the latest words and corrections, so most losses are repaired on the screen.
 
 Add it with `stet add DIR live/captions`, where DIR is this folder.
 
@@ -36,7 +36,7 @@ fn main() {
 | `Sender.new(packet_size, stream)` | Starts a stream with that number, from 0 to 255 (see below). Packets need at least 9 bytes, and 16 leave room for most names. |
 | `say(word)` | Codes a word, with its capitals and punctuation. Any text can be a word. |
 | `take_back()` | Takes back the last word that's left. It fails if there's none. |
-| `next_packet()` | Returns the waiting live text, and then names in any room that's left. You may pad it with zeros. |
+| `next_packet()` | Returns the waiting live text, and then names and recent updates in any room that's left. You may pad it with zeros. |
 | `has_live_text()`, `backlog()` | Say whether live text is waiting for a packet, and how many bytes. |
 | `Receiver.receive(packet)` | Returns the packet's events. If it can't be read, the call fails and changes nothing. |
 | `Transcript.apply(event)` | Keeps what a viewer should see, as `items` or as `text()`. |
@@ -46,17 +46,56 @@ fn main() {
 | `:word(text)` | This word was said. | The word |
 | `:gap` | One word was said, but this receiver lacks its definition, its start or the word that predicts it. | `[?]` |
 | `:take_back` | The last word or gap was taken back. If none is left since the last `:lost`, remove nothing. | |
-| `:lost` | Some words or corrections were missed, or the stream changed. | `[...]` |
+| `:lost` | Some words or corrections were missed, or the stream changed. Add one mark, unless the screen already ends with one. | `[...]` |
+| `:repair(repair)` | Remove the last `repair.removed` items, and then add those in `repair.added`. | |
 
 **The channel** may lose any packets, but it must keep the rest in order, never repeat one, and drop
 damaged ones. There's no checksum, so a flipped bit can give a wrong word. Both ends need the same
 files in english/. The format is at the top of wire.stet.
 
 **A word that was taken back can stay on the screen,** with `[...]` after it, if the correction was
-lost, or anything between the word and its correction was.
+lost, or anything between the word and its correction was. It stays until that loss is repaired.
 
-demo/main.stet shows a bulletin as three viewers read it, one of them late and one losing packets.
-Build it with `stet build demo/main.stet -o tmp/demo`.
+demo/main.stet shows a bulletin as three viewers read it, one of them late and one losing packets
+that are then repaired. Build it with `stet build demo/main.stet -o tmp/demo`.
+
+## Repairs
+An *update* is a word or a correction, and each piece of a long word counts as one. The sender repeats
+the latest 16 in the room that live text leaves, in speech and throughout a pause, so keep calling
+`next_packet`. Once a receiver has all that it missed, it returns a `:repair`. That takes away the
+`[...]`, puts the missed words in their places and fills the gaps that the loss caused. It also carries
+out the corrections that were missed, or that stopped at the `[...]`. Live words never wait for it.
+
+**To draw your own screen,** keep a list in which each word, each gap and each `[...]` is one item, and
+start it empty with the Receiver. Apply a packet's events in order, as the table above says, and then
+draw. A packet has at most one repair, which is its last event. Each item that it adds is a
+`:word(text)` or a `:gap`, and some may be words that it has just removed. For instance:
+
+| Screen | `removed` | `added` | New screen |
+|-|-|-|-|
+| `he is guilty [...] innocent` | 3 | `innocent` | `he is innocent` |
+| `we [...] [?] all` | 3 | `thank`, `you`, `all` | `we thank you all` |
+
+**In a pause,** a viewer who has missed only updates among the latest 16, and none of the long words
+below, has the right screen after any 50 packets in a row. That holds at every packet size, and for
+one who joined within a stream's first 16 updates.
+
+**In speech,** 97% of a news bulletin's losses are repaired within the next six packets. That's with a
+16-byte packet for each word, and one in 20 lost at random. Text with more long words does worse:
+demo/measure.stet gives 98% for the Gettysburg Address, 92% for Newton's *Opticks* and 89% for software
+licenses. The bulletin is tests/bulletin.txt.
+
+**The limits of repair:**
+- A loss is repaired whole or not at all. It stays once any of it is more than 16 updates back.
+- A word may not be repeated if it goes in pieces, or leaves under four free bytes in a packet of its
+  own. A loss that has such a word may stay. Nothing is repeated while live text is left waiting.
+- A loss waits for any later one, which may have taken its words back. If that one stays, so does it.
+- The `[...]` for a change of stream, or for a new start with the same number, is never repaired, and
+  nothing before it changes.
+- A loss that stays, a late join or a change of stream doesn't stop later losses from being repaired.
+  The gaps that it caused may stay, and a repaired word can be one of them.
+- Names now have first call on the spare bytes in only about four packets of seven. So a late viewer
+  takes about 1.7 times as long to learn them, on average, as if nothing else were repeated.
 
 ## Choosing stream numbers
 Every packet says which stream it's from. A Receiver follows the stream of the first packet that it
@@ -66,7 +105,8 @@ goes on as if it had just joined. Going back to an earlier stream is one more su
 **Two senders with the same number can't be told apart.** If a packet's count is lower than the
 receiver expects, it reports a loss and takes that as a new start. But if it hears nothing until the
 new sender's count has reached the old one's, it can show a wrong word or remove a right one, with no
-warning. So give each new Sender a number that no receiver may still be following:
+warning, or take the new start for a loss and repair it with the new sender's words. So give each new
+Sender a number that no receiver may still be following:
 - **For a restart,** use a new number each time, and not one that's fixed in the settings. Keep the
   last one where it survives a crash, and save the next before you send a packet. Go through all your
   numbers before you use one again, since a viewer's outage may span several restarts. A random number
@@ -93,7 +133,7 @@ The vocabulary and its predictions were written by hand, and not trained on real
 cost a byte a word, so for all-capital captions, send ordinary text and raise it on the screen.
 
 ## What's proved
-The first five are about the real calls and their bytes, from `say` to `receive` (proved.stet). They
+The first seven are about the real calls and their bytes, from `say` to `receive` (proved.stet). They
 cover any series of words, corrections and packets, at any packet size and stream number, and with any
 padding.
 - A receiver that gets every packet of one stream, and no others, returns exactly the words and
@@ -101,11 +141,17 @@ padding.
   Transcript's `items` are just the words that those leave.
 - Whichever packets a receiver loses, and however late it joins, each packet that it gets gives just
   that packet's words and corrections, except that a word may be a gap. If it has missed any, `:lost`
-  comes first.
+  comes first. Only a repair can follow them.
 - That still holds if packets with other stream numbers, or ones that can't be read, come in between.
   After a packet from another stream, `:lost` comes first.
-- Whatever a receiver is sent, no correction removes anything that was in its Transcript before the
-  last change of stream.
+- Whatever it loses or hears, a repair adds only the last of the words that had been said and not taken
+  back when its packet was sent, in order, except that a word may be a gap.
+- Repaired or not, its Transcript is what comes of applying the stream's updates once each and in order,
+  with gaps for some words and `[...]` for some updates. No word or correction is undone once it has been
+  applied, so a word only goes if it was taken back. What follows the last `[...]` is the end of the
+  screen of a viewer who missed nothing, except that a word may be a gap.
+- Whatever a receiver is sent, no correction or repair changes the `[...]` for the last change of stream
+  or lower count, or anything before it.
 - No packet from the sender is refused, and each has the stream number given to `Sender.new`.
 - A packet that's refused changes nothing, including which stream is followed.
 - `say` and `take_back` queue their update before they return. `take_back` fails only if no word is
@@ -113,24 +159,28 @@ padding.
 - No packet is larger than the size given to `Sender.new`. Each takes the oldest live text until the
   next word, piece of a long word or correction doesn't fit. It always takes some if any is waiting.
 - All that follows the live text is *refreshes*: true copies of names in the sender's table, or of
-  pieces of them. There are none while live text is left waiting, and they don't change how words are
-  coded. Otherwise there's at least one, if the table has a name and four bytes are free.
+  pieces of them, and *repeats*: true copies of earlier updates. There are none while live text is left
+  waiting, and they don't change how words are coded. Otherwise there's at least one refresh, if the
+  table has a name and the repeats leave four bytes free.
 - A whole refresh gives a receiver the name. So do its pieces, if they arrive in order with none
   missing, and before the name's time in the receiver's table runs out.
 - No bytes can make `receive` panic or loop forever. Nor does `next_packet`, until a counter runs out,
   which takes over 300 years of speech.
 - Whatever it's sent, a receiver keeps no name of over 255 bytes.
+- Between calls, each end keeps at most 16 updates for repairs.
 
-**Where the proofs stop.** The first three take it that no two Senders have the same number, and that
-each one's packets arrive once, in order and undamaged, or not at all. The first five are about calls
+**Where the proofs stop.** The first five take it that no two Senders have the same number, and that
+each one's packets arrive once, in order and undamaged, or not at all. The first seven are about calls
 that return. All of the proofs rely on Stet's standard library, and on memory not running out.
 
 ## What's only tested
+- That a loss is repaired at all, how soon, that it's repaired whole, and that its gaps are filled. The
+  proofs only say that a repair is never wrong.
 - That a receiver catches up, in a pause or during speech. The proofs allow a gap for any word after a
-  loss. That every name gets its turn, that useful ones get more, that a name's pieces are sent in
-  order, that losses at a steady beat don't shut a name out, and that a run of unreadable predictions
-  ends are only tested.
-- What a receiver does when a sender starts again with the same stream number, and which damaged
+  loss. That every name gets its turn, and how soon, that useful ones get more, that a name's pieces are
+  sent in order, that losses at a steady beat don't shut a name out, and that a run of unreadable
+  predictions ends are only tested.
+- What else a receiver does when a sender starts again with the same stream number, and which damaged
   packets it refuses.
 - That `say` and `take_back` don't panic. The limit on a stream's length is checked at run time.
 - That the bytes are those that the top of wire.stet describes, and how few of them a word takes.
