@@ -175,14 +175,6 @@ fn History.fill_in(edit self, start: Int, records: [Record]) {
   }
 
   for at, record in records {
-    invariant @entries.size == old @entries.size and every i, entry in @entries {
-      was = (old @entries)[i]
-      entry.event == was.event
-        and identical(entry.checkpoint, was.checkpoint)
-        and (entry.record == was.record
-          or (0 <= i - start < records.size and entry.record == records[i - start]))
-    }
-
     edit entry = @entries.get(start + at) else continue
     if entry.record is none { entry.record = record }
   }
@@ -249,7 +241,6 @@ fn reread(edit reader: Decoder, entries: [Entry]) -> List<Event?> {
   var events = List<Event?>()
   for at, entry in entries {
     invariant events.size == at and reader.number == old reader.number + at
-    invariant every i, event in events { can_replace(event, entries[i].event) }
     invariant every sent: [Record] {
       if can_trust(sent, old reader, entries) { is_true_reading(sent, reader, events) }
     }

@@ -49,8 +49,9 @@ pub fn Outline.redraw(
   var after = before, added = Transcript()
   for at, each in events {
     invariant after.describes(transcript.drawn(screen, events[..at]), base)
-    invariant not added.items.has(:lost) and after.size <= before.size + at
     invariant (after.floor else 0) <= after.size - added.items.size <= before.size
+
+    // The screen is what the corrections have left of the old one, and then all that's been added.
     invariant transcript.drawn(screen, events[..at])
       == screen[..base + after.size - added.items.size] + added.items
 

@@ -66,7 +66,6 @@ spec fn words_left(updates: [Event]) -> List<Item> {
 }
 
 pub fn Broadcast.new(packet_size: PacketSize, stream: StreamNumber) -> Broadcast {
-  proof truth.starts_true([])
   Broadcast { packet_size, stream, sender: Sender(packet_size, stream) }
 }
 
@@ -227,11 +226,7 @@ pub fn Viewer.hear(edit self, bytes: [u8]) {
 fn show(edit screen: Transcript, events: [Event]) {
   claim screen.items == transcript.after_all(old screen.items, events)
 
-  for at, event in events {
-    invariant screen.items == transcript.after_all(old screen.items, events[..at])
-
-    screen.apply(event)
-  }
+  for event in events { screen.apply(event) }
 }
 
 // A whole refresh gives the viewer the name, for as long as the sender has it.

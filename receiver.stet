@@ -161,8 +161,6 @@ fn Receiver.read_records(
       and events == old events + live.events
     invariant @history.screen() == transcript.after_all(screen, events)
     invariant @history.told.size == @decoder.number and @history.earlier == old @history.earlier
-    invariant if (old @history).size() == 0 { @history.size() == 0 }
-    invariant (old @history.told).is_prefix_of(@history.told)
     invariant every sent: [Record] {
       if (old self).can_read(records, sent) { @agrees_with(sent) }
     }
@@ -196,12 +194,7 @@ fn Receiver.read_refreshes(edit self, packet: Packet) {
     truth.read_refreshes(sent, old @decoder, packet)
   }
 
-  for at, refresh in packet.refreshes {
-    invariant replay.refreshes(old @decoder, packet.refreshes[..at]) is some(end)
-      and identical(end, @decoder)
-
-    @decoder.refresh(refresh)
-  }
+  for refresh in packet.refreshes { @decoder.refresh(refresh) }
 }
 
 // A lower count can only come from a new sender that has the old one's stream number.

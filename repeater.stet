@@ -93,7 +93,6 @@ fn Repeater.choose(self, room: Size, is_pause: Bool) -> Choice {
   due.sort_by(at => (at < first_fresh, -@recent[at].idle))
 
   var chosen: Choice = [false; repeat_window], used = 0
-  proof costs_nothing(@recent, chosen, @recent.size)
   for turn, at in due {
     invariant total_cost(@recent, chosen, @recent.size) <= used <= room
     invariant every later in due[turn..] { not chosen[later] }
@@ -127,8 +126,6 @@ fn Repeater.encode(edit self, chosen: Choice) -> List<u8> {
     invariant if start < at { at < @recent.size and chosen[at] }
     invariant start == 0 or start == @recent.size or not chosen[start - 1] or not chosen[start]
     invariant out.size == total_cost(@recent, chosen, start)
-    invariant out == repeats.flat_map(wire.repeat_bytes) and repeats.size <= at
-    invariant every repeat in repeats { repeat.is_copy_from(@sent) }
 
     if not chosen[at] {
       start = at + 1
@@ -161,8 +158,6 @@ fn Repeater.encode_run(self, start: Size, end: Size) -> List<u8> {
   spec prefix = out
   for at, each in @recent[start..end] {
     invariant out == prefix + @recent[start..end][..at].flat_map(done => done.bytes)
-    invariant out.size
-      == repeat_prefix_size + @recent[start..start + at].sum(done => done.bytes.size)
 
     out.extend(each.bytes)
   }

@@ -141,8 +141,6 @@ pub proof fn stays_true(sent: [Record], longer: [Record]) {
       if is_true_event(sent, number, shown) { is_true_event(longer, number, shown) }
     }
   }
-
-  prove every number in 0..=sent.size { longer[..number] == sent[..number] }
 }
 
 // After its last "[...]", a true account's screen has the last words that are left.
@@ -155,31 +153,7 @@ pub proof fn ends_truly(sent: [Record], earlier: [Item], told: [Event?]) {
 
   if sent.size > 0 {
     last = sent.size - 1
-    prove every number in 0..last {
-      told[number] is some(:lost) or is_true_event(sent[..last], number, told[number])
-    } by {
-      prove sent[..last][..number] == sent[..number]
-    }
 
     ends_truly(sent[..last], earlier, told[..last])
-    if replay.records(Decoder(), sent[..last]) is some(before)
-        and replay.record(before.decoder, sent[last]) is some(step)
-        and step.1 is some(meant)
-        and told[last] is some(shown) {
-      still_ends(
-        drawn(earlier, told[..last]),
-        transcript.after_all([], before.events),
-        shown,
-        meant,
-      )
-    }
   }
-}
-
-proof fn still_ends(screen: [Item], words: [Item], shown: Event, meant: Event) {
-  require is_end_of(since_loss(screen), words), not words.has(:lost)
-  require meant is :word(_) | :gap | :take_back
-  require shown is :lost or shown == meant or (shown is :gap and meant is :word(_))
-  claim not transcript.after(words, meant).has(:lost)
-  claim is_end_of(since_loss(transcript.after(screen, shown)), transcript.after(words, meant))
 }

@@ -19,6 +19,4 @@ proof fn leaves_words(updates: [Event], received: [Event]) {
 proof fn stays_right(viewer: Receiver, sent: [wire.Record], longer: [wire.Record]) {
   require sent.is_prefix_of(longer)
   claim if viewer.agrees_with(sent) { viewer.agrees_with(longer) }
-
-  truth.stays_true(sent, longer)
 }

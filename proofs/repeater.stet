@@ -11,13 +11,6 @@ spec fn total_cost(recent: [Recent], chosen: Choice, count: Int) -> Int {
   total_cost(recent, chosen, at) + if chosen[at] { prefix_size + recent[at].bytes.size } else { 0 }
 }
 
-proof fn costs_nothing(recent: [Recent], chosen: Choice, count: Int) {
-  require every is_chosen in chosen { not is_chosen }
-  claim total_cost(recent, chosen, count) == 0
-
-  if count > 0 { costs_nothing(recent, chosen, count - 1) }
-}
-
 proof fn adds_cost(recent: [Recent], before: Choice, after: Choice, at: Int, count: Int) {
   require 0 <= at < recent.size, 0 <= count <= recent.size <= repeat_window
   require not before[at], every i in 0..repeat_window { after[i] == (before[i] or i == at) }
