@@ -3,8 +3,8 @@
 ## Open questions
 - **Is "three times as long" meant for every single viewer?** We take it to mean on average, where it's
   about 1.7 times. A viewer who'd have learned a name from the very packet that repeats took can wait
-  longer than three times, and no way of sharing prevents that. It mostly happens under losses at a
-  steady beat, or where few packets have room. The worst that we found is hearing just every seventh
+  longer than three times. That mostly happens under losses at a steady beat, or where few packets have
+  room. The turns go in rounds of seven, so the worst that we found is hearing just every seventh
   packet, which takes about six times as long, and in some speech over 20. The names are still learned.
 - **Are two losses that show as one `[...]` one loss or two?** We take each `:lost` as a loss of its own,
   so that one that can't be repaired doesn't stop the next. The later one's words then follow the `[...]`.
