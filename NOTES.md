@@ -1,15 +1,7 @@
 # Notes
 
 ## Open questions
-- **Is "three times as long" meant for every single viewer?** We take it to mean on average, where it's
-  about 1.7 times. A viewer who'd have learned a name from the very packet that repeats took can wait
-  longer than three times. That mostly happens under losses at a steady beat, or where few packets have
-  room. The turns go in rounds of seven, so the worst that we found is hearing just every seventh
-  packet, which takes about six times as long, and in some speech over 20. The names are still learned.
-- **Are two losses that show as one `[...]` one loss or two?** We take each `:lost` as a loss of its own,
-  so that one that can't be repaired doesn't stop the next. The later one's words then follow the `[...]`.
-- **May a loss wait for a later one?** We take it that it must, since the later one may have taken its
-  words back. So if the later one can't be repaired, an earlier one that's still open stays too.
+None.
 
 Settled by the owner:
 - The channel may lose packets. It keeps the rest in order, doesn't repeat them, and drops damaged
@@ -19,6 +11,9 @@ Settled by the owner:
   README.md warns of it.
 - No name needs repeating in a packet with under four free bytes, or with live text left waiting.
   Names share that room with repeats, so a late viewer may take three times as long to learn them.
+  That's an average, and a viewer who loses packets at a steady beat may take longer.
+- Each `:lost` is a loss of its own, even if two show as one `[...]`.
+- A loss waits for a later one, and stays if that one does.
 - A word needn't be repeated if it leaves under four free bytes in a packet of its own, or goes in
   pieces.
 - The stream's byte may cost a word that only just fitted.
@@ -42,6 +37,8 @@ Settled by the owner:
     packets in a row of a pause give me the screen of a viewer who missed nothing.
 11. The `[...]` for a change of stream or a new start is never repaired, and nothing before it changes.
 12. The memory that either end keeps for repairs doesn't grow with a program or a pause.
+13. Right after a new story, there's room for 32 names.
+14. Starting a story adds nothing to the captions and takes nothing away.
 
 ## Other rules
 - A name is a word outside the vocabulary that begins with a capital or a character that isn't ASCII.
@@ -49,6 +46,10 @@ Settled by the owner:
   more time a name has left, the more useful it is, and the more often it's repeated.
 - A name is spelled every time if the table is full, if it's too long to repeat in one packet, or if
   it has over 255 bytes. A receiver that's sent a longer one shows its mentions as gaps.
+- A new story forgets every name, and spare bytes stop repeating them. It isn't an update, and sends
+  nothing by itself. Its first name tells receivers of it.
+- Until the time of all the forgotten names would have run out, a mention takes three bytes and not
+  one. That's so that rule 3 holds for a viewer who missed the start of the story.
 - A word that's too long for one packet is sent in pieces, and shown when the last one arrives.
 - After a loss, at most seven words in a row are gaps for want of the word before.
 - A name that doesn't fit in a packet's spare bytes is repeated in pieces, over several packets.
