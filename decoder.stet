@@ -33,6 +33,7 @@ pub fn Decoder.skip_to(edit self, number: Number) {
   // An earlier number may come from a new sender that has the old one's stream number, and knows
   // nothing of its leases.
   if number < @number { @names = Names() }
+  @names.skip_to(number)
   @number = number
   @previous = :unknown
   @pieces = none
@@ -76,8 +77,7 @@ pub fn Decoder.apply(edit self, record: Record) -> Event? {
     :word(style, stem) => {
       event = if @text_of(stem) is some(text) { shown(style, text) } else { :gap }
       previous = @previous_after(stem)
-      if stem is :name(slot) { @names.mention(slot, @number) }
-      if stem is :new_name(slot, text) { @names.define(slot, text, names.mention_lease, @number) }
+      @update_names(stem)
     }
   }
 
@@ -87,12 +87,26 @@ pub fn Decoder.apply(edit self, record: Record) -> Event? {
   event
 }
 
+fn Decoder.update_names(edit self, stem: Stem) {
+  match stem {
+    :name(slot) => @names.mention(slot, @number)
+    :dated_name(slot, age) => @names.mention_dated(slot, age, @number)
+    :new_name(slot, text) => @names.define(slot, text, names.mention_lease, @number)
+    :opening_name(text) => {
+      @names.start_story(@number)
+      @names.define(0, text, names.mention_lease, @number)
+    }
+    :listed(_) | :predicted(_) | :spelled(_) | :ending(_) => {}
+  }
+}
+
 fn Decoder.text_of(self, stem: Stem) -> List<u8>? {
   match stem {
     :listed(id) => copy vocabulary.word(id)
     :predicted(rank) => copy vocabulary.word(try @predicted(rank))
     :name(slot) => copy try @names.get(slot, @number)
-    :new_name(_, text) | :spelled(text) => text
+    :dated_name(slot, age) => copy try @names.get_dated(slot, age, @number)
+    :new_name(_, text) | :opening_name(text) | :spelled(text) => text
     :ending(text) => try @pieces + text
   }
 }
@@ -101,7 +115,8 @@ fn Decoder.previous_after(self, stem: Stem) -> Previous {
   match stem {
     :listed(id) => :listed(id)
     :predicted(rank) => if @predicted(rank) is some(id) { :listed(id) } else { :unknown }
-    :name(_) | :new_name(_, _) | :spelled(_) | :ending(_) => :other
+    :name(_) | :dated_name(_, _) | :new_name(_, _) | :opening_name(_) => :other
+    :spelled(_) | :ending(_) => :other
   }
 }
 

@@ -8,6 +8,10 @@
 // A receiver may learn a name a piece at a time. What it has so far is held under the same lease,
 // so pieces of two names are never joined.
 //
+// A new story cuts every lease short, and a receiver that misses its opening name still holds the
+// old ones. Until those have all run out, which is the handover, each mention is dated: it says
+// where the story began. A receiver then uses only an entry that it has known to be right since.
+//
 // Leases are measured in periods of eight records. Each `number` here is that of the next record.
 
 pub const slot_count = 32
@@ -20,20 +24,36 @@ pub const longest_lease = 255
 // A piece gives its offset in one byte, so no name in a table is longer than this.
 pub const longest_name = 255
 
+// No handover lasts for this many records, since no lease does.
+pub const story_age_limit = 2048
+
 pub type Slot = Int where 0 <= it < slot_count
 pub type Lease = Int where 0 <= it <= longest_lease
 pub type Offset = Int where 0 <= it <= longest_name
+pub type StoryAge = Int where 0 <= it < story_age_limit
 
 // `expires` is the first period in which the name no longer holds. A partial entry has only the
-// start of its name.
-pub data Entry { text: List<u8> = [], expires: Size = 0, is_partial: Bool = false }
+// start of its name. It's right if no story has begun from the record `stable_from` on.
+pub data Entry {
+  text: List<u8> = [],
+  expires: Size = 0,
+  is_partial: Bool = false,
+  stable_from: Int = 0,
+}
 
 // Which part of a name a refresh has.
 pub type Portion = whole(Lease) | beginning(Lease) | middle(Offset) | ending(Offset)
 
 pub data Refresh { slot: Slot, portion: Portion, text: List<u8> }
 
-pub type Names { pub readonly entries: [Entry; slot_count] }
+pub type Names {
+  pub readonly entries: [Entry; slot_count],
+  // No story has begun from this record on. Unless records were missed, it's the one that follows
+  // the latest opening name.
+  pub readonly stable_from: Int = 0,
+  // The first period after the handover. Only the sender's is of any use.
+  pub readonly handover_end: Size = 0,
+}
   // A mention is one byte and copies its name, so this limits what any packet can cost a receiver.
   claim every entry in @entries { entry.text.size <= longest_name }
 
@@ -44,6 +64,14 @@ pub fn Names.get(self, slot: Slot, number: Size) -> [u8]? {
   if number / period_size >= @entries[slot].expires or @entries[slot].is_partial { return none }
   @entries[slot].text[..]
 }
+
+// The same for a dated mention, which can't use a name from an earlier story.
+pub fn Names.get_dated(self, slot: Slot, age: StoryAge, number: Size) -> [u8]? {
+  if @entries[slot].stable_from < number - age { return none }
+  @get(slot, number)
+}
+
+pub fn Names.is_in_handover(self, number: Size) -> Bool { number / period_size < @handover_end }
 
 // Returns how many periods are left of the slot's lease, which is 0 if the slot is free.
 pub fn Names.lease(self, slot: Slot, number: Size) -> Lease {
@@ -66,10 +94,23 @@ pub fn Names.free_slot(self, number: Size) -> Slot? {
   none
 }
 
+// Goes on after a loss, in which a story may have begun.
+pub fn Names.skip_to(edit self, number: Size) { @stable_from = number }
+
+// Forgets every name, as this record opens a story.
+pub fn Names.start_story(edit self, number: Size) {
+  for entry in @entries { @handover_end = max(@handover_end, entry.expires) }
+  @entries = [Entry {}; slot_count]
+  @stable_from = number + 1
+}
+
 // A name that's too long to keep leaves the slot empty, so that its mentions are gaps.
 pub fn Names.define(edit self, slot: Slot, text: [u8], lease: Lease, number: Size) {
-  expires = number / period_size + lease
-  @entries[slot] = if text.size <= longest_name { Entry { text, expires } } else { Entry {} }
+  @entries[slot] = if text.size <= longest_name {
+    Entry { text, expires: number / period_size + lease, stable_from: @stable_from }
+  } else {
+    Entry {}
+  }
 }
 
 pub fn Names.refresh(edit self, refresh: Refresh, number: Size) {
@@ -83,6 +124,7 @@ pub fn Names.refresh(edit self, refresh: Refresh, number: Size) {
       // While the old lease runs, this is the same name, so what's known of it is kept.
       if entry.expires <= period { entry = Entry { is_partial: true } }
       entry.expires = period + lease
+      entry.stable_from = @stable_from
       entry.add_piece(0, text, is_last: false)
     }
     :middle(offset) => @entries[slot].add_piece(offset, text, is_last: false)
@@ -98,13 +140,24 @@ fn Entry.add_piece(edit self, offset: Offset, piece: [u8], is_last: Bool) {
   @is_partial = not is_last
 }
 
-// Adds the names that another table of the same stream holds. If both have a lease on a slot, it's
-// for the same name, so the longer one is kept.
+// Adds the names that another table of the same stream holds.
 pub fn Names.learn_from(edit self, other: Names, number: Size) {
+  @stable_from = min(@stable_from, other.stable_from)
   for slot in 0..slot_count {
-    text = other.get(slot, number) else continue
-    expires = max(@entries[slot].expires, other.entries[slot].expires)
-    @entries[slot] = Entry { text, expires }
+    @entries[slot].learn_from(other.entries[slot], number / period_size, @stable_from)
+  }
+}
+
+// If no story can have begun between the two entries, they're for the same name, so the longer
+// lease is kept. Otherwise the later entry is.
+fn Entry.learn_from(edit self, other: Entry, period: Size, stable_from: Int) {
+  if other.expires <= period or other.is_partial { return }
+  mine = min(@stable_from, stable_from)
+  theirs = min(other.stable_from, stable_from)
+  if @expires <= period or mine < theirs {
+    self = other
+  } else if mine == theirs {
+    self = Entry { ..other, expires: max(@expires, other.expires) }
   }
 }
 
@@ -114,7 +167,15 @@ pub fn Names.mention(edit self, slot: Slot, number: Size) {
   edit entry = @entries[slot]
   if period < entry.expires {
     entry.expires = min(entry.expires + mention_lease, period + longest_lease)
+    entry.stable_from = @stable_from
   }
+}
+
+// The same for a dated mention, which drops a name from an earlier story.
+pub fn Names.mention_dated(edit self, slot: Slot, age: StoryAge, number: Size) {
+  @stable_from = number - age
+  if @entries[slot].stable_from < @stable_from { @entries[slot] = Entry {} }
+  @mention(slot, number)
 }
 
 // Whether each name that a viewer's table still holds is the sender's, with no longer a lease.

@@ -88,3 +88,38 @@ test "a table that learns from another keeps its own names, and the longer of tw
   expect names.find("Xu", 7) == 1
   expect names.find("Tanaka", 15) == 2 and names.get(2, 16) is none
 }
+
+test "a story frees every slot, and its handover lasts until the old leases have run out" {
+  var names = Names()
+  names.define(0, "Okafor", 1, 0)
+  names.define(1, "Tanaka", 9, 0)
+  expect not names.is_in_handover(0)
+  for number in 0..each(1, 2) { names.start_story(number) }
+  for slot in 0..slot_count { expect names.lease(slot, 2) == 0 }
+  expect names.is_in_handover(71) and not names.is_in_handover(72)
+}
+
+test "a dated mention uses a name only if it was heard after the story's opening" {
+  var names = Names()
+  names.skip_to(10)
+  names.define(0, "Okafor", mention_lease, 10)
+  names.skip_to(20)
+
+  // The story opened with record 9, or else with record 10.
+  expect names.get_dated(0, 10, 20) is not none and names.get_dated(0, 9, 20) is none
+  age = each(10, 9)
+  names.mention_dated(0, age, 20)
+  expect names.lease(0, 20) == if age == 10 { 63 } else { 0 }
+}
+
+test "of two tables with a story between them, the later one's name and lease are kept" {
+  var earlier = Names(), later = Names()
+  earlier.define(0, "Okafor", 99, 0)
+  earlier.skip_to(2)
+  later.start_story(1)
+  later.define(0, each("Okafor", "Tanaka"), 1, 1)
+  expected = copy later.entries[0]
+  if each(true, false) { swap(edit earlier, edit later) }
+  earlier.learn_from(later, 2)
+  expect earlier.entries[0] == expected
+}

@@ -10,7 +10,7 @@ pub const common_count = 88
 pub const prediction_count = 64
 
 // The format has two-byte codes for this many more words.
-pub const max_uncommon_count = 2048
+pub const max_uncommon_count = 1792
 
 // The words are separated by white space. No two differ only in their capitals.
 const word_file: [u8] = embed "english/words.txt"

@@ -11,14 +11,19 @@
 //   04 text       more of that word
 //   05 text       the end of that word
 //   06 n text     a new name, which takes slot n of the table (names.stet)
+//   06 80 text    a story's opening name, which empties the table and takes slot 0
 //   07 k n text   a refresh that has one piece of a name (see below)
-//   08-0f n       a word of the vocabulary, by its place after the common ones
+//   08-0e n       a word of the vocabulary, by its place after the common ones
+//   0f n n        a name from the table, with its story's age (see below)
 //   10 k records  a repeat of records from earlier packets (see below)
 //   11-27         a style for the word that follows, as 8 * case + mark
 //   28-47         a name from the table, by its slot
 //   48-67 n text  a refresh: the name in a slot, whose lease has n periods left
 //   68-a7         a word that's predicted from the previous one, by its rank
 //   a8-ff         one of the vocabulary's common words
+//
+// A story's age is how many records have followed its opening name. The two bytes after 0f are
+// 2048 * slot + age, with the high one first.
 //
 // A refresh isn't a record, so it has no number, and losing one does no harm. Refreshes come after
 // all of a packet's records.
@@ -36,7 +41,7 @@
 // from 1 to 16, is how far the first one's number is below the header's, and k is
 // 16 * (age - 1) + (count - 1).
 import leb128
-import ./names { Portion, Refresh, Slot, slot_count }
+import ./names { Portion, Refresh, Slot, StoryAge, slot_count, story_age_limit }
 import ./spelling
 import ./styles { Case, Mark, Style }
 import ./vocabulary { Rank, WordId, common_count }
@@ -55,7 +60,9 @@ pub type Stem =
   | listed(WordId)
   | predicted(Rank)
   | name(Slot)
+  | dated_name(Slot, StoryAge)
   | new_name(Slot, List<u8>)
+  | opening_name(List<u8>)
   | spelled(List<u8>)
   | ending(List<u8>)
 
@@ -93,12 +100,15 @@ const ending_code = 0x05
 const new_name_code = 0x06
 const piece_code = 0x07
 const first_listed = 0x08
+const dated_name_code = 0x0f
 const repeat_code = 0x10  // This would be the plain style, which is never sent.
 const first_style = 0x10
 const first_name = 0x28
 const first_refresh = 0x48
 const first_predicted = 0x68
 const first_common = 0xa8
+
+const opening_slot_code = 0x80
 
 const beginning_piece = 0x00
 const middle_piece = 0x20
@@ -188,7 +198,9 @@ fn encode_stem(stem: Stem) -> List<u8> {
     :listed(id) => [u8(first_listed + (id - common_count) / 256), u8((id - common_count) % 256)]
     :predicted(rank) => [u8(first_predicted + rank)]
     :name(slot) => [u8(first_name + slot)]
+    :dated_name(slot, age) => [dated_name_code, u8(8 * slot + age / 256), u8(age % 256)]
     :new_name(slot, text) => with_spelling([new_name_code, u8(slot)], text)
+    :opening_name(text) => with_spelling([new_name_code, opening_slot_code], text)
     :spelled(text) => with_spelling([spelled_code], text)
     :ending(text) => with_spelling([ending_code], text)
   }
@@ -380,15 +392,21 @@ fn read_stem(input: [u8]) -> (Stem, [u8])? {
   if code >= first_common { return (:listed(code - first_common), input[1..]) }
   if code >= first_predicted { return (:predicted(code - first_predicted), input[1..]) }
   if Slot.of(code - first_name) is some(slot) { return (:name(slot), input[1..]) }
-  if first_listed <= code < first_style {
+  if first_listed <= code < dated_name_code {
     id = try WordId.of(common_count + (code - first_listed) * 256 + try input.get(1))
     return (:listed(id), input[2..])
   }
 
+  if code == dated_name_code {
+    key = 256 * Int(try input.get(1)) + try input.get(2)
+    return (:dated_name(key / story_age_limit, key % story_age_limit), input[3..])
+  }
+
   if code == new_name_code {
-    slot = try Slot.of(Int(try input.get(1)))
+    key = Int(try input.get(1))
     (text, rest) = try spelling.read(input[2..])
-    return (:new_name(slot, text), rest)
+    if key == opening_slot_code { return (:opening_name(text), rest) }
+    return (:new_name(try Slot.of(key), text), rest)
   }
 
   if code != spelled_code and code != ending_code { return none }
@@ -439,7 +457,9 @@ spec fn stem_bytes(stem: Stem) -> List<u8> {
     :listed(id) => [u8(first_listed + (id - common_count) / 256), u8((id - common_count) % 256)]
     :predicted(rank) => [u8(first_predicted + rank)]
     :name(slot) => [u8(first_name + slot)]
+    :dated_name(slot, age) => [dated_name_code, u8(8 * slot + age / 256), u8(age % 256)]
     :new_name(slot, text) => [u8(new_name_code), u8(slot)] + spelling.encoding(text)
+    :opening_name(text) => [u8(new_name_code), u8(opening_slot_code)] + spelling.encoding(text)
     :spelled(text) => [u8(spelled_code)] + spelling.encoding(text)
     :ending(text) => [u8(ending_code)] + spelling.encoding(text)
   }
@@ -499,7 +519,8 @@ pub spec fn stem_size(stem: Stem) -> Int {
   match stem {
     :listed(id) => if id < common_count { 1 } else { 2 }
     :predicted(_) | :name(_) => 1
-    :new_name(_, text) => 2 + spelling.spelled_size(text)
+    :dated_name(_, _) => 3
+    :new_name(_, text) | :opening_name(text) => 2 + spelling.spelled_size(text)
     :spelled(text) | :ending(text) => 1 + spelling.spelled_size(text)
   }
 }

@@ -17,6 +17,13 @@ test "the format, worked by hand" {
   expect encode(:word(Style { case: :capitalized, mark: :period }, :listed(0))) == [0x1a, 0xa8]
 }
 
+test "a story's names, worked by hand" {
+  expect encode(plain(:opening_name(copy "hi".bytes))) == [0x06, 0x80, 0xc0, 0x2f]
+  expect encode(plain(:dated_name(1, 258))) == [0x0f, 0x09, 0x02]
+  expect encode(plain(:dated_name(31, 2047))) == [0x0f, 0xff, 0xff]
+  expect parse([1, 0, 0x0f, 0xff]) fails Damaged { offset: 2 }
+}
+
 fn encoded_piece(portion: Portion, text: [u8]) -> List<u8> {
   encode_refresh(Refresh { slot: 5, portion, text })
 }
@@ -81,7 +88,7 @@ test "a failure says where the problem is" {
   expect parse([1, 0x80]) fails Damaged { offset: 0 }
   expect parse([1, 0x80, 0x80, 0x80, 0x80, 0x80, 0x01]) fails Damaged { offset: 0 }
   expect parse([1, 0, 0xa8, 0x07]) fails Damaged { offset: 3 }  // The piece is cut short.
-  expect parse([1, 0, 0x0f, 0xff]) fails Damaged { offset: 2 }  // The vocabulary isn't that large.
+  expect parse([1, 0, 0x0e, 0xff]) fails Damaged { offset: 2 }  // The vocabulary isn't that large.
   expect parse([1, 0, 0x06, 32, 0xf0]) fails Damaged { offset: 2 }  // There's no such slot.
   expect parse([1, 0, 0x48, 9, 0xf0, 0xa8]) fails Damaged { offset: 5 }  // Records come first.
   expect parse([1, 0, 0x48, 9]) fails Damaged { offset: 2 }
