@@ -11,6 +11,7 @@
 // A new story cuts every lease short, and a receiver that misses its opening name still holds the
 // old ones. Until those have all run out, which is the handover, each mention is dated: it says
 // where the story began. A receiver then uses only an entry that it has known to be right since.
+// A piece has no room for a date, so it can't renew a lease that may be from an earlier story.
 //
 // Leases are measured in periods of eight records. Each `number` here is that of the next record.
 
@@ -42,7 +43,12 @@ pub data Entry {
 }
 
 // Which part of a name a refresh has.
-pub type Portion = whole(Lease) | beginning(Lease) | middle(Offset) | ending(Offset)
+pub type Portion =
+  | whole(Lease)
+  | beginning(Lease)
+  | handover_beginning(Lease)
+  | middle(Offset)
+  | ending(Offset)
 
 pub data Refresh { slot: Slot, portion: Portion, text: List<u8> }
 
@@ -115,21 +121,33 @@ pub fn Names.define(edit self, slot: Slot, text: [u8], lease: Lease, number: Siz
 
 pub fn Names.refresh(edit self, refresh: Refresh, number: Size) {
   Refresh { slot, portion, text } = refresh
+  period = number / period_size
   match portion {
     :whole(lease) => @define(slot, text, lease, number)
-    :beginning(lease) => {
-      period = number / period_size
-      edit entry = @entries[slot]
-
-      // While the old lease runs, this is the same name, so what's known of it is kept.
-      if entry.expires <= period { entry = Entry { is_partial: true } }
-      entry.expires = period + lease
-      entry.stable_from = @stable_from
-      entry.add_piece(0, text, is_last: false)
+    :beginning(lease) => @entries[slot].begin(text, lease, period, @stable_from)
+    :handover_beginning(lease) => {
+      if @entries[slot].is_in_doubt(period, @stable_from) {
+        @entries[slot].add_piece(0, text, is_last: false)
+      } else {
+        @entries[slot].begin(text, lease, period, @stable_from)
+      }
     }
     :middle(offset) => @entries[slot].add_piece(offset, text, is_last: false)
     :ending(offset) => @entries[slot].add_piece(offset, text, is_last: true)
   }
+}
+
+// Whether its lease still runs, and a story may have begun since it was last known to be right.
+fn Entry.is_in_doubt(self, period: Size, stable_from: Int) -> Bool {
+  period < @expires and @stable_from < stable_from
+}
+
+fn Entry.begin(edit self, piece: [u8], lease: Lease, period: Size, stable_from: Int) {
+  // While the old lease runs, this is the same name, so what's known of it is kept.
+  if @expires <= period { self = Entry { is_partial: true } }
+  @expires = period + lease
+  @stable_from = stable_from
+  @add_piece(0, piece, is_last: false)
 }
 
 // A piece may overlap what's known, but it's no use if something before it is missing.
@@ -201,7 +219,9 @@ pub spec fn Names.confirms(self, refresh: Refresh, number: Int) -> Bool {
   periods_left = @entries[refresh.slot].expires - number / period_size
   periods_left > 0 and match refresh.portion {
     :whole(lease) => lease == periods_left and refresh.text == name
-    :beginning(lease) => lease == periods_left and refresh.text.is_prefix_of(name)
+    :beginning(lease) | :handover_beginning(lease) => {
+      lease == periods_left and refresh.text.is_prefix_of(name)
+    }
     :middle(offset) => offset <= name.size and refresh.text.is_prefix_of(name[offset..])
     :ending(offset) => offset <= name.size and refresh.text == name[offset..]
   }

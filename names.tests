@@ -123,3 +123,23 @@ test "of two tables with a story between them, the later one's name and lease ar
   earlier.learn_from(later, 2)
   expect earlier.entries[0] == expected
 }
+
+test "in a handover, a first piece renews a lease only if no record was missed" {
+  var names = Names()
+  names.define(0, "Okafor", 2, 0)
+  has_missed = each(false, true)
+  if has_missed { names.skip_to(1) }
+  names.hear(:handover_beginning(mention_lease), "O", 1)
+  expect names.find("Okafor", 1) == 0
+  expect names.lease(0, 1) == if has_missed { 2 } else { mention_lease }
+}
+
+test "in a handover, the pieces so far are kept across a loss, and used if they're the story's" {
+  var names = Names()
+  names.skip_to(10)
+  names.hear(:handover_beginning(mention_lease), "Oka", 10)
+  names.skip_to(20)
+  names.hear(:handover_beginning(mention_lease), "O", 20)
+  names.hear(:ending(3), "for", 20)
+  expect names.get_dated(0, 10, 20) == "Okafor".bytes and names.get_dated(0, 9, 20) is none
+}

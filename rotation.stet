@@ -55,7 +55,7 @@ pub fn Rotation.fill(edit self, known: Names, number: Size, room: Size) -> List<
       @end_turn(slot)
       Refresh { slot, portion: :whole(lease), text }
     } else if out.is_empty() and room >= wire.smallest_piece {
-      @next_piece(slot, text, lease, room)
+      @next_piece(slot, text, lease, known.is_in_handover(number), room)
     } else {
       continue
     }
@@ -109,6 +109,7 @@ fn Rotation.next_piece(
   slot: Slot,
   text: [u8],
   lease: names.Lease,
+  is_in_handover: Bool,
   room: Size,
 ) -> Refresh {
   proved require text.size <= names.longest_name, room >= wire.smallest_piece
@@ -118,7 +119,7 @@ fn Rotation.next_piece(
   start = if @sent_size(slot) < text.size { @sent_size(slot) } else { 0 }
   end = start + wire.fitting_piece_size(text[start..], room)
   portion: Portion = if start == 0 {
-    :beginning(lease)
+    if is_in_handover { :handover_beginning(lease) } else { :beginning(lease) }
   } else if end < text.size {
     :middle(start)
   } else {

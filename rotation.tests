@@ -71,3 +71,12 @@ test "a shorter name that takes an unfinished one's slot is sent from its beginn
   known.define(0, each("Bob", "Bobby"), 32, 0)
   expect next_texts(edit rotation, known, 4) == [(:beginning(32), "B")]
 }
+
+test "a first piece says whether a handover is going on" {
+  var rotation = Rotation(), known = table_of([1])
+  known.start_story(0)
+  known.define(0, "Andersson", 32, 0)
+  (number, portion) = each((7, Portion.handover_beginning(32)), (8, Portion.beginning(31)))
+  expect wire.parse(wire.header(1, number) + rotation.fill(known, number, 4)).refreshes
+    == [Refresh { slot: 0, portion, text: ['A'] }]
+}

@@ -33,6 +33,7 @@
 //   00   the beginning of the name, whose lease has n periods left
 //   20   more of the name, from its byte n on
 //   40   the end of the name, from its byte n on
+//   60   the same as 00, during a story's handover (names.stet)
 //
 // If the piece is a single byte, k has 80 added, and the byte is sent as it is and not spelled. So
 // four spare bytes are enough for a piece of any name.
@@ -113,6 +114,7 @@ const opening_slot_code = 0x80
 const beginning_piece = 0x00
 const middle_piece = 0x20
 const ending_piece = 0x40
+const handover_piece = 0x60
 const single_byte_piece = 0x80
 
 pub const smallest_piece = 4
@@ -155,6 +157,7 @@ pub fn encode_refresh(refresh: Refresh) -> List<u8> {
   match portion {
     :whole(lease) => with_spelling([u8(first_refresh + slot), u8(lease)], text)
     :beginning(lease) => encode_piece(u8(beginning_piece + slot), u8(lease), text)
+    :handover_beginning(lease) => encode_piece(u8(handover_piece + slot), u8(lease), text)
     :middle(offset) => encode_piece(u8(middle_piece + slot), u8(offset), text)
     :ending(offset) => encode_piece(u8(ending_piece + slot), u8(offset), text)
   }
@@ -298,7 +301,7 @@ fn read_refresh(input: [u8]) -> (Refresh, [u8])? {
 fn read_piece(input: [u8]) -> (Refresh, [u8])? {
   key = Int(try input.get(1))
   slot = key % slot_count
-  portion = try portion_of(key % single_byte_piece - slot, try input.get(2))
+  portion = portion_of(key % single_byte_piece - slot, try input.get(2))
   if key >= single_byte_piece {
     return (Refresh { slot, portion, text: [try input.get(3)] }, input[4..])
   }
@@ -307,11 +310,11 @@ fn read_piece(input: [u8]) -> (Refresh, [u8])? {
   (Refresh { slot, portion, text }, rest)
 }
 
-fn portion_of(kind: Int, lease_or_offset: u8) -> Portion? {
+fn portion_of(kind: Int, lease_or_offset: u8) -> Portion {
   if kind == beginning_piece { return :beginning(Int(lease_or_offset)) }
   if kind == middle_piece { return :middle(Int(lease_or_offset)) }
   if kind == ending_piece { return :ending(Int(lease_or_offset)) }
-  none
+  :handover_beginning(Int(lease_or_offset))
 }
 
 fn read_repeat(input: [u8]) -> (Repeat, [u8])? {
@@ -474,6 +477,7 @@ pub spec fn refresh_bytes(refresh: Refresh) -> List<u8> {
   match portion {
     :whole(lease) => [u8(first_refresh + slot), u8(lease)] + spelling.encoding(text)
     :beginning(lease) => piece_bytes(beginning_piece + slot, u8(lease), text)
+    :handover_beginning(lease) => piece_bytes(handover_piece + slot, u8(lease), text)
     :middle(offset) => piece_bytes(middle_piece + slot, u8(offset), text)
     :ending(offset) => piece_bytes(ending_piece + slot, u8(offset), text)
   }

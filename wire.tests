@@ -32,17 +32,16 @@ test "a name's pieces, worked by hand" {
   expect encoded_piece(:beginning(9), "hi") == [0x07, 0x05, 0x09, 0xc0, 0x2f]
   expect encoded_piece(:middle(2), "hi") == [0x07, 0x25, 0x02, 0xc0, 0x2f]
   expect encoded_piece(:ending(4), "hi") == [0x07, 0x45, 0x04, 0xc0, 0x2f]
+  expect encoded_piece(:handover_beginning(9), "hi") == [0x07, 0x65, 0x09, 0xc0, 0x2f]
   expect encoded_piece(:beginning(9), "H") == [0x07, 0x85, 0x09, 'H']
   expect encoded_piece(:ending(254), [0]) == [0x07, 0xc5, 0xfe, 0x00]
 }
 
-test "a piece that's cut short, or of no known kind, is refused" {
-  whole = encoded_piece(:middle(2), each("H", "hi"))
+test "a piece that's cut short is refused" {
+  whole = encoded_piece(each(Portion.middle(2), Portion.handover_beginning(9)), each("H", "hi"))
   for size in 1..whole.size {
     expect parse(header(1, 0) + whole[..size]) fails Damaged { offset: 2 }
   }
-
-  expect parse([1, 0, 0x07, each(0x60, 0xe0), 0, 0xf0]) fails Damaged { offset: 2 }
 }
 
 test "a repeat, worked by hand" {
