@@ -1,6 +1,6 @@
 // Chooses the records for each word.
 import ./decoder { Decoder, Event }
-import ./names
+import ./names { Names, Slot }
 import ./replay
 import ./spelling
 import ./styles { Style }
@@ -14,10 +14,15 @@ pub type PacketSize = Size where it >= 9
 // this many is never a prediction, which ends any run.
 const prediction_break = 8
 
+const no_names = Names()
+
 pub type Encoder {
   pub readonly packet_size: PacketSize,
   // What a receiver knows if it has had every record.
   pub readonly decoder: Decoder,
+  // Whether a new story has been called for, and has had no name yet. Its opening name is what
+  // empties the decoder's table.
+  is_between_stories: Bool = false,
   // Every record that the decoder has had, and every event that it has returned.
   pub readonly records: ProofOnly<List<Record>> = proof_only([]),
   pub readonly events: ProofOnly<List<Event>> = proof_only([]),
@@ -56,6 +61,13 @@ pub fn Encoder.take_back(edit self) -> Record {
   @emit(:take_back)
 }
 
+pub fn Encoder.new_story(edit self) { @is_between_stories = true }
+
+// The names of the story that's being told.
+pub fn Encoder.names(self) -> read Names {
+  if @is_between_stories { no_names } else { @decoder.names }
+}
+
 // The number of the next record.
 pub fn Encoder.number(self) -> Number {
   Number.of(@decoder.number) else panic("the stream has run out of record numbers")
@@ -78,9 +90,19 @@ fn Encoder.name_stem(self, style: Style, name: [u8]) -> Stem? {
   number = @number()
   last_number = number + names.longest_lease * names.period_size
   if not wire.name_fits(name, @packet_size - wire.header_size(last_number)) { return none }
-  if @decoder.names.find(name, number) is some(slot) { return :name(slot) }
-  if not wire.name_fits(name, @room() - wire.style_size(style)) { return none }
-  :new_name(try @decoder.names.free_slot(number), name)
+  room = @room() - wire.style_size(style)
+  if @names().find(name, number) is some(slot) { return @mention(slot, room) }
+  if not wire.name_fits(name, room) { return none }
+  slot = try @names().free_slot(number)
+  if @is_between_stories { :opening_name(name) } else { :new_name(slot, name) }
+}
+
+// Only a one-letter name can be kept where there's no room to date it, and it's shorter spelled.
+fn Encoder.mention(self, slot: Slot, room: Int) -> Stem? {
+  number = @number()
+  if not @decoder.names.is_in_handover(number) { return :name(slot) }
+  if room < wire.dated_name_size { return none }
+  :dated_name(slot, number - @decoder.names.stable_from)
 }
 
 fn Encoder.spell(edit self, style: Style, stem: [u8]) -> List<Record> {
@@ -117,6 +139,7 @@ fn Encoder.emit(edit self, take record: Record) -> Record {
   proved require @decoder.honors_leases(record)
   proved require if record is :word(_, :new_name(_, name)) { name.size <= names.longest_name }
 
+  if record is :word(_, :opening_name(_)) { @is_between_stories = false }
   event = @decoder.apply(record)
   @records = proof_only(@records + [record])
   @events = proof_only(if event is some(shown) { @events + [shown] } else { @events })

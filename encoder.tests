@@ -72,3 +72,12 @@ test "a word of a megabyte takes linear time" {
   var encoder = Encoder(9), decoder = Decoder()
   expect encoder.word(word).filter_map(record => decoder.apply(record)) == [:word(word)]
 }
+
+test "a name is spelled if the longest header leaves no room to date it" {
+  var encoder = Encoder(9)
+  encoder.decoder.skip_to((1 << 28) - 2)
+  _ = encoder.word("E")
+  encoder.new_story()
+  expect encoder.word("E") is [:word(_, :opening_name(_))]
+  expect encoder.word("E") is [:word(_, :spelled(_))]
+}

@@ -95,6 +95,10 @@ pub fn Sender.take_back(edit self) fails NothingToTakeBack {
   @word_count -= 1
 }
 
+// Forgets every name, so that the next story has the whole table. Viewers are shown nothing. For up
+// to 2,040 updates, each mention of a name then takes three bytes and not one.
+pub fn Sender.new_story(edit self) { @encoder.new_story() }
+
 // Whether some live text isn't in a packet yet.
 pub fn Sender.has_live_text(self) -> Bool { not @waiting.is_empty() }
 
@@ -147,14 +151,14 @@ pub fn Sender.next_packet(edit self) -> List<u8> {
       + @latest.refreshes.flat_map(wire.refresh_bytes)
       + @latest.repeats.flat_map(wire.repeat_bytes)
   claim every refresh in @latest.refreshes {
-    @encoder.decoder.names.confirms(refresh, @encoder.decoder.number)
+    @encoder.names().confirms(refresh, @encoder.decoder.number)
   }
 
   claim every repeat in @latest.repeats { repeat.is_copy_from((old self).sent()) }
   claim if @waiting.size > 0 { @latest.refreshes.is_empty() and @latest.repeats.is_empty() }
 
   // If there's a name to repeat, four spare bytes are never wasted.
-  claim if @waiting.size == 0 and @encoder.decoder.names.has_any(@encoder.decoder.number) {
+  claim if @waiting.size == 0 and @encoder.names().has_any(@encoder.decoder.number) {
     @latest.refreshes.size > 0 or @encoder.packet_size - result.size < 4
   }
 
@@ -184,7 +188,7 @@ pub fn Sender.next_packet(edit self) -> List<u8> {
 
     var repeats = List<u8>()
     if repeats_first { repeats = @repeater.fill(spare, is_pause) }
-    packet.extend(@rotation.fill(@encoder.decoder.names, @encoder.number(), spare - repeats.size))
+    packet.extend(@rotation.fill(@encoder.names(), @encoder.number(), spare - repeats.size))
     if not repeats_first {
       repeats = @repeater.fill(@encoder.packet_size - packet.size, is_pause)
     }

@@ -108,3 +108,18 @@ test "late viewers learn names in three times as long, at most, as if nothing el
   expect times.sum() <= limits.sum()
   expect times.all(time => limits.any(limit => time <= limit))
 }
+
+test "after a new story, the old table isn't repeated, though the latest updates are" {
+  the_match = List.filled_by(32, n => "Player{n + 1} ").join("").repeat(8)
+  var sender = Sender(16, stream: 1)
+  packets = the_match.words().list().flat_map(word => sender.send(word))
+  sender.new_story()
+  pause = List.filled_by(51, _ => sender.next_packet())
+  for packet in pause.map(bytes => wire.parse(bytes)) {
+    repeated = packet.repeats.flat_map(repeat => repeat.records)
+    expect packet.records == [] and packet.refreshes == []
+    expect repeated.size > 0 and repeated.all(record => record is :word(_, :name(_)))
+  }
+
+  expect screen_after(packets + pause) == the_match.words().map(word => Item.word(word))
+}

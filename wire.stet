@@ -119,6 +119,7 @@ const single_byte_piece = 0x80
 
 pub const smallest_piece = 4
 pub const repeat_prefix_size = 2
+pub const dated_name_size = 3
 
 pub fn header(stream: StreamNumber, number: Number) -> List<u8> {
   claim result == [u8(stream)] + leb128.encoding(number)
@@ -523,7 +524,7 @@ pub spec fn stem_size(stem: Stem) -> Int {
   match stem {
     :listed(id) => if id < common_count { 1 } else { 2 }
     :predicted(_) | :name(_) => 1
-    :dated_name(_, _) => 3
+    :dated_name(_, _) => dated_name_size
     :new_name(_, text) | :opening_name(text) => 2 + spelling.spelled_size(text)
     :spelled(text) | :ending(text) => 1 + spelling.spelled_size(text)
   }

@@ -14,10 +14,19 @@ pub fn screen_after(packets: [List<u8>]) -> Text {
   viewer.screen.text()
 }
 
-// Sends each update in a packet of its own. A "<" is a correction.
+// A "<" is a correction, and a "#" starts a story.
+pub fn make(edit from: Sender, word: Str) {
+  match word {
+    "<" => from.take_back()
+    "#" => from.new_story()
+    else => from.say(word)
+  }
+}
+
+// Sends a packet after each word, correction or new story.
 pub fn spoken(edit from: Sender, text: Str) -> List<List<u8>> {
   text.words().map(word => {
-    if word == "<" { from.take_back() } else { from.say(word) }
+    make(edit from, word)
     from.next_packet()
   })
 }

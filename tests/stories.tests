@@ -1,0 +1,86 @@
+// What a new story does for the captioner and the viewer. A "#" starts one.
+import captions { Event, NothingToTakeBack, Sender }
+import ./helpers { Viewer, make, pause, screen_after, spoken }
+
+fn roster(title: Str) -> Text { List.filled_by(32, n => "{title}{n + 1} ").join("") }
+
+const the_match: Text = roster("Player").repeat(8)
+
+fn words(text: Str) -> List<Event> {
+  text.words().filter(word => word != "#").map(word => Event.word(word))
+}
+
+// Sends a packet after each word, and returns how many bytes each took.
+fn sizes(edit from: Sender, edit viewer: Viewer, text: Str) -> List<Int> {
+  text.words().map(word => {
+    make(edit from, word)
+    size = from.backlog()
+    expect viewer.hear([from.next_packet()]) == words(word)
+    size
+  })
+}
+
+test "a name gets a place after a new story, and not without one" {
+  (story, size) = each(("#", 3), ("", 8))
+  var from = Sender.new(16, stream: 1), viewer = Viewer {}
+  _ = sizes(edit from, edit viewer, the_match + story)
+  expect sizes(edit from, edit viewer, "Mayor Lindqvist said that Lindqvist will stay")[4] == size
+  expect viewer.screen.items.size == 263
+}
+
+test "a new story has room for 32 names, and no more" {
+  var from = Sender.new(16, stream: 1), viewer = Viewer {}
+  _ = sizes(edit from, edit viewer, "{the_match} # {roster("Runner")}")
+  expect sizes(edit from, edit viewer, roster("Runner")) == List.filled(32, 3)
+  expect sizes(edit from, edit viewer, "Lindqvist Lindqvist") == [8, 8]
+}
+
+test "a forgotten name is a new one, and its style takes a byte" {
+  var from = Sender.new(16, stream: 1), viewer = Viewer {}
+  expect sizes(edit from, edit viewer, "Okafor Okafor # Okafor Okafor Okafor's # # Okafor")
+    == [8, 1, 0, 8, 3, 4, 0, 0, 8]
+}
+
+test "a mention takes one byte again once the forgotten names' time would have run out" {
+  (before, end) = each(("", 0), ("Xu", 256), ("Xu ".repeat(8), 2040))
+  var from = Sender.new(16, stream: 1), viewer = Viewer {}
+  opening = sizes(edit from, edit viewer, "{before} # Okafor").count(size => size > 0)
+  for number in opening..2100 {
+    expect sizes(edit from, edit viewer, "Okafor") == [if number < end { 3 } else { 1 }]
+  }
+}
+
+test "a correction reaches back across a new story" {
+  var from = Sender.new(16, stream: 1)
+  expect screen_after(spoken(edit from, "Okafor resigns # < returns, says Okafor"))
+    == "Okafor returns, says Okafor"
+}
+
+test "words that are waiting still go out" {
+  text = "Okafor met Okafor # Lindqvist met Lindqvist"
+  var from = Sender.new(each(16, 9), stream: 1), viewer = Viewer {}, events = List<Event>()
+  for word in text.words() { make(edit from, word) }
+  while from.has_live_text() { events.append(viewer.hear([from.next_packet()])) }
+  expect events == words(text)
+}
+
+test "a new story isn't a word to take back, and gives no event" {
+  var from = Sender.new(16, stream: 1), viewer = Viewer {}
+  expect viewer.hear(spoken(edit from, "# # #")) == []
+  expect from.take_back() fails NothingToTakeBack {}
+  expect viewer.hear(spoken(edit from, "good evening")) == words("good evening")
+}
+
+test "losing the packet after a new story costs nothing" {
+  var from = Sender.new(16, stream: 1), viewer = Viewer {}
+  var packets = spoken(edit from, "Okafor thank # you Tanaka Tanaka")
+  packets.remove(2)
+  expect viewer.hear(packets) == words("Okafor thank you Tanaka Tanaka")
+}
+
+test "a late viewer learns the new story's names" {
+  var from = Sender.new(16, stream: 1), viewer = Viewer {}
+  _ = spoken(edit from, "{the_match} # Lindqvist wins")
+  _ = viewer.hear(spoken(edit from, "the ".repeat(40))[29..] + pause(edit from))
+  expect viewer.hear(spoken(edit from, "Lindqvist smiles")) == words("Lindqvist smiles")
+}
