@@ -9,11 +9,13 @@ fn screen_after(packets: [List<u8>]) -> List<Item> {
   screen.items
 }
 
-// Returns the packets that carry the text. A "<" is a correction.
+// Returns the packets that carry the text. A "<" is a correction, and a "#" starts a story.
 fn Sender.send(edit self, text: Str) -> List<List<u8>> {
   for word in text.words() {
     if word == "<" {
       @take_back() catch _ {}
+    } else if word == "#" {
+      @new_story()
     } else {
       @say(word)
     }
@@ -48,8 +50,11 @@ test "any 50 packets of a pause repair all that was missed of the latest 16 upda
 
   // At worst, each word only just has to be repeated, and needs a packet to itself.
   is_worst = rng.below(3) == 0
+  has_stories = not is_worst and each(false, true)
   choices: List<Text> = if is_worst {
     ["a".repeat(2 * packet_size - 15)]
+  } else if has_stories {
+    "{phrases}|#|# Xu|Xu|Al".split('|').map(phrase => copy phrase)
   } else {
     phrases.split('|').map(phrase => copy phrase)
   }

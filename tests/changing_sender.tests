@@ -78,6 +78,8 @@ fn Station.say(edit self, word: Str) {
   if word == "<" {
     @sender.take_back() catch _ { return }
     @updates.push(:take_back)
+  } else if word == "#" {
+    @sender.new_story()
   } else {
     @sender.say(word)
     @updates.push(:word(word))
@@ -95,6 +97,7 @@ const phrases: List<Text> = [
   "",
   "<",
   "< <",
+  "#",
   "thank you",
   "good",
   "evening",

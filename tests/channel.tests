@@ -102,7 +102,7 @@ const phrases: List<Text> = [
   "levee",
 ]
 
-type Step = phrase(u8) | say(Text) | take_back | send | lose | rejoin
+type Step = phrase(u8) | say(Text) | take_back | new_story | send | lose | rejoin
 
 test "any short program is received exactly, or with gaps" (steps: List<Step>, extra: u8) {
   var studio = Studio(9 + Int(extra) % 24)
@@ -111,6 +111,7 @@ test "any short program is received exactly, or with gaps" (steps: List<Step>, e
       :phrase(pick) => for word in phrases[Int(pick) % phrases.size].words() { studio.say(word) }
       :say(word) => studio.say(word)
       :take_back => studio.take_back()
+      :new_story => studio.sender.new_story()
       :send => studio.send(false)
       :lose => studio.send(true)
       :rejoin => studio.rejoin()
@@ -126,7 +127,9 @@ test "any short program is received exactly, or with gaps" (steps: List<Step>, e
 test "a long program with outages is received exactly, or with gaps" {
   set_time_limit(120s)
   var studio = Studio(each(9, 13, 41)), rng = random.new(each(1, 2)), outage = 0
+  story_length = each(none, some(40), some(1500))
   for _ in 0..6000 {
+    if story_length is some(length) and rng.below(length) == 0 { studio.sender.new_story() }
     match rng.below(10) {
       0 => studio.take_back()
       1..=3 => studio.say("N{rng.below(1 + rng.below(150))}")

@@ -97,9 +97,10 @@ const phrases: List<Text> = [
   "pneumonoultramicroscopic",
 ]
 
-data Step { phrase: u8, is_lost: Bool }
+data Step { phrase: u8, is_lost: Bool, starts_story: Bool }
 
 fn Program.run(edit self, step: Step) {
+  if step.starts_story { @sender.new_story() }
   @say(phrases[Int(step.phrase) % phrases.size])
   packet = @next_packet()
   if not step.is_lost { @deliver(packet) }
@@ -114,7 +115,9 @@ test "whatever is lost, a repair only puts the screen right" (steps: List<Step>,
 test "that holds in a long program, with few losses or many" {
   var program = Program(each(9, 12, 16, 40)), rng = random.new(1)
   odds = each(2, 5, 20)
+  has_stories = each(false, true)
   for _ in 0..500 {
-    program.run(Step { phrase: u8(rng.below(256)), is_lost: rng.below(odds) == 0 })
+    starts_story = has_stories and rng.below(15) == 0
+    program.run(Step { phrase: u8(rng.below(256)), is_lost: rng.below(odds) == 0, starts_story })
   }
 }

@@ -84,3 +84,35 @@ test "a late viewer learns the new story's names" {
   _ = viewer.hear(spoken(edit from, "the ".repeat(40))[29..] + pause(edit from))
   expect viewer.hear(spoken(edit from, "Lindqvist smiles")) == words("Lindqvist smiles")
 }
+
+test "a viewer who missed a story's opening sees a gap, however many stories or words ago" {
+  var from = Sender.new(16, stream: 1), viewer = Viewer {}
+  _ = viewer.hear(spoken(edit from, "Okafor ".repeat(8)))
+  _ = spoken(
+    edit from,
+    each(
+      "# Lindqvist ".repeat(each(1, 2, 256, 1024, 2048)),
+      "# " + "Lindqvist ".repeat(each(20, 2030, 2031, 2032, 2033)),
+    ),
+  )
+
+  expect viewer.hear(spoken(edit from, "Lindqvist"))[..2] == [:lost, :gap]
+  _ = viewer.hear(pause(edit from))
+  expect viewer.hear(spoken(edit from, "Lindqvist")) == words("Lindqvist")
+}
+
+test "a loss later in a story costs a viewer none of its names" {
+  var from = Sender.new(16, stream: 1), viewer = Viewer {}
+  _ = viewer.hear(spoken(edit from, "{the_match} # Lindqvist"))
+  _ = spoken(edit from, "the ".repeat(each(1, 20, 200)))
+  expect viewer.hear(spoken(edit from, "Lindqvist"))[..2] == [:lost, :word("Lindqvist")]
+}
+
+test "whatever is lost around a new story is repaired, and the names are right afterward" {
+  var from = Sender.new(16, stream: 1), viewer = Viewer {}
+  _ = viewer.hear(spoken(edit from, "Okafor Tanaka"))
+  packets = spoken(edit from, "Okafor # Xu Xu Okafor < # Al Al").filter(_ => each(true, false))
+  _ = viewer.hear(packets + pause(edit from))
+  expect viewer.screen.text() == "Okafor Tanaka Okafor Xu Xu Al Al"
+  expect viewer.hear(spoken(edit from, "Al")) == words("Al")
+}
