@@ -12,6 +12,8 @@
 // old ones. Until those have all run out, which is the handover, each mention is dated: it says
 // where the story began. A receiver then uses only an entry that it has known to be right since.
 // A piece has no room for a date, so it can't renew a lease that may be from an earlier story.
+// Nor can it drop that entry, which is usually right. So the pieces also go into a draft, which
+// takes the entry's place once it's whole.
 //
 // Leases are measured in periods of eight records. Each `number` here is that of the next record.
 
@@ -54,6 +56,8 @@ pub data Refresh { slot: Slot, portion: Portion, text: List<u8> }
 
 pub type Names {
   pub readonly entries: [Entry; slot_count],
+  // The pieces so far of each name that's being learned again, since its entry is in doubt.
+  pub readonly drafts: [Entry; slot_count],
   // No story has begun from this record on. Unless records were missed, it's the one that follows
   // the latest opening name.
   pub readonly stable_from: Int = 0,
@@ -62,8 +66,11 @@ pub type Names {
 }
   // A mention is one byte and copies its name, so this limits what any packet can cost a receiver.
   claim every entry in @entries { entry.text.size <= longest_name }
+  claim every draft in @drafts { draft.text.size <= longest_name }
 
-pub fn Names.new() -> Names { Names { entries: [Entry {}; slot_count] } }
+pub fn Names.new() -> Names {
+  Names { entries: [Entry {}; slot_count], drafts: [Entry {}; slot_count] }
+}
 
 // Returns the slot's name, unless its lease has run out or some of it is missing.
 pub fn Names.get(self, slot: Slot, number: Size) -> [u8]? {
@@ -123,17 +130,27 @@ pub fn Names.refresh(edit self, refresh: Refresh, number: Size) {
   Refresh { slot, portion, text } = refresh
   period = number / period_size
   match portion {
-    :whole(lease) => @define(slot, text, lease, number)
+    :whole(lease) => {
+      @define(slot, text, lease, number)
+      @drafts[slot] = Entry {}
+    }
     :beginning(lease) => @entries[slot].begin(text, lease, period, @stable_from)
     :handover_beginning(lease) => {
       if @entries[slot].is_in_doubt(period, @stable_from) {
-        @entries[slot].add_piece(0, text, is_last: false)
-      } else {
-        @entries[slot].begin(text, lease, period, @stable_from)
+        @drafts[slot].begin_in_handover(text, lease, period, @stable_from)
+      }
+
+      @entries[slot].begin_in_handover(text, lease, period, @stable_from)
+    }
+    :middle(offset) | :ending(offset) => {
+      is_last = portion is :ending(_)
+      @entries[slot].add_piece(offset, text, is_last)
+      @drafts[slot].add_piece(offset, text, is_last)
+      if not @drafts[slot].is_partial {
+        @entries[slot].learn_from(@drafts[slot], period, @stable_from)
+        @drafts[slot] = Entry {}
       }
     }
-    :middle(offset) => @entries[slot].add_piece(offset, text, is_last: false)
-    :ending(offset) => @entries[slot].add_piece(offset, text, is_last: true)
   }
 }
 
@@ -148,6 +165,14 @@ fn Entry.begin(edit self, piece: [u8], lease: Lease, period: Size, stable_from: 
   @expires = period + lease
   @stable_from = stable_from
   @add_piece(0, piece, is_last: false)
+}
+
+fn Entry.begin_in_handover(edit self, piece: [u8], lease: Lease, period: Size, stable_from: Int) {
+  if @is_in_doubt(period, stable_from) {
+    @add_piece(0, piece, is_last: false)
+  } else {
+    @begin(piece, lease, period, stable_from)
+  }
 }
 
 // A piece may overlap what's known, but it's no use if something before it is missing.

@@ -143,3 +143,28 @@ test "in a handover, the pieces so far are kept across a loss, and used if they'
   names.hear(:ending(3), "for", 20)
   expect names.get_dated(0, 10, 20) == "Okafor".bytes and names.get_dated(0, 9, 20) is none
 }
+
+test "a name that's in doubt stays until the pieces of the slot's new one are whole" {
+  var names = Names()
+  names.define(0, "Okafor", longest_lease, 0)
+  names.skip_to(1)
+  names.hear(:handover_beginning(mention_lease), "Oka", 1)
+  expect names.find("Okafor", 1) == 0
+  names.hear(:ending(3), "da", 1)
+  expect names.get_dated(0, 0, 1) == "Okada".bytes and names.lease(0, 1) == mention_lease
+}
+
+test "a draft that spans two stories is never shown, and costs one more round of pieces" {
+  var names = Names()
+  names.define(0, "Okafor", longest_lease, 0)
+  names.skip_to(1)
+  names.hear(:handover_beginning(mention_lease), "Oka", 1)
+  names.skip_to(2)
+  for _ in 0..2 {
+    expect names.get_dated(0, 0, 2) is none
+    names.hear(:handover_beginning(mention_lease), "Tan", 2)
+    names.hear(:ending(3), "aka", 2)
+  }
+
+  expect names.get_dated(0, 0, 2) == "Tanaka".bytes
+}

@@ -157,3 +157,65 @@ test "three spare bytes are too few for a piece" {
   var speech = Speech(17, 3, ["Okafor"])
   for _ in 0..50 { expect not speech.mention("Okafor") }
 }
+
+// Starts a story with this name, in packets that the viewer misses.
+fn Speech.miss_story(edit self, name: Str) {
+  @sender.new_story()
+  for _ in 0..8 { @sender.say(name) }
+  for _ in 0..16 { @sender.say("the") }
+  while @sender.has_live_text() { _ = @sender.next_packet() }
+}
+
+// Sends a packet that has no name.
+fn Speech.chat(edit self, is_lost: Bool = false) {
+  while @sender.backlog() < @live_size { @sender.say("the") }
+  packet = @sender.next_packet()
+  if not is_lost { _ = @viewer.receive(packet) }
+}
+
+// Returns what the viewer would be shown if the name were said next.
+fn Speech.reading(self, name: Str) -> Event {
+  var trial = copy self
+  trial.sender.say(name)
+  trial.viewer.receive(trial.sender.next_packet()).first_where(event => event is not :lost)
+    else panic("the name wasn't in the packet")
+}
+
+test "a viewer who missed a story learns its name from pieces as soon as one who has just joined" {
+  var speech = Speech(17, each(4, 5, 7), ["Okafor"])
+  while speech.reading("Okafor") == Event.gap { _ = speech.mention("Okafor") }
+  for _ in 0..8 { _ = speech.mention("Okafor") }
+
+  name = each("Lindqvist", "Okafora", "Okafo", "Okafor")
+  speech.miss_story(name)
+  var newcomer = Speech { ..speech, viewer: Receiver.new() }, rng = random.new(1)
+  is_lossy = each(false, true)
+  for _ in 0..150 {
+    is_lost = is_lossy and rng.below(4) == 0
+    speech.chat(is_lost)
+    newcomer.chat(is_lost)
+    expect speech.reading(name) == newcomer.reading(name)
+  }
+
+  expect speech.reading(name) == Event.word(name)
+}
+
+test "pieces never make an old story's name outlast the handover" {
+  var speech = Speech(17, 4, ["Okafor"])
+  while speech.reading("Okafor") == Event.gap { _ = speech.mention("Okafor") }
+  speech.miss_story("Okada")
+  beat = each(1..=8)
+  for index in 0..190 {
+    speech.chat(is_lost: index % beat != 0)
+    expect speech.reading("Okada") != Event.word("Okafor")
+  }
+}
+
+test "after a new story, a viewer catches up while one packet is lost in every few" {
+  var speech = Speech(17, each(4, 6), ["Okafor"])
+  for _ in 0..20 { _ = speech.mention("Okafor") }
+  speech.miss_story("Okada")
+  beat = each(2..=6)
+  for index in 0..190 { speech.chat(is_lost: index % beat == 0) }
+  expect speech.reading("Okada") == Event.word("Okada")
+}
