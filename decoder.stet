@@ -100,7 +100,7 @@ fn Decoder.update_names(edit self, stem: Stem) {
   }
 }
 
-fn Decoder.text_of(self, stem: Stem) -> List<u8>? {
+pub fn Decoder.text_of(self, stem: Stem) -> List<u8>? {
   match stem {
     :listed(id) => copy vocabulary.word(id)
     :predicted(rank) => copy vocabulary.word(try @predicted(rank))
@@ -148,15 +148,20 @@ fn shown(style: Style, stem: [u8]) -> Event {
 pub spec fn Decoder.agrees_with(self, truth: Decoder) -> Bool {
   @number <= truth.number
     and @names.agrees_with(truth.names, truth.number)
+    and @names.was_learned_by(@number)
+    and (@number < truth.number or truth.names.stable_from <= @names.stable_from)
     and (@number < truth.number or @previous is :unknown or @previous == truth.previous)
     and (@number < truth.number or @pieces is none or @pieces == truth.pieces)
 }
 
-// Whether the record leaves each slot to its name until the lease has run out.
+// Whether the record leaves each slot to its name until the lease has run out. Only an opening name
+// can cut a lease short, and then each mention has to be dated for as long as it would have run.
 pub spec fn Decoder.honors_leases(self, record: Record) -> Bool {
-  if record is :word(_, :new_name(slot, _)) {
-    @names.entries[slot].expires <= @number / names.period_size
-  } else {
-    true
+  period = @number / names.period_size
+  match record {
+    :word(_, :new_name(slot, _)) => @names.entries[slot].expires <= period
+    :word(_, :name(_)) => @names.handover_end <= period
+    :word(_, :dated_name(_, age)) => @number - age == @names.stable_from
+    else => true
   }
 }

@@ -30,6 +30,7 @@ pub type Encoder {
   claim replay.gives(replay.records(Decoder(), @records), @decoder, @events)
   claim replay.honors_leases(Decoder(), @records)
   claim @decoder.names.can_be_repeated(@decoder.number)
+  claim @decoder.names.is_complete(@decoder.number)
 
 pub fn Encoder.new(packet_size: PacketSize) -> Encoder {
   Encoder { packet_size, decoder: Decoder() }
@@ -44,6 +45,8 @@ pub fn Encoder.word(edit self, word: Str) -> List<Record> {
   claim result.size > 0 and each_fits(result, old @decoder.number, @packet_size)
 
   if styles.split_listed(word) is some((style, id)) {
+    prove style.apply(vocabulary.word(id)) == word.bytes
+    prove style.apply(vocabulary.word(id)).utf8() == word
     return [@emit(:word(style, @listed_stem(id)))]
   }
 
@@ -74,6 +77,9 @@ pub fn Encoder.number(self) -> Number {
 }
 
 fn Encoder.listed_stem(self, id: WordId) -> Stem {
+  claim result is :listed(_) | :predicted(_)
+  claim @decoder.text_of(result) is some(text) and text == vocabulary.word(id)
+
   if @decoder.number % prediction_break == 0 { return :listed(id) }
   if @decoder.rank_of(id) is some(rank) { :predicted(rank) } else { :listed(id) }
 }
@@ -83,6 +89,14 @@ fn looks_like_name(word: [u8]) -> Bool { word.first() is some('A'..='Z' | 0x80..
 
 // Returns none if the name has to be spelled each time, because it's too long or the table is full.
 fn Encoder.name_stem(self, style: Style, name: [u8]) -> Stem? {
+  claim if result is some(stem) {
+    @decoder.text_of(stem) is some(text)
+      and text == name
+      and name.size <= names.longest_name
+      and @decoder.honors_leases(:word(style, stem))
+      and wire.header_size(@decoder.number) + wire.record_size(:word(style, stem)) <= @packet_size
+  }
+
   if name.size > names.longest_name { return none }
 
   // A name in the table has to fit in a packet for as long as its lease may run, so that any packet
@@ -137,10 +151,26 @@ fn Encoder.room(self) -> Int { @packet_size - wire.header_size(@number()) }
 
 fn Encoder.emit(edit self, take record: Record) -> Record {
   proved require @decoder.honors_leases(record)
-  proved require if record is :word(_, :new_name(_, name)) { name.size <= names.longest_name }
+  proved require if record is :word(_, :new_name(_, name) | :opening_name(name)) {
+    name.size <= names.longest_name
+  }
+
+  claim result == record and @records == old @records + [record]
+  claim @packet_size == old @packet_size and @decoder.number == old @decoder.number + 1
+  claim if record is :word(style, stem)
+      and (old @decoder).text_of(stem) is some(text)
+      and style.apply(text).utf8() is some(word) {
+    adds_word(old @events, @events, word)
+  }
 
   if record is :word(_, :opening_name(_)) { @is_between_stories = false }
   event = @decoder.apply(record)
+  prove if record is :word(style, stem)
+      and (old @decoder).text_of(stem) is some(text)
+      and style.apply(text).utf8() is some(word) {
+    event is some(:word(shown)) and shown.bytes == word.bytes
+  }
+
   @records = proof_only(@records + [record])
   @events = proof_only(if event is some(shown) { @events + [shown] } else { @events })
   record

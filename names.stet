@@ -67,6 +67,7 @@ pub type Names {
   // A mention is one byte and copies its name, so this limits what any packet can cost a receiver.
   claim every entry in @entries { entry.text.size <= longest_name }
   claim every draft in @drafts { draft.text.size <= longest_name }
+  claim every draft in @drafts { draft.is_partial or draft.expires == 0 }
 
 pub fn Names.new() -> Names {
   Names { entries: [Entry {}; slot_count], drafts: [Entry {}; slot_count] }
@@ -112,6 +113,9 @@ pub fn Names.skip_to(edit self, number: Size) { @stable_from = number }
 
 // Forgets every name, as this record opens a story.
 pub fn Names.start_story(edit self, number: Size) {
+  claim old @handover_end <= @handover_end
+  claim every entry in old @entries { entry.expires <= @handover_end }
+
   for entry in @entries { @handover_end = max(@handover_end, entry.expires) }
   @entries = [Entry {}; slot_count]
   @stable_from = number + 1
@@ -221,16 +225,42 @@ pub fn Names.mention_dated(edit self, slot: Slot, age: StoryAge, number: Size) {
   @mention(slot, number)
 }
 
-// Whether each name that a viewer's table still holds is the sender's, with no longer a lease.
+// Whether this could be the table of a decoder that has missed nothing, as the sender's is.
+pub spec fn Names.is_complete(self, number: Int) -> Bool {
+  period = number / period_size
+  @stable_from <= number and every slot in 0..slot_count {
+    entry = @entries[slot]
+    entry.expires <= period + longest_lease
+      and not entry.is_partial
+      and entry.stable_from <= number
+      and (entry.expires <= period or entry.stable_from == @stable_from)
+      and @drafts[slot] == Entry {}
+  }
+}
+
+// Whether all that it holds was learned before the record with this number.
+pub spec fn Names.was_learned_by(self, number: Int) -> Bool {
+  @stable_from <= number and every slot in 0..slot_count {
+    @entries[slot].stable_from <= number and @drafts[slot].stable_from <= number
+  }
+}
+
+// Whether each name that a viewer's table still holds is the sender's, with no longer a lease, or
+// else is from an earlier story, and won't outlast the handover.
 pub spec fn Names.agrees_with(self, truth: Names, number: Int) -> Bool {
   period = number / period_size
-  every slot in 0..slot_count {
-    believed = @entries[slot]
-    actual = truth.entries[slot]
-    actual.expires <= period + longest_lease
-      and not actual.is_partial
-      and (believed.expires <= period or believed.agrees_with(actual))
+  truth.is_complete(number) and every slot in 0..slot_count {
+    truth.allows(@entries[slot], slot, period) and truth.allows(@drafts[slot], slot, period)
   }
+}
+
+spec fn Names.allows(self, believed: Entry, slot: Slot, period: Int) -> Bool {
+  believed.expires <= period
+    or if believed.stable_from < @stable_from {
+      believed.expires <= @handover_end
+    } else {
+      believed.agrees_with(@entries[slot])
+    }
 }
 
 spec fn Entry.agrees_with(self, actual: Entry) -> Bool {
@@ -244,9 +274,12 @@ pub spec fn Names.confirms(self, refresh: Refresh, number: Int) -> Bool {
   periods_left = @entries[refresh.slot].expires - number / period_size
   periods_left > 0 and match refresh.portion {
     :whole(lease) => lease == periods_left and refresh.text == name
-    :beginning(lease) | :handover_beginning(lease) => {
-      lease == periods_left and refresh.text.is_prefix_of(name)
+    :beginning(lease) => {
+      lease == periods_left
+        and refresh.text.is_prefix_of(name)
+        and @handover_end <= number / period_size
     }
+    :handover_beginning(lease) => lease == periods_left and refresh.text.is_prefix_of(name)
     :middle(offset) => offset <= name.size and refresh.text.is_prefix_of(name[offset..])
     :ending(offset) => offset <= name.size and refresh.text == name[offset..]
   }

@@ -229,11 +229,26 @@ fn show(edit screen: Transcript, events: [Event]) {
   for event in events { screen.apply(event) }
 }
 
+// Whether a viewer's entry is left over from a story that has ended.
+spec fn is_left_over(entry: names.Entry, truth: Decoder) -> Bool {
+  truth.number / names.period_size < entry.expires and entry.stable_from < truth.names.stable_from
+}
+
+// Whether the viewer has the sender's name for the slot, and can use it for a dated mention.
+spec fn knows_name(viewer: Decoder, truth: Decoder, slot: Slot) -> Bool {
+  viewer.names.get(slot, viewer.number) == truth.names.entries[slot].text[..]
+    and truth.names.stable_from <= viewer.names.entries[slot].stable_from
+}
+
 // A whole refresh gives the viewer the name, for as long as the sender has it.
 pub fn hear_refresh(edit viewer: Decoder, truth: Decoder, slot: Slot) {
   proved require viewer.agrees_with(truth), viewer.number == truth.number
   claim viewer.agrees_with(truth) and viewer.number == truth.number
-  claim viewer.names.get(slot, viewer.number) == truth.names.get(slot, truth.number)
+  claim if truth.names.get(slot, truth.number) is none {
+    viewer.names.get(slot, viewer.number) is none or is_left_over(viewer.names.entries[slot], truth)
+  } else {
+    knows_name(viewer, truth, slot)
+  }
 
   // It changes nothing for a viewer who has missed nothing.
   claim if identical(old viewer, truth) { identical(viewer, truth) }
@@ -244,30 +259,59 @@ pub fn hear_refresh(edit viewer: Decoder, truth: Decoder, slot: Slot) {
 }
 
 // Pieces add up to the name. None takes away what's known, and each that joins on adds to it.
+// If the viewer's entry is left over, they add up in its draft.
 pub fn hear_piece(edit viewer: Decoder, truth: Decoder, piece: Refresh) {
+  spec period = truth.number / names.period_size
+  spec actual = truth.names.entries[piece.slot]
   spec before = old viewer.names.entries[piece.slot]
-  spec has_start = truth.number / names.period_size < before.expires
+  spec draft = old viewer.names.drafts[piece.slot]
+  spec has_start = period < before.expires and not is_left_over(before, truth)
+  spec has_draft = not has_start and period < draft.expires and not is_left_over(draft, truth)
 
   proved require replay.is_in_step(viewer, truth), truth.names.confirms(piece, truth.number)
   claim if has_start {
     after = viewer.names.entries[piece.slot]
     before.text.is_prefix_of(after.text)
-      and before.expires <= after.expires
+      and not is_left_over(after, truth)
+      and (before.expires <= after.expires or period < draft.expires == after.expires)
       and (before.is_partial or not after.is_partial)
   }
 
   claim if piece.portion is :beginning(_) {
     after = viewer.names.entries[piece.slot]
-    piece.text.is_prefix_of(after.text) and after.expires == truth.names.entries[piece.slot].expires
+    piece.text.is_prefix_of(after.text)
+      and after.expires == actual.expires
+      and not is_left_over(after, truth)
+  }
+
+  claim if piece.portion is :handover_beginning(_) {
+    if is_left_over(before, truth) {
+      is_left_over(draft, truth) or has_begun(viewer.names.drafts[piece.slot], truth, piece.text)
+    } else {
+      has_begun(viewer.names.entries[piece.slot], truth, piece.text)
+    }
   }
 
   claim if piece.portion is :middle(offset) and has_start and offset <= before.text.size {
     viewer.names.entries[piece.slot].text.size >= offset + piece.text.size
   }
 
-  claim if piece.portion is :ending(offset) and has_start and offset <= before.text.size {
-    viewer.names.get(piece.slot, viewer.number) == truth.names.entries[piece.slot].text[..]
+  claim if piece.portion is :middle(offset) and has_draft and offset <= draft.text.size {
+    has_begun(viewer.names.drafts[piece.slot], truth, actual.text[..offset + piece.text.size])
+  }
+
+  claim if piece.portion is :ending(offset)
+      and ((has_start and offset <= before.text.size)
+        or (has_draft and offset <= draft.text.size)) {
+    knows_name(viewer, truth, piece.slot)
   }
 
   viewer.refresh(piece)
+}
+
+// Whether a viewer's entry is of this story, still holds, and has at least this much of its name.
+spec fn has_begun(entry: names.Entry, truth: Decoder, start: [u8]) -> Bool {
+  truth.number / names.period_size < entry.expires
+    and not is_left_over(entry, truth)
+    and start.is_prefix_of(entry.text)
 }

@@ -22,6 +22,16 @@ pub proof fn hear_record(viewer: Decoder, truth: Decoder, heard: Record) {
   claim if record(truth, heard) is some(meant) and record(viewer, heard) is some(shown) {
     shown.1 == meant.1 or (shown.1 is some(:gap) and meant.1 is some(:word(_)))
   }
+
+  if record(truth, heard) is some(meant) and record(viewer, heard) is some(shown) {
+    match heard {
+      :word(_, :name(_)) => { prove is_in_step(shown.0, meant.0) }
+      :word(_, :dated_name(_, _)) => { prove is_in_step(shown.0, meant.0) }
+      :word(_, :new_name(_, _)) => { prove is_in_step(shown.0, meant.0) }
+      :word(_, :opening_name(_)) => { prove is_in_step(shown.0, meant.0) }
+      else => { prove is_in_step(shown.0, meant.0) }
+    }
+  }
 }
 
 proof fn hear_records(viewer: Decoder, truth: Decoder, heard: [Record]) {
