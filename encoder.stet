@@ -38,11 +38,27 @@ pub fn Encoder.new(packet_size: PacketSize) -> Encoder {
 
 // Returns the word's records. There's only one, unless the word is too long for a packet.
 pub fn Encoder.word(edit self, word: Str) -> List<Record> {
+  spec parts = styles.split_unlisted(word)
+  spec is_new_name =
+    styles.split_listed(word) is none and looks_like_name(word) and not (old self).holds(parts.1)
+
   // The sender's decoder is given just these records, and shows just this word.
   claim @records == old @records + result
   claim adds_word(old @events, @events, word)
   claim @packet_size == old @packet_size and @decoder.number == old @decoder.number + result.size
   claim result.size > 0 and each_fits(result, old @decoder.number, @packet_size)
+
+  // A word takes at most one place in the table, and only if it's a name that has none.
+  claim every count in 1..=names.slot_count {
+    if (old self).has_room_for(count) {
+      @has_room_for(if is_new_name { count - 1 } else { count })
+    }
+  }
+
+  // If there's room, a name that isn't too long is given a place.
+  claim if (old self).has_room_for(1) and is_new_name and (old self).can_keep(parts.0, parts.1) {
+    result is [:word(_, :new_name(_, _) | :opening_name(_))]
+  }
 
   if styles.split_listed(word) is some((style, id)) {
     prove style.apply(vocabulary.word(id)) == word.bytes
@@ -60,6 +76,7 @@ pub fn Encoder.word(edit self, word: Str) -> List<Record> {
 
 pub fn Encoder.take_back(edit self) -> Record {
   claim @records == old @records + [result] and @events == old @events + [:take_back]
+  claim @keeps_room_of(old self)
 
   @emit(:take_back)
 }
@@ -97,6 +114,15 @@ fn Encoder.name_stem(self, style: Style, name: [u8]) -> Stem? {
       and wire.header_size(@decoder.number) + wire.record_size(:word(style, stem)) <= @packet_size
   }
 
+  claim match result {
+    some(:new_name(slot, _)) => not @is_between_stories
+      and not @holds(name)
+      and every earlier in 0..slot { not @is_free(earlier) }
+    some(:opening_name(_)) => not @holds(name)
+    some(_) => @holds(name)
+    none => @holds(name) or not @has_room_for(1) or not @can_keep(style, name)
+  }
+
   if name.size > names.longest_name { return none }
 
   // A name in the table has to fit in a packet for as long as its lease may run, so that any packet
@@ -125,8 +151,11 @@ fn Encoder.spell(edit self, style: Style, stem: [u8]) -> List<Record> {
   claim @packet_size == old @packet_size and @decoder.number == old @decoder.number + result.size
   claim result.size > 0 and each_fits(result, old @decoder.number, @packet_size)
 
+  claim @keeps_room_of(old self)
+
   var records = List<Record>(), rest = stem
   while not spelling.fits(rest, @room() - wire.style_size(style) - 1) {
+    invariant @keeps_room_of(old self)
     invariant @records == old @records + records and @events == old @events
     invariant each_fits(records, old @decoder.number, @packet_size)
     invariant if records.is_empty() {
@@ -163,6 +192,10 @@ fn Encoder.emit(edit self, take record: Record) -> Record {
     adds_word(old @events, @events, word)
   }
 
+  claim every slot in 0..names.slot_count {
+    if (old self).is_free(slot) and not takes_slot(record, slot) { @is_free(slot) }
+  }
+
   if record is :word(_, :opening_name(_)) { @is_between_stories = false }
   event = @decoder.apply(record)
   prove if record is :word(style, stem)
@@ -174,6 +207,40 @@ fn Encoder.emit(edit self, take record: Record) -> Record {
   @records = proof_only(@records + [record])
   @events = proof_only(if event is some(shown) { @events + [shown] } else { @events })
   record
+}
+
+// Whether that many slots are free at the end of the table, which is filled from its start.
+pub spec fn Encoder.has_room_for(self, count: Int) -> Bool {
+  count <= names.slot_count
+    and every slot in 0..names.slot_count { slot < names.slot_count - count or @is_free(slot) }
+}
+
+pub spec fn Encoder.keeps_room_of(self, before: Encoder) -> Bool {
+  every slot in 0..names.slot_count { @is_free(slot) or not before.is_free(slot) }
+}
+
+spec fn Encoder.is_free(self, slot: Slot) -> Bool {
+  @names().entries[slot].expires <= @decoder.number / names.period_size
+}
+
+spec fn Encoder.holds(self, name: [u8]) -> Bool {
+  any slot in 0..names.slot_count { not @is_free(slot) and @names().entries[slot].text == name }
+}
+
+// Whether the name would fit in a packet as a new one, for as long as its lease may run.
+spec fn Encoder.can_keep(self, style: Style, name: [u8]) -> Bool {
+  last_number = @decoder.number + names.longest_lease * names.period_size
+  name.size <= names.longest_name
+    and wire.header_size(last_number) + wire.style_size(style) + 2 + spelling.spelled_size(name)
+      <= @packet_size
+}
+
+spec fn takes_slot(record: Record, slot: Slot) -> Bool {
+  match record {
+    :word(_, :new_name(taken, _)) => slot == taken
+    :word(_, :opening_name(_)) => slot == 0
+    else => false
+  }
 }
 
 pub spec fn adds_word(before: [Event], after: [Event], word: [u8]) -> Bool {

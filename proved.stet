@@ -79,6 +79,9 @@ pub fn Broadcast.take_back(edit self) {
   @updates.push(:take_back)
 }
 
+// It isn't an update, so the claims on Broadcast say that it adds nothing and takes nothing away.
+pub fn Broadcast.new_story(edit self) { @sender.new_story() }
+
 pub fn Broadcast.join_late(edit self) {
   proof truth.starts_true(@sender.sent())
   @patchy = Receiver()

@@ -97,7 +97,16 @@ pub fn Sender.take_back(edit self) fails NothingToTakeBack {
 
 // Forgets every name, so that the next story has the whole table. Viewers are shown nothing. For up
 // to 2,040 updates, each mention of a name then takes three bytes and not one.
-pub fn Sender.new_story(edit self) { @encoder.new_story() }
+pub fn Sender.new_story(edit self) {
+  claim never panics
+  claim @encoder.has_room_for(32) and not @encoder.names().has_any(@encoder.decoder.number)
+
+  // Nothing is queued or dropped, and the same words can still be taken back.
+  claim @updates() == (old self).updates() and identical(@aired(), (old self).aired())
+  claim @waiting.items() == old @waiting.items() and @word_count == old @word_count
+
+  @encoder.new_story()
+}
 
 // Whether some live text isn't in a packet yet.
 pub fn Sender.has_live_text(self) -> Bool { not @waiting.is_empty() }
