@@ -50,6 +50,9 @@ Settled by the owner:
   nothing by itself. Its first name tells receivers of it.
 - Until the time of all the forgotten names would have run out, a mention takes three bytes and not
   one. That's so that rule 3 holds for a viewer who missed the start of the story.
+- In that time, a one-letter name is spelled, in two bytes, if a packet has no room for three.
+- A viewer who missed the start of a story learns its names from the spare bytes, as a late one does.
+  If it was partway through relearning an old name from pieces, that place takes one more round.
 - A word that's too long for one packet is sent in pieces, and shown when the last one arrives.
 - After a loss, at most seven words in a row are gaps for want of the word before.
 - A name that doesn't fit in a packet's spare bytes is repeated in pieces, over several packets.

@@ -36,6 +36,7 @@ fn main() {
 | `Sender.new(packet_size, stream)` | Starts a stream with that number, from 0 to 255 (see below). Packets need at least 9 bytes, and 16 leave room for most names. |
 | `say(word)` | Codes a word, with its capitals and punctuation. Any text can be a word. |
 | `take_back()` | Takes back the last word that's left. It fails if there's none. |
+| `new_story()` | Forgets every name, so that all 32 places are free (see below). It never fails. |
 | `next_packet()` | Returns the waiting live text, and then names and recent updates in any room that's left. You may pad it with zeros. |
 | `has_live_text()`, `backlog()` | Say whether live text is waiting for a packet, and how many bytes. |
 | `Receiver.receive(packet)` | Returns the packet's events. If it can't be read, the call fails and changes nothing. |
@@ -58,6 +59,24 @@ lost, or anything between the word and its correction was. It stays until that l
 
 demo/main.stet shows a bulletin as three viewers read it, one of them late and one losing packets
 that are then repaired. Build it with `stet build demo/main.stet -o tmp/demo`.
+
+## Starting a new story
+**Call `new_story()` when the names so far are done with,** as when a match gives way to the news.
+Otherwise they keep their places for up to 2,040 more words, spare bytes go on repeating them, and a
+name that finds the table full is spelled every time. You can call it at any time, and as often as you
+like. Viewers are shown nothing, words that are waiting still go out, and a correction can still take
+back a word from before it.
+
+**What it costs.** The call sends nothing, and isn't an update. A stream that never uses it pays nothing.
+- A forgotten name that's said again is a new name, so it's spelled once more.
+- For a while, each later mention of a name takes three bytes and not one, besides any byte for its
+  punctuation or capitals. The other two say where the story began, so that a viewer who missed that
+  sees a gap, and never an old name. This lasts until the forgotten names would have lost their places
+  anyway, which is at most 2,040 updates after the call, or about 14 minutes of speech. So between short
+  items that leave the table half empty, it's cheaper not to call it.
+- A viewer who loses packets in that time can take longer to learn a name that's repeated in pieces.
+- A receiver that was built before this call was added refuses packets with the new codes, so update
+  the receivers first.
 
 ## Repairs
 An *update* is a word or a correction, and each piece of a long word counts as one. The sender repeats
@@ -134,8 +153,8 @@ cost a byte a word, so for all-capital captions, send ordinary text and raise it
 
 ## What's proved
 The first seven are about the real calls and their bytes, from `say` to `receive` (proved.stet). They
-cover any series of words, corrections and packets, at any packet size and stream number, and with any
-padding.
+cover any series of words, corrections, new stories and packets, at any packet size and stream number,
+and with any padding.
 - A receiver that gets every packet of one stream, and no others, returns exactly the words and
   corrections that were made, in order. It has had them all whenever `has_live_text()` is false. Its
   Transcript's `items` are just the words that those leave.
@@ -156,6 +175,10 @@ padding.
 - A packet that's refused changes nothing, including which stream is followed.
 - `say` and `take_back` queue their update before they return. `take_back` fails only if no word is
   left, and then changes nothing.
+- `new_story` never fails or panics. It adds no word or correction, drops none that's waiting, and
+  leaves the same words to take back.
+- After `new_story`, the sender's table has no name to repeat, and room for 32. While there's room, a
+  new name that isn't too long gets a place. It takes only one, and no other word or correction takes any.
 - No packet is larger than the size given to `Sender.new`. Each takes the oldest live text until the
   next word, piece of a long word or correction doesn't fit. It always takes some if any is waiting.
 - All that follows the live text is *refreshes*: true copies of names in the sender's table, or of
@@ -163,7 +186,8 @@ padding.
   waiting, and they don't change how words are coded. Otherwise there's at least one refresh, if the
   table has a name and the repeats leave four bytes free.
 - A whole refresh gives a receiver the name. So do its pieces, if they arrive in order with none
-  missing, and before the name's time in the receiver's table runs out.
+  missing, and before the name's time in the receiver's table runs out. That leaves out a receiver
+  that missed a new story while it was relearning that place's old name from pieces.
 - No bytes can make `receive` panic or loop forever. Nor does `next_packet`, until a counter runs out,
   which takes over 300 years of speech.
 - Whatever it's sent, a receiver keeps no name of over 255 bytes.
@@ -180,6 +204,9 @@ that return. All of the proofs rely on Stet's standard library, and on memory no
   loss. That every name gets its turn, and how soon, that useful ones get more, that a name's pieces are
   sent in order, that losses at a steady beat don't shut a name out, and that a run of unreadable
   predictions ends are only tested.
+- That a receiver which missed a new story while relearning a name needs just one more round of pieces.
+- That after a new story a name is spelled only once, that a mention takes three bytes at most, and when
+  it goes back to one.
 - What else a receiver does when a sender starts again with the same stream number, and which damaged
   packets it refuses.
 - That `say` and `take_back` don't panic. The limit on a stream's length is checked at run time.
