@@ -61,6 +61,7 @@ pub fn Encoder.word(edit self, word: Str) -> List<Record> {
   }
 
   if styles.split_listed(word) is some((style, id)) {
+    // The style gives back the word's own bytes, so they're UTF-8 and won't show as a gap.
     prove style.apply(vocabulary.word(id)) == word.bytes
     prove style.apply(vocabulary.word(id)).utf8() == word
     return [@emit(:word(style, @listed_stem(id)))]

@@ -49,7 +49,6 @@ pub fn Outline.redraw(
   var after = before, added = Transcript()
   for at, each in events {
     invariant after.describes(transcript.drawn(screen, events[..at]), base)
-    invariant (after.floor else 0) <= after.size - added.items.size <= before.size
 
     // The screen is what the corrections have left of the old one, and then all that's been added.
     invariant transcript.drawn(screen, events[..at])

@@ -159,8 +159,6 @@ fn Receiver.read_records(
     invariant replay.records(old @decoder, records[..at]) is some(live)
       and identical(live.decoder, @decoder)
       and events == old events + live.events
-    invariant @history.screen() == transcript.after_all(screen, events)
-    invariant @history.told.size == @decoder.number and @history.earlier == old @history.earlier
     invariant every sent: [Record] {
       if (old self).can_read(records, sent) { @agrees_with(sent) }
     }

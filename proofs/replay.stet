@@ -23,6 +23,7 @@ pub proof fn hear_record(viewer: Decoder, truth: Decoder, heard: Record) {
     shown.1 == meant.1 or (shown.1 is some(:gap) and meant.1 is some(:word(_)))
   }
 
+  // Each kind of name changes the table in its own way, so they're proved one at a time.
   if record(truth, heard) is some(meant) and record(viewer, heard) is some(shown) {
     match heard {
       :word(_, :name(_)) => { prove is_in_step(shown.0, meant.0) }
