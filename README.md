@@ -152,61 +152,69 @@ The vocabulary and its predictions were written by hand, and not trained on real
 cost a byte a word, so for all-capital captions, send ordinary text and raise it on the screen.
 
 ## What's proved
-The first seven are about the real calls and their bytes, from `say` to `receive` (proved.stet). They
-cover any series of words, corrections, new stories and packets, at any packet size and stream number,
-and with any padding.
+**What a viewer sees.** These are proved of the real calls and their bytes, from `say` to `receive`
+(proved.stet), for any words, corrections and new stories, at any packet size and with any padding.
+They assume that no two Senders have the same number, and that each one's packets arrive once, in order
+and undamaged, or not at all.
+- No packet from the sender is refused, and each has the stream number given to `Sender.new`.
 - A receiver that gets every packet of one stream, and no others, returns exactly the words and
   corrections that were made, in order. It has had them all whenever `has_live_text()` is false. Its
-  Transcript's `items` are just the words that those leave.
-- Whichever packets a receiver loses, and however late it joins, each packet that it gets gives just
-  that packet's words and corrections, except that a word may be a gap. If it has missed any, `:lost`
-  comes first. Only a repair can follow them.
-- That still holds if packets with other stream numbers, or ones that can't be read, come in between.
-  After a packet from another stream, `:lost` comes first.
-- Whatever it loses or hears, a repair adds only the last of the words that had been said and not taken
-  back when its packet was sent, in order, except that a word may be a gap.
-- Repaired or not, its Transcript is what comes of applying the stream's updates once each and in order,
-  with gaps for some words and `[...]` for some updates. No word or correction is undone once it has been
-  applied, so a word only goes if it was taken back. What follows the last `[...]` is the end of the
-  screen of a viewer who missed nothing, except that a word may be a gap.
-- Whatever a receiver is sent, no correction or repair changes the `[...]` for the last change of stream
-  or lower count, or anything before it.
-- No packet from the sender is refused, and each has the stream number given to `Sender.new`.
-- A packet that's refused changes nothing, including which stream is followed.
+  Transcript's `items` are just the words that weren't taken back.
+- A receiver may also join late, lose any packets, or hear other streams and unreadable packets in
+  between. Then any word may be a gap, but otherwise:
+  - Each packet gives just its own words and corrections, and perhaps a repair after them. `:lost`
+    comes first if any were missed, or if the stream has changed.
+  - The screen shows the stream's updates once each and in order, with `[...]` in place of some. A word
+    only leaves it if it was taken back, and no correction is undone.
+  - What follows the last `[...]` matches the end of the screen of a viewer who missed nothing.
+  - A repair adds only the latest words, in order, and none that had been taken back when its packet
+    was sent.
+
+**The sender.**
 - `say` and `take_back` queue their update before they return. `take_back` fails only if no word is
   left, and then changes nothing.
 - `new_story` never fails or panics. It adds no word or correction, drops none that's waiting, and
   leaves the same words to take back.
-- After `new_story`, the sender's table has no name to repeat, and room for 32. While there's room, a
-  new name that isn't too long gets a place. It takes only one, and no other word or correction takes any.
+- After `new_story`, the table has no name to repeat, and 32 free places. Until the last of those is
+  taken, each new name that isn't too long gets just one, and nothing else gets any.
 - No packet is larger than the size given to `Sender.new`. Each takes the oldest live text until the
-  next word, piece of a long word or correction doesn't fit. It always takes some if any is waiting.
-- All that follows the live text is *refreshes*: true copies of names in the sender's table, or of
-  pieces of them, and *repeats*: true copies of earlier updates. There are none while live text is left
-  waiting, and they don't change how words are coded. Otherwise there's at least one refresh, if the
-  table has a name and the repeats leave four bytes free.
-- A whole refresh gives a receiver the name. So do its pieces, if they arrive in order with none
-  missing, and before the name's time in the receiver's table runs out. That leaves out a receiver
-  that missed a new story while it was relearning that place's old name from pieces.
-- No bytes can make `receive` panic or loop forever. Nor does `next_packet`, until a counter runs out,
-  which takes over 300 years of speech.
-- Whatever it's sent, a receiver keeps no name of over 255 bytes.
-- Between calls, each end keeps at most 16 updates for repairs.
+  next update doesn't fit. It always takes some if any is waiting.
+- Spare bytes hold only true copies of earlier updates, and of names in the table, whole or in pieces.
+  There are none while live text is left waiting, and they don't change how words are coded.
+- If no live text is left waiting and the table has a name, a packet repeats at least a piece of one,
+  unless its live and repeated updates leave under four bytes free.
+- `next_packet` doesn't loop forever, and doesn't panic until a counter runs out, which takes over 300
+  years of speech.
 
-**Where the proofs stop.** The first five take it that no two Senders have the same number, and that
-each one's packets arrive once, in order and undamaged, or not at all. The first seven are about calls
-that return. All of the proofs rely on Stet's standard library, and on memory not running out.
+**The receiver.**
+- No bytes can make `receive` panic or loop forever.
+- A packet that's refused changes nothing, including which stream is followed.
+- Whatever it's sent, no correction or repair changes the `[...]` for a change of stream or a lower
+  count, or anything before it.
+- It learns a name that's repeated whole. A piece adds to the start of the name that it still holds,
+  if nothing between them is missing, and the last piece completes it. That leaves out a receiver that
+  missed a new story while it was relearning that place's old name from pieces.
+- Whatever it's sent, it keeps no name of over 255 bytes.
+- Between calls, it keeps at most 16 updates for repairs, and so does the sender.
+
+All of the proofs rely on Stet's standard library, and on memory not running out. They say nothing of
+what follows a call that panics.
 
 ## What's only tested
 - That a loss is repaired at all, how soon, that it's repaired whole, and that its gaps are filled. The
-  proofs only say that a repair is never wrong.
+  proofs only say that a repair is never wrong. While packets are lost at a steady beat, a repair may
+  never come (REVIEWS.md).
 - That a receiver catches up, in a pause or during speech. The proofs allow a gap for any word after a
-  loss. That every name gets its turn, and how soon, that useful ones get more, that a name's pieces are
-  sent in order, that losses at a steady beat don't shut a name out, and that a run of unreadable
-  predictions ends are only tested.
-- That a receiver which missed a new story while relearning a name needs just one more round of pieces.
+  loss. So these are only tested:
+  - Every name gets its turn, useful ones get more, and a name's pieces are sent in order.
+  - Losses at a steady beat don't shut a name out.
+  - A receiver keeps the names and pieces that it has learned, through later words, losses and repairs.
+  - One that missed a new story while relearning a name needs just one more round of pieces.
+  - A run of gaps for want of the word before comes to an end.
+- Which words count as names, and that a place in a full table is used again once its name's time is up.
 - That after a new story a name is spelled only once, that a mention takes three bytes at most, and when
-  it goes back to one.
+  it goes back to one. A name that only just fits a packet is spelled again as the header nears its
+  next size (REVIEWS.md).
 - What else a receiver does when a sender starts again with the same stream number, and which damaged
   packets it refuses.
 - That `say` and `take_back` don't panic. The limit on a stream's length is checked at run time.
