@@ -60,3 +60,47 @@ These are gaps that README.md or NOTES.md names. Each was tried.
 
 Also, README.md's table gives 5.4 and 2.0 bytes a word for a bulletin of 250 words. The only bulletin
 here, tests/bulletin.txt, is newer than that table and gives 5.98 and 2.28.
+
+## 2027-01-07, at fe70a25
+No new bug. The code is as it was for the review above, so its two bugs are still open. Packets are as
+they are there, and "the bulletin" is tests/bulletin.txt.
+
+### What was tried
+All of it went through a separate program that added the package.
+- Old streams, across each growth of the header up to six bytes (2^28 updates): 7,099 random programs
+  and 23 million updates, with corrections, new stories, odd words, heavy losses and another stream
+  cutting in, in packets of 9 to 140 bytes. No live word was wrong, and no packet was too large.
+- Catching up, in those programs. After a pause of 400 packets and one more word, no viewer saw a gap
+  until their next loss. All 85,188 pauses that followed fresh losses then gave the right screen.
+- Rule 10 at its hardest: 16 lost words that each leave just four bytes free, with and without a full
+  table, in packets of 9 to 300 bytes. In 35,000 runs of 50 packets, the slowest repair took 41.
+- Earlier builds. Without `new_story`, 400,000 updates gave the same bytes as at f84ff0f. At 16 bytes, a
+  late viewer takes 1.67 times as long to learn the names as at 2b35923, as README.md says. None of 11
+  packet sizes averaged over 1.71.
+- 3,000 stories in a row, a backlog of 100,000 words, and `stet release` on a copy. All were fine.
+
+### For the owner to decide
+README.md or NOTES.md allows each of these, or assumes that it can't happen. Each was seen.
+- **In speech, an outage of a second or two often leaves a withdrawn word up for good.** Send "he is
+  guilty", a correction, "innocent" and the bulletin, and lose packets 4 to 6. The screen keeps "he is
+  guilty [...] [?] Mayor Okafor". With those words at 200 places in the bulletin, losing 1, 2, 3, 4, 6
+  and 8 packets from the correction on kept "guilty" 0, 16, 78, 119, 187 and 200 times. Eight aren't
+  repaired even if only "the" follows, with 13 bytes free in each packet. README.md's "latest 16"
+  suggests much more, and its only figures for speech are for scattered losses.
+- **A frame of nothing but zeros is read as the start of stream 0.** Packets may be padded with zeros, so
+  a channel with frames of one size could well fill an idle one that way.
+  - On stream 0, send "he is guilty", 16 zeros, a correction and "innocent". A repair then shows two
+    words twice, which rule 9 forbids if such a frame can arrive: "he is guilty [...] he is innocent".
+  - On stream 1, with such a frame between its packets, "Okafor says Okafor will stay" is shown as
+    "Okafor [...] says [...] [?] [...] will [...] [?]".
+- **README.md's 97% of losses repaired is only for a stream that has just begun.** The bulletin gives
+  97.1% on a new Sender, 95.9% after 128 updates, 94.5% after 16,384 (90 minutes) and 91.4% after
+  2,097,152 (eight days). By then *Opticks* has gone from 92.2% to 88.7%, which is under the nine in
+  ten that the ticket on repairs asked of ordinary English. Each figure is from about 50,000 losses.
+- **No pause is long enough to teach a late viewer the word before.** Join after the bulletin's "the
+  prime minister", and hear 1,000 packets with nothing said. Then "said today that the" is shown as
+  "[...] [?] [?] that the", and stays so. Of 230 places to join the bulletin, 33 gave such gaps.
+- **Punctuation can keep a name out of an empty table.** After 200 "the", the speaker's label
+  "Calvert-Lewin:" takes 13 bytes every time. Without the colon it takes 13 once, and then 1.
+- **A Transcript can't drop old words.** After 1.8 million words, or a week on air, it had taken about
+  130 MB, and each `text()` took 75 ms. README.md doesn't say how a screen that stays on should trim it.
