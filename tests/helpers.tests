@@ -1,5 +1,8 @@
 import captions { Event, Receiver, Sender, Transcript }
 
+const bulletin_file: [u8] = embed "bulletin.txt"
+pub const bulletin: Text = bulletin_file.utf8_lossy()
+
 pub data Viewer { receiver: Receiver = Receiver.new(), screen: Transcript = Transcript.new() }
 
 pub fn Viewer.hear(edit self, packets: [List<u8>]) -> List<Event> {

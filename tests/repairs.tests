@@ -1,7 +1,7 @@
 // What a viewer sees as repeats put a loss right. Packets have 16 bytes unless a test says not.
 import captions { Event, Item, Repair, Sender }
 import random
-import ./helpers { Viewer, pause, screen_after, spoken }
+import ./helpers { Viewer, bulletin, pause, screen_after, spoken }
 
 // Returns the packets that arrive. An update that begins with "~" is lost.
 fn heard(edit from: Sender, text: Str) -> List<List<u8>> {
@@ -142,11 +142,9 @@ test "a late viewer still learns the names, and one who missed nothing gets no r
   expect late.hear(packets[43..]) == [Event.lost] + words[43..]
 }
 
-const bulletin: [u8] = embed "bulletin.txt"
-
 test "in speech, nine losses in ten are repaired within six packets" {
   var from = Sender.new(16, stream: 1), rng = random.new(1), lost_count = 0, repaired_count = 0
-  packets = spoken(edit from, bulletin.utf8_lossy())
+  packets = spoken(edit from, bulletin)
   for _ in 0..40 {
     var viewer = Viewer {}, open = List<Int>()
     for index, packet in packets {
