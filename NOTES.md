@@ -59,7 +59,10 @@ Settled by the owner:
 - About one packet in 50 has the same turns as the one before, so that losses at a steady beat don't
   always fall on the same name.
 - If live text fills every packet, nothing is repeated, and a late receiver's gaps last that long.
-- Repeats have first call on the room in three packets of seven, or four if long words have put them
-  behind. Names have it in the rest, and each gets what the other leaves.
+- Repeats have first call on the room in three packets of seven, or four if long words or a correction
+  have put them behind. Names have it in the rest, and each gets what the other leaves.
+- A correction and the three updates on each side of it are repeated once more, ahead of the rest, when
+  an outage of four packets would be over. In the bulletin, one of 1, 2, 3 or 4 packets may leave the
+  withdrawn word up at 0, 5, 35 or 70 places of 200.
 - In a Transcript, a correction never reaches across a lost stretch, and losses in a row show once.
 - A stream has room for 2^35 records, which is over 300 years of speech. After that the Sender panics.

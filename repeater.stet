@@ -3,6 +3,10 @@
 // Those that have gone longest without a repeat come first. So in a pause, each that fits is in one
 // of any 16 packets where repeats have first call. Speech leaves too little room for them all, so
 // there the latest few come before the rest.
+//
+// That repeats most records only once, and so soon that a short outage can take both copies. Near a
+// correction it would leave a withdrawn word up. So those records become urgent once such an outage
+// would be over, and go ahead of all others for one more repeat.
 import ./wire { Record, Repeat, repeat_prefix_size, repeat_window }
 
 part proofs/repeater
@@ -13,6 +17,9 @@ const fresh_count = 6
 // A record is overdue if it hasn't been repeated by the time that it's this many records back.
 const overdue_age = 3
 
+// How many records in a row can be lost near a correction, and still be repeated afterward.
+const short_outage = 4
+
 // A record's idle time is counted in packets, and starts at the longest. That's more than a pause
 // needs to repeat them all, so there's no use in counting further.
 const longest_idle = 64
@@ -20,7 +27,7 @@ const longest_idle = 64
 type Idle = Int where 0 <= it <= longest_idle
 
 // A record was alone if it was the only one in its packet.
-data Recent { bytes: List<u8>, was_alone: Bool, idle: Idle = longest_idle }
+data Recent { bytes: List<u8>, was_alone: Bool, idle: Idle = longest_idle, is_urgent: Bool = false }
 
 // Says which of the recent records are to be repeated.
 type Choice = [Bool; repeat_window]
@@ -55,18 +62,34 @@ pub fn Repeater.remember(edit self, take live: List<List<u8>>, records: ProofOnl
 
     if @recent.size == repeat_window { @recent.remove(0) }
     @recent.push(Recent { bytes, was_alone })
+    if @recent.size >= short_outage { mark_urgent(edit @recent[@recent.size - short_outage..]) }
   }
 
   @sent = proof_only(@sent + records)
 }
 
-// Whether an overdue record would fit in the room. Speech with several records in a packet doesn't
-// count, since it would always be behind.
+// A short outage that began with the first of these records is over now. If that's a correction,
+// its repair needs them all. If a later one is, the first may stand between it and its word.
+fn mark_urgent(edit latest: [Recent]) {
+  proved require latest.size == short_outage
+  claim never panics
+  claim every i, each in latest { each.bytes == (old latest)[i].bytes }
+
+  correction = latest.find_where(each => wire.is_take_back(each.bytes)) else return
+  count = if correction == 0 { short_outage } else { 1 }
+  for edit each in latest[..count] { each.is_urgent = true }
+}
+
+// Whether an urgent or overdue record would fit in the room. Speech with several records in a
+// packet doesn't count, since it would always be behind.
 pub fn Repeater.is_behind(self, room: Size) -> Bool {
   older = @recent[..max(@recent.size + 1 - overdue_age, 0)]
-  older.any(each => each.idle == longest_idle and repeat_prefix_size + each.bytes.size <= room)
-    and @recent.all(each => each.was_alone)
+  has_overdue = older.any(each => each.idle == longest_idle and each.fits(room))
+  has_urgent = @recent.any(each => each.is_urgent and each.fits(room))
+  (has_overdue or has_urgent) and @recent.all(each => each.was_alone)
 }
+
+fn Recent.fits(self, room: Size) -> Bool { repeat_prefix_size + @bytes.size <= room }
 
 // Returns repeats that take at most `room` bytes in all.
 pub fn Repeater.fill(edit self, room: Size, is_pause: Bool) -> List<u8> {
@@ -79,6 +102,7 @@ pub fn Repeater.fill(edit self, room: Size, is_pause: Bool) -> List<u8> {
   out = @encode(chosen)
   for at, edit each in @recent {
     each.idle = if chosen[at] { 0 } else { min(each.idle + 1, longest_idle) }
+    if chosen[at] { each.is_urgent = false }
   }
 
   out
@@ -90,7 +114,10 @@ fn Repeater.choose(self, room: Size, is_pause: Bool) -> Choice {
 
   first_fresh = if is_pause { 0 } else { @recent.size - fresh_count }
   var due = List.filled_by(@recent.size, at => at)
-  due.sort_by(at => (at < first_fresh, -@recent[at].idle))
+  due.sort_by(at => {
+    if @recent[at].is_urgent { return (0, at) }
+    (if at < first_fresh { 2 } else { 1 }, -@recent[at].idle)
+  })
 
   var chosen: Choice = [false; repeat_window], used = 0
   for turn, at in due {

@@ -1,4 +1,5 @@
-// Remembers a packet with a record of each size. Each one's bytes are all its position.
+// Remembers a packet with a record of each size. Each one's bytes are all its position, so one of
+// a single byte at position 1 is a correction.
 fn Repeater.add_packet(edit self, position: Int, sizes: [Int]) {
   @remember(sizes.map(size => List.filled(size, u8(position))), proof_only([]))
 }
@@ -42,4 +43,13 @@ test "fast speech doesn't put a repeater behind" {
   var repeater = repeater_of([4, 1, 1])
   repeater.add_packet(3, [1, 1])
   expect not repeater.is_behind(6)
+}
+
+test "a correction and the three records after it go first once more, when it's four back" {
+  var repeater = repeater_of([2, 1, 1, 1])
+  _ = repeater.fill(100, is_pause: false)
+  expect not repeater.is_behind(6)
+  for position in 4..8 { repeater.add_packet(position, [1]) }
+  expect repeater.fill(6, is_pause: false) == [0x10, 0x63, 1, 2, 3, 4]
+  expect repeater.fill(5, is_pause: false) == [0x10, 0x22, 5, 6, 7]
 }

@@ -91,7 +91,17 @@ fn time_to_learn(roster: Str, packets: [List<u8>]) -> Int {
 test "late viewers learn names in three times as long, at most, as if nothing else were repeated" {
   set_time_limit(120s)
   roster = each("Okafor", "Okafor Lindqvist Xu", "Al Bo Cy Di Ekaterina Fu Gwendolyn")
-  rhythm = each("", "the", "the|", "levee", "The The The The the", "the|The The The The the")
+  rhythm = each(
+    "",
+    "the",
+    "the|",
+    "levee",
+    "The The The The the",
+    "the|The The The The the",
+    "the|<",
+    "levee|levee|<",
+    "the the <",
+  )
     .split('|')
     .list()
   var sender = Sender(16, stream: 1)

@@ -150,6 +150,8 @@ pub fn encode(record: Record) -> List<u8> {
   }
 }
 
+pub fn is_take_back(encoded: [u8]) -> Bool { encoded == [take_back_code] }
+
 pub fn encode_refresh(refresh: Refresh) -> List<u8> {
   claim result == refresh_bytes(refresh)
   claim result.size == refresh_size(refresh)

@@ -1,5 +1,5 @@
 // What a viewer sees as repeats put a loss right. Packets have 16 bytes unless a test says not.
-import captions { Event, Item, Repair, Sender }
+import captions { Event, Item, Receiver, Repair, Sender }
 import random
 import ./helpers { Viewer, bulletin, pause, screen_after, spoken }
 
@@ -143,10 +143,16 @@ test "a late viewer still learns the names, and one who missed nothing gets no r
 }
 
 test "in speech, nine losses in ten are repaired within six packets" {
+  set_time_limit(120s)
   var from = Sender.new(16, stream: 1), rng = random.new(1), lost_count = 0, repaired_count = 0
+  var earlier = Receiver.new()
+
+  // Eight days on, the header is three bytes longer.
+  for _ in 0..each(0, 1 << 21) { from.say("the") }
+  while from.has_live_text() { _ = earlier.receive(from.next_packet()) }
   packets = spoken(edit from, bulletin)
-  for _ in 0..40 {
-    var viewer = Viewer {}, open = List<Int>()
+  for _ in 0..400 {
+    var viewer = Viewer { receiver: earlier }, open = List<Int>()
     for index, packet in packets {
       if index < packets.size - 6 and rng.below(20) == 0 {
         open.push(index)
@@ -160,5 +166,5 @@ test "in speech, nine losses in ten are repaired within six packets" {
     }
   }
 
-  expect lost_count > 400 and 10 * repaired_count >= 9 * lost_count
+  expect lost_count > 4000 and 10 * repaired_count >= 9 * lost_count
 }
