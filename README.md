@@ -102,7 +102,21 @@ one who joined within a stream's first 16 updates.
 **In speech,** 97% of a news bulletin's losses are repaired within the next six packets. That's with a
 16-byte packet for each word, and one in 20 lost at random. Text with more long words does worse:
 demo/measure.stet gives 98% for the Gettysburg Address, 92% for Newton's *Opticks* and 89% for software
-licenses. The bulletin is tests/bulletin.txt.
+licenses. The bulletin is tests/bulletin.txt. An older stream's header leaves less room, so the
+bulletin's 97% is 94% after 90 minutes, and 92% after eight days. By then *Opticks* is at 89%.
+
+**An outage in speech** is harder, as there's only room to repeat most updates once or twice. Those
+within three of a correction get one more repeat, timed to follow an outage of up to four packets. With
+a word taken back at each of 200 places in the bulletin, and packets lost from the correction on, this
+is how often demo/measure.stet finds that the word stays up for good:
+
+| Packets lost in a row | 1 | 2 | 3 | 4 | 5 | 6 | 7 | 8 |
+|-|-:|-:|-:|-:|-:|-:|-:|-:|
+| On a new stream | 0 | 0 | 0 | 0 | 101 | 173 | 198 | 200 |
+| After 90 minutes | 0 | 0 | 1 | 2 | 101 | 183 | 200 | 200 |
+| After eight days | 0 | 0 | 6 | 12 | 95 | 169 | 196 | 199 |
+
+Away from a correction, about one outage of three packets in three leaves its `[...]`.
 
 **The limits of repair:**
 - A loss is repaired whole or not at all. It stays once any of it is more than 16 updates back.
