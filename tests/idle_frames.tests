@@ -1,0 +1,32 @@
+// A channel may fill an idle frame with zeros.
+import captions { Event, Sender }
+import ./helpers { Viewer, pause, screen_after, spoken }
+
+fn zeros(size: Size) -> List<u8> { List.filled(size, u8(0)) }
+
+fn updates(text: Str) -> List<Event> {
+  text.words().map(word => if word == "<" { Event.take_back } else { Event.word(word) })
+}
+
+test "a frame of zeros isn't a new start of stream 0" {
+  var from = Sender.new(16, stream: 0), viewer = Viewer {}
+  var packets = spoken(edit from, "he is guilty < innocent") + pause(edit from)
+  packets.insert(3, zeros(each(16, 2, 300)))
+  expect viewer.hear(packets) == updates("he is guilty < innocent")
+  expect viewer.screen.text() == "he is innocent"
+}
+
+test "a frame of zeros isn't a change of stream" {
+  text = "Okafor says Okafor will stay"
+  var from = Sender.new(16, stream: 1), viewer = Viewer {}
+  packets = spoken(edit from, text).flat_map(packet => [zeros(16), packet])
+  expect viewer.hear(packets) == updates(text)
+}
+
+test "stream 0 can begin with a pause" {
+  var first = Sender.new(16, stream: 1), second = Sender.new(16, stream: 0)
+  before = spoken(edit first, "he is not") + pause(edit second, 3)
+  expect screen_after(before) == "he is not"
+  expect screen_after(before + spoken(edit second, "good evening"))
+    == "he is not [...] good evening"
+}
