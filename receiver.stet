@@ -25,6 +25,11 @@ pub fn Receiver.receive(edit self, bytes: [u8]) -> List<Event> fails Damaged {
   claim terminates
   claim if fails { identical(self, old self) }
 
+  // A frame of zeros gives no event and changes nothing. It's only refused if it's too short.
+  claim if wire.is_padded(bytes, []) {
+    identical(self, old self) and if succeeds { result.is_empty() } else { bytes.size < 2 }
+  }
+
   // It follows the packet's stream, and says so if that's a change.
   claim if succeeds {
     bytes.size > 0

@@ -1,6 +1,6 @@
 // A channel may fill an idle frame with zeros.
 import captions { Event, Sender }
-import ./helpers { Viewer, pause, screen_after, spoken }
+import ./helpers { Viewer, make, pause, screen_after, spoken }
 
 fn zeros(size: Size) -> List<u8> { List.filled(size, u8(0)) }
 
@@ -29,4 +29,27 @@ test "stream 0 can begin with a pause" {
   expect screen_after(before) == "he is not"
   expect screen_after(before + spoken(edit second, "good evening"))
     == "he is not [...] good evening"
+}
+
+const phrases: List<Text> = ["", "guilty <", "#", "thank you", "Okafor", "pneumonoultramicroscopic"]
+
+type Step = send(Bool, u8) | lose(Bool, u8) | idle(u8)
+
+test "frames of zeros make no difference, whatever is heard or lost around them" (
+  steps: List<Step>,
+) {
+  var senders = [0, 1].map(stream => Sender.new(16, stream))
+  var viewer = Viewer {}, undisturbed = Viewer {}
+  for step in steps {
+    match step {
+      :send(is_second, pick) | :lose(is_second, pick) => {
+        edit from = senders[if is_second { 1 } else { 0 }]
+        for word in phrases[Int(pick) % phrases.size].words() { make(edit from, word) }
+        packet = from.next_packet()
+        if step is :send(_, _) { expect viewer.hear([packet]) == undisturbed.hear([packet]) }
+      }
+      :idle(size) if size < 2 => expect viewer.receiver.receive(zeros(size)) fails _
+      :idle(size) => expect viewer.hear([zeros(size)]) == []
+    }
+  }
 }
