@@ -5,7 +5,7 @@ None.
 
 Settled by the owner:
 - The channel may lose packets. It keeps the rest in order, doesn't repeat them, and drops damaged
-  ones. There's no checksum.
+  ones. There's no checksum. It may fill an idle frame with zeros.
 - A word has no greatest length, so a receiver keeps a long word's pieces until it ends.
 - Words that may have been taken back during a loss aren't blanked, since most of them are right.
   README.md warns of it.
@@ -39,6 +39,7 @@ Settled by the owner:
 12. The memory that either end keeps for repairs doesn't grow with a program or a pause.
 13. Right after a new story, there's room for 32 names.
 14. Starting a story adds nothing to the captions and takes nothing away.
+15. Frames of zeros, however many and wherever they come, make no difference to what I'm shown.
 
 ## Other rules
 - A name is a word outside the vocabulary that begins with a capital or a character that isn't ASCII.

@@ -54,6 +54,10 @@ fn main() {
 damaged ones. There's no checksum, so a flipped bit can give a wrong word. Both ends need the same
 files in english/. The format is at the top of wire.stet.
 
+**A frame of only zeros** gives no event and changes nothing, so a channel may fill idle frames that
+way. One of under two bytes is refused. Stream 0's own packets are all zeros until its first word, so
+a receiver only notices that stream from then on.
+
 **A word that was taken back can stay on the screen,** with `[...]` after it, if the correction was
 lost, or anything between the word and its correction was. It stays until that loss is repaired.
 
@@ -177,7 +181,7 @@ and undamaged, or not at all.
 - A receiver may also join late, lose any packets, or hear other streams and unreadable packets in
   between. Then any word may be a gap, but otherwise:
   - Each packet gives just its own words and corrections, and perhaps a repair after them. `:lost`
-    comes first if any were missed, or if the stream has changed.
+    comes first if any were missed, or if the stream has changed. One of only zeros isn't a change.
   - The screen shows the stream's updates once each and in order, with `[...]` in place of some. A word
     only leaves it if it was taken back, and no correction is undone.
   - What follows the last `[...]` matches the end of the screen of a viewer who missed nothing.
@@ -202,7 +206,8 @@ and undamaged, or not at all.
 
 **The receiver.**
 - No bytes can make `receive` panic or loop forever.
-- A packet that's refused changes nothing, including which stream is followed.
+- A packet that's refused changes nothing, including which stream is followed. Nor does a frame of
+  only zeros, which gives no event, and is only refused if it has under two bytes.
 - Whatever it's sent, no correction or repair changes the `[...]` for a change of stream or a lower
   count, or anything before it.
 - It learns a name that's repeated whole. A piece adds to the start of the name that it still holds,

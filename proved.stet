@@ -90,13 +90,13 @@ pub fn Broadcast.join_late(edit self) {
   @is_on_other_stream = false
 }
 
-// The patchy receiver is given a packet of another stream, or one that can't be read.
+// The patchy receiver is given a packet of another stream, a blank one or one that can't be read.
 pub fn Broadcast.interrupt(edit self, bytes: [u8]) {
   proved require bytes.first() != u8(@stream)
 
   events = @patchy.receive(bytes) catch _ { return }
   show(edit @patchy_screen, events)
-  @is_on_other_stream = true
+  if not wire.parse(bytes).is_blank() { @is_on_other_stream = true }
 }
 
 // Sends a packet, padded with that many zeros, and returns the patchy receiver's events.
@@ -108,9 +108,12 @@ pub fn Broadcast.send(edit self, padding: Size, is_lost: Bool) -> List<Event> fa
   claim wire.packet_bytes(@sender.latest).size <= @packet_size
   claim @sender.latest.stream == @stream
 
+  // Any packet that it hears brings the patchy one back from another stream, except a blank one.
+  claim @is_on_other_stream == (old @is_on_other_stream and (is_lost or @sender.latest.is_blank()))
+
   // The patchy one gets each update that's in the packet, or a gap in place of a word. If it has
   // missed any, or comes from another stream, it's told so first. Only a repair can follow.
-  claim if succeeds and not is_lost {
+  claim if succeeds and not is_lost and not @is_on_other_stream {
     is_told = result.first() is some(:lost)
     live = if result.last() is some(:repair(_)) { result[..result.size - 1] } else { result }
     shown = if is_told { live[1..] } else { live }
@@ -120,7 +123,7 @@ pub fn Broadcast.send(edit self, padding: Size, is_lost: Bool) -> List<Event> fa
   }
 
   // After its last "[...]", its screen then has the last words that the steady one has.
-  claim if succeeds and not is_lost {
+  claim if succeeds and not is_lost and not @is_on_other_stream {
     truth.is_end_of(truth.since_loss(@patchy_screen.items), @screen.items)
   }
 
@@ -161,6 +164,8 @@ pub fn Broadcast.send(edit self, padding: Size, is_lost: Bool) -> List<Event> fa
   }
 
   @has_missed_updates = false
+  if wire.parse(packet).is_blank() { return @patchy.receive(packet) }
+
   @is_on_other_stream = false
   deliver(edit @patchy, edit @patchy_screen, packet, @sender)
 }
@@ -168,7 +173,7 @@ pub fn Broadcast.send(edit self, padding: Size, is_lost: Bool) -> List<Event> fa
 // Gives a viewer the sender's latest packet.
 fn deliver(edit to: Receiver, edit screen: Transcript, bytes: [u8], from: Sender) -> List<Event>
     fails wire.Damaged {
-  proved require wire.is_padded(bytes, wire.packet_bytes(from.latest))
+  proved require wire.is_padded(bytes, wire.packet_bytes(from.latest)), not from.latest.is_blank()
   proved require to.is_ready_for(from.latest, from.sent()), screen.items == to.history.screen()
   claim never fails
   claim screen.items == to.history.screen() and to.stream == from.latest.stream
@@ -214,6 +219,11 @@ pub fn Viewer.new() -> Viewer { Viewer {} }
 pub fn Viewer.hear(edit self, bytes: [u8]) {
   packet = wire.parse(bytes) catch _ {
     _ = @receiver.receive(bytes) catch _ {}
+    return
+  }
+
+  if packet.is_blank() {
+    show(edit @screen, @receiver.receive(bytes))
     return
   }
 

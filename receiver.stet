@@ -7,7 +7,7 @@ import ./truth
 import ./wire { Damaged, Packet, Record, StreamNumber }
 
 pub type Receiver {
-  // The stream of the last packet that could be read. The decoder knows nothing of any other.
+  // The stream of the last packet that was read, and wasn't blank. The decoder knows no other.
   internal readonly stream: StreamNumber? = none,
   internal readonly decoder: Decoder,
   internal readonly history: History = History(),
@@ -17,9 +17,9 @@ pub type Receiver {
 // A receiver can start at any packet of any stream.
 pub fn Receiver.new() -> Receiver { Receiver { decoder: Decoder() } }
 
-// Returns what the packet adds to the captions. A packet that can't be read changes nothing.
-// One from another stream gives one `:lost`, and is then read as if the receiver had just joined.
-// If the packet repairs a loss, that's its last event.
+// Returns what the packet adds to the captions. A packet that can't be read changes nothing, and
+// nor does a frame of only zeros. One from another stream gives one `:lost`, and is then read as if
+// the receiver had just joined. If the packet repairs a loss, that's its last event.
 pub fn Receiver.receive(edit self, bytes: [u8]) -> List<Event> fails Damaged {
   claim never panics
   claim terminates
@@ -28,18 +28,26 @@ pub fn Receiver.receive(edit self, bytes: [u8]) -> List<Event> fails Damaged {
   // A frame of zeros gives no event and changes nothing. It's only refused if it's too short.
   claim if wire.is_padded(bytes, []) {
     identical(self, old self) and if succeeds { result.is_empty() } else { bytes.size < 2 }
+  } by {
+    wire.zeros_are_blank(bytes)
   }
 
-  // It follows the packet's stream, and says so if that's a change.
-  claim if succeeds {
-    bytes.size > 0
+  claim if wire.parse(bytes) returns packet and packet.is_blank() {
+    succeeds and result.is_empty() and identical(self, old self)
+  }
+
+  // It follows any other packet's stream, and says so if that's a change.
+  claim if succeeds { wire.parse(bytes) returns _ }
+  claim if wire.parse(bytes) returns packet and not packet.is_blank() {
+    succeeds
+      and bytes.size > 0
       and @stream == Int(bytes[0])
       and (old @stream is none or old @stream == @stream or result.first() is some(:lost))
   }
 
   // It gives its decoder the header, each record and each refresh, and returns each event. Only a
   // repair can follow those, and only for a receiver that has missed something.
-  claim if wire.parse(bytes) returns packet {
+  claim if wire.parse(bytes) returns packet and not packet.is_blank() {
     is_change = (old self).is_change(packet.stream)
     replayed = if is_change {
       replay.change_to(packet)
@@ -66,7 +74,7 @@ pub fn Receiver.receive(edit self, bytes: [u8]) -> List<Event> fails Damaged {
   claim if succeeds and result.last() is some(:repair(repair)) { repair.ends(@history.screen()) }
 
   // A change of stream or a new start closes the screen so far.
-  claim if wire.parse(bytes) returns packet {
+  claim if wire.parse(bytes) returns packet and not packet.is_blank() {
     @history.earlier
       == if (old self).is_new_start(packet) {
         transcript.after((old @history).screen(), :lost)
@@ -75,22 +83,24 @@ pub fn Receiver.receive(edit self, bytes: [u8]) -> List<Event> fails Damaged {
       }
   }
 
-  claim if succeeds { @history.size() <= 16 }
+  claim @history.size() <= 16 or identical(self, old self)
 
   // If it was right about a stream, it still is after that stream's next packet.
-  claim if wire.parse(bytes) returns packet {
+  claim if wire.parse(bytes) returns packet and not packet.is_blank() {
     every sent: [Record] {
       if (old self).is_ready_for(packet, sent) { @agrees_with(sent) }
     }
   }
 
-  claim if wire.parse(bytes) returns packet {
+  claim if wire.parse(bytes) returns packet and not packet.is_blank() {
     @decoder.number == packet.number + packet.records.size
       and ((old self).is_new_start(packet)
         or history.keeps_all_shown(old @history.told, @history.told))
   }
 
   packet = wire.parse(bytes)
+  if packet.is_blank() { return [] }
+
   spec screen = @history.screen()
   var events = List<Event>()
   if @read_header(packet) { events.push(:lost) }

@@ -41,6 +41,9 @@
 // Repeats come last. Each has from 1 to 16 records in a row, just as they were first sent. Its age,
 // from 1 to 16, is how far the first one's number is below the header's, and k is
 // 16 * (age - 1) + (count - 1).
+//
+// A frame of only zeros is blank, and a receiver ignores it. It's what stream 0 sends before its
+// first record, but it may also be a channel's idle frame.
 import leb128
 import ./names { Portion, Refresh, Slot, StoryAge, slot_count, story_age_limit }
 import ./spelling
@@ -83,6 +86,15 @@ pub data Packet {
   records: List<Record>,
   refreshes: List<Refresh>,
   repeats: List<Repeat> = [],
+}
+
+// Whether this is what a frame of only zeros reads as.
+pub fn Packet.is_blank(self) -> Bool {
+  @stream == 0
+    and @number == 0
+    and @records.is_empty()
+    and @refreshes.is_empty()
+    and @repeats.is_empty()
 }
 
 // The offset is where the header or record that can't be read begins.
@@ -219,7 +231,7 @@ fn with_spelling(start: [u8], text: [u8]) -> List<u8> {
 }
 
 pub fn parse(bytes: [u8]) -> Packet fails Damaged {
-  claim if succeeds { bytes.size > 0 and result.stream == bytes[0] }
+  claim if succeeds { bytes.size >= 2 and result.stream == bytes[0] }
   claim every sent: Packet {
     if is_padded(bytes, packet_bytes(sent)) { succeeds and result == sent }
   }

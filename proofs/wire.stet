@@ -103,3 +103,11 @@ proof fn split_padded(input: [u8], first: [u8], rest: [u8]) {
   require is_padded(input, first + rest)
   claim input.starts_with(first) and is_padded(input[first.size..], rest)
 }
+
+pub proof fn zeros_are_blank(bytes: [u8]) {
+  spec blank = Packet { stream: 0, number: 0, records: [], refreshes: [] }
+
+  claim if is_padded(bytes, []) and bytes.size >= 2 { is_padded(bytes, packet_bytes(blank)) }
+
+  prove packet_bytes(blank) == [0, 0]
+}

@@ -131,12 +131,16 @@ test "however senders are interleaved, each word and correction is its own sende
     for word in phrases[Int(turn.phrase) % phrases.size].words() { station.say(word) }
     (packet, sent) = station.send()
     if turn.is_lost { continue }
+    if packet.all(byte => byte == 0) {
+      expect viewer.hear([packet]) == []
+      continue
+    }
 
     is_change = followed is some(last) and last != turn.source
     followed = turn.source
     if is_change {
       newcomer = Receiver.new()
-      _ = newcomer.receive([first_stream +% 2, 0])
+      _ = newcomer.receive([first_stream +% 2, 1])
       earlier = viewer.screen.items
     }
 
