@@ -40,9 +40,12 @@ fn must_be_repeated(packet: Packet, packet_size: Int) -> Bool {
 
 const phrases = "|<|< < <|still|thank you|Heavy rain,|Okafor|Xu's|levee|pneumonoultramicroscopic"
 
-test "any 50 packets of a pause repair all that was missed of the latest 16 updates" {
-  packet_size = each(9, 10, 11, 13, 16, 23, 64)
-  var sender = Sender(packet_size, stream: 1), rng = random.new(each(0..40))
+// A sender that has just stopped speaking, all of its packets, and those that a viewer heard.
+data Passage { sender: Sender, packets: List<List<u8>>, heard: List<List<u8>> }
+
+// The viewer has missed only what a pause has to repair.
+fn Passage.new(packet_size: Int, edit rng: random.Rng) -> Passage {
+  var sender = Sender(packet_size, stream: 1)
 
   // The header grows at record 128, which leaves less room than the words before it had.
   var packets =
@@ -71,9 +74,40 @@ test "any 50 packets of a pause repair all that was missed of the latest 16 upda
       or rng.below(odds) > 0
   })
 
-  for _ in 0..rng.below(100) { _ = sender.next_packet() }
-  expect screen_after(heard + List.filled_by(50, _ => sender.next_packet()))
-    == screen_after(packets)
+  Passage { sender, packets, heard }
+}
+
+fn Passage.pause(edit self, length: Size) -> List<List<u8>> {
+  List.filled_by(length, _ => @sender.next_packet())
+}
+
+test "any 50 packets of a pause repair all that was missed of the latest 16 updates" {
+  var rng = random.new(each(0..40))
+  var passage = Passage(each(9, 10, 11, 13, 16, 23, 64), edit rng)
+  _ = passage.pause(rng.below(100))
+  pause = passage.pause(50)
+  expect screen_after(passage.heard + pause) == screen_after(passage.packets)
+}
+
+test "so do any 500, while packets are lost at a steady beat" {
+  set_time_limit(120s)
+  var rng = random.new(each(0..12))
+  var passage = Passage(each(9, 10, 11, 13, 16, 23, 64), edit rng)
+  _ = passage.pause(rng.below(2) * rng.below(2000))
+  pause = passage.pause(500)
+  right = screen_after(passage.packets)
+  for beat in 2..=50 {
+    // A short beat is the likeliest to fall on every copy of an update, so it gets every start.
+    starts = if beat <= 8 { List.filled_by(beat, start => start) } else { [rng.below(beat)] }
+    for start in starts {
+      var heard = copy passage.heard
+      for index, packet in pause {
+        if index % beat != start { heard.push(packet) }
+      }
+
+      expect screen_after(heard) == right
+    }
+  }
 }
 
 // Returns how many of the packets a new receiver takes to learn all of the names.
