@@ -40,6 +40,8 @@ Settled by the owner:
 13. Right after a new story, there's room for 32 names.
 14. Starting a story adds nothing to the captions and takes nothing away.
 15. Frames of zeros, however many and wherever they come, make no difference to what I'm shown.
+16. In a pause I catch up, even if I joined late or lose packets at a steady beat. If I lose every Nth,
+    for N from 2 to 50, rule 10 holds of 500 packets in place of 50.
 
 ## Other rules
 - A name is a word outside the vocabulary that begins with a capital or a character that isn't ASCII.
@@ -65,5 +67,7 @@ Settled by the owner:
 - A correction and the three updates on each side of it are repeated once more, ahead of the rest, when
   an outage of four packets would be over. In the bulletin, one of 1, 2, 3 or 4 packets may leave the
   withdrawn word up at 0, 5, 35 or 70 places of 200.
-- In a Transcript, a correction never reaches across a lost stretch, and losses in a row show once.
+- About once in 24 packets of a pause, two in a row give first call to the same update. Each of the
+  latest 16 has its turn.
+ never reaches across a lost stretch, and losses in a row show once.
 - A stream has room for 2^35 records, which is over 300 years of speech. After that the Sender panics.

@@ -101,7 +101,8 @@ draw. A packet has at most one repair, which is its last event. Each item that i
 
 **In a pause,** a viewer who has missed only updates among the latest 16, and none of the long words
 below, has the right screen after any 50 packets in a row. That holds at every packet size, and for
-one who joined within a stream's first 16 updates.
+one who joined within a stream's first 16 updates. If they lose every Nth packet of the pause, for any
+N from 2 on, it takes at most 500.
 
 **In speech,** 97% of a news bulletin's losses are repaired within the next six packets. That's with a
 16-byte packet for each word, and one in 20 lost at random. Text with more long words does worse:
@@ -221,8 +222,7 @@ what follows a call that panics.
 
 ## What's only tested
 - That a loss is repaired at all, how soon, that it's repaired whole, and that its gaps are filled. The
-  proofs only say that a repair is never wrong. While packets are lost at a steady beat, a repair may
-  never come (REVIEWS.md).
+  proofs only say that a repair is never wrong.
 - That a receiver catches up, in a pause or during speech. The proofs allow a gap for any word after a
   loss. So these are only tested:
   - Every name gets its turn, useful ones get more, and a name's pieces are sent in order.

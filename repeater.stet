@@ -6,8 +6,8 @@
 //
 // That repeats most records only once, and so soon that a short outage can take both copies. Near a
 // correction it would leave a withdrawn word up. So those records become urgent once such an outage
-// would be over, and go ahead of all others for one more repeat.
-import ./wire { Record, Repeat, repeat_prefix_size, repeat_window }
+// would be over, and go ahead of the rest for one more repeat.
+import ./wire { Age, Record, Repeat, repeat_prefix_size, repeat_window }
 
 part proofs/repeater
 
@@ -91,14 +91,15 @@ pub fn Repeater.is_behind(self, room: Size) -> Bool {
 
 fn Recent.fits(self, room: Size) -> Bool { repeat_prefix_size + @bytes.size <= room }
 
-// Returns repeats that take at most `room` bytes in all.
-pub fn Repeater.fill(edit self, room: Size, is_pause: Bool) -> List<u8> {
+// Returns repeats that take at most `room` bytes in all. If `first` is given, the record of that
+// age goes ahead of all others.
+pub fn Repeater.fill(edit self, room: Size, is_pause: Bool, first: Age? = none) -> List<u8> {
   claim never panics
   claim result.size <= room and @latest.size <= repeat_window
   claim result == @latest.flat_map(wire.repeat_bytes)
   claim @sent == old @sent and every repeat in @latest { repeat.is_copy_from(@sent) }
 
-  chosen = @choose(room, is_pause)
+  chosen = @choose(room, is_pause, first)
   out = @encode(chosen)
   for at, edit each in @recent {
     each.idle = if chosen[at] { 0 } else { min(each.idle + 1, longest_idle) }
@@ -108,15 +109,16 @@ pub fn Repeater.fill(edit self, room: Size, is_pause: Bool) -> List<u8> {
   out
 }
 
-fn Repeater.choose(self, room: Size, is_pause: Bool) -> Choice {
+fn Repeater.choose(self, room: Size, is_pause: Bool, first: Age?) -> Choice {
   claim never panics
   claim total_cost(@recent, result, @recent.size) <= room
 
   first_fresh = if is_pause { 0 } else { @recent.size - fresh_count }
   var due = List.filled_by(@recent.size, at => at)
   due.sort_by(at => {
-    if @recent[at].is_urgent { return (0, at) }
-    (if at < first_fresh { 2 } else { 1 }, -@recent[at].idle)
+    if first == @recent.size - at { return (0, at) }
+    if @recent[at].is_urgent { return (1, at) }
+    (if at < first_fresh { 3 } else { 2 }, -@recent[at].idle)
   })
 
   var chosen: Choice = [false; repeat_window], used = 0

@@ -7,7 +7,7 @@ import ./replay { Reading }
 import ./rotation { Rotation }
 import ./truth
 import ./turns { Turn, Turns }
-import ./wire { Packet, Record, StreamNumber }
+import ./wire { Age, Packet, Record, StreamNumber }
 
 part proofs/sender
 
@@ -192,11 +192,18 @@ pub fn Sender.next_packet(edit self) -> List<u8> {
     is_pause = live.is_empty()
 
     // A turn would be wasted on speech that leaves no room for a piece of a name.
-    turn: Turn = if is_pause or spare >= wire.smallest_piece { @turns.next() } else { :names }
-    repeats_first = turn == :repeats or (turn == :reserve and @repeater.is_behind(spare))
+    turn: Turn = if is_pause or spare >= wire.smallest_piece {
+      @turns.next(is_pause)
+    } else {
+      :names
+    }
+
+    repeats_first =
+      turn is :repeats | :paired(_) or (turn == :reserve and @repeater.is_behind(spare))
+    paired: Age? = if turn is :paired(age) { age } else { none }
 
     var repeats = List<u8>()
-    if repeats_first { repeats = @repeater.fill(spare, is_pause) }
+    if repeats_first { repeats = @repeater.fill(spare, is_pause, first: paired) }
     packet.extend(@rotation.fill(@encoder.names(), @encoder.number(), spare - repeats.size))
     if not repeats_first {
       repeats = @repeater.fill(@encoder.packet_size - packet.size, is_pause)
