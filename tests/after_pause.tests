@@ -1,6 +1,6 @@
 // A viewer who has heard 50 packets of a pause needs no word from before it.
 import captions { Event, Sender }
-import ./helpers { Viewer, pause, spoken }
+import ./helpers { Viewer, bulletin, make, pause, spoken }
 
 test "a viewer who tunes in during a pause reads the first words after it" {
   var from = Sender.new(16, stream: 1), viewer = Viewer {}
@@ -11,4 +11,28 @@ test "a viewer who tunes in during a pause reads the first words after it" {
   }
 
   expect viewer.screen.text() == "[...] said today that the"
+}
+
+// Returns the packets that carry the words.
+fn all_sent(edit from: Sender, words: [Str]) -> List<List<u8>> {
+  for word in words { make(edit from, word) }
+  var packets = List<List<u8>>()
+  while from.has_live_text() { packets.push(from.next_packet()) }
+  packets
+}
+
+test "that holds wherever the pause comes, whatever was missed, and however speech goes on" {
+  // With no capitals there are no names, so a gap could only be for want of the word before.
+  text = bulletin.lower_ascii()
+  words = text.words().list()
+  opening = each("", "#", "<").words().list()
+  var speaker = Sender.new(each(9, 16), stream: 1), early = Viewer {}
+  start = all_sent(edit speaker, words[..2])
+  if each(false, true) { _ = early.hear(start) }
+  for place in 2..words.size - 8 {
+    var from = copy speaker, viewer = copy early
+    _ = viewer.hear(pause(edit from))
+    expect not viewer.hear(all_sent(edit from, opening + words[place..place + 8])).has(:gap)
+    _ = all_sent(edit speaker, [words[place]])
+  }
 }
