@@ -58,6 +58,7 @@ Settled by the owner:
   If it was partway through relearning an old name from pieces, that place takes one more round.
 - A word that's too long for one packet is sent in pieces, and shown when the last one arrives.
 - After a loss, at most seven words in a row are gaps for want of the word before.
+- A pause is counted in packets with no live text, so those that clear a backlog aren't part of it.
 - A name that doesn't fit in a packet's spare bytes is repeated in pieces, over several packets.
 - About one packet in 50 has the same turns as the one before, so that losses at a steady beat don't
   always fall on the same name.

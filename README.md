@@ -104,6 +104,9 @@ below, has the right screen after any 50 packets in a row. That holds at every p
 one who joined within a stream's first 16 updates. If they lose every Nth packet of the pause, for any
 N from 2 on, it takes at most 500.
 
+**After a pause** of 50 packets, the first word isn't predicted, and so may take one more byte. A viewer
+who tuned in during that pause, or lost words before it, then has no gap for want of the word before.
+
 **In speech,** 97% of a news bulletin's losses are repaired within the next six packets. That's with a
 16-byte packet for each word, and one in 20 lost at random. Text with more long words does worse:
 demo/measure.stet gives 98% for the Gettysburg Address, 92% for Newton's *Opticks* and 89% for software
@@ -229,7 +232,7 @@ what follows a call that panics.
   - Losses at a steady beat don't shut a name out.
   - A receiver keeps the names and pieces that it has learned, through later words, losses and repairs.
   - One that missed a new story while relearning a name needs just one more round of pieces.
-  - A run of gaps for want of the word before comes to an end.
+  - A run of gaps for want of the word before comes to an end, and none outlasts a pause of 50 packets.
 - Which words count as names, and that a place in a full table is used again once its name's time is up.
 - That after a new story a name is spelled only once, that a mention takes three bytes at most, and when
   it goes back to one. A name that only just fits a packet is spelled again as the header nears its

@@ -37,7 +37,7 @@ pub fn Encoder.new(packet_size: PacketSize) -> Encoder {
 }
 
 // Returns the word's records. There's only one, unless the word is too long for a packet.
-pub fn Encoder.word(edit self, word: Str) -> List<Record> {
+pub fn Encoder.word(edit self, word: Str, may_predict: Bool = true) -> List<Record> {
   spec parts = styles.split_unlisted(word)
   spec is_new_name =
     styles.split_listed(word) is none and looks_like_name(word) and not (old self).holds(parts.1)
@@ -64,7 +64,7 @@ pub fn Encoder.word(edit self, word: Str) -> List<Record> {
     // The style gives back the word's own bytes, so they're UTF-8 and won't show as a gap.
     prove style.apply(vocabulary.word(id)) == word.bytes
     prove style.apply(vocabulary.word(id)).utf8() == word
-    return [@emit(:word(style, @listed_stem(id)))]
+    return [@emit(:word(style, @listed_stem(id, may_predict)))]
   }
 
   (style, stem) = styles.split_unlisted(word)
@@ -94,11 +94,11 @@ pub fn Encoder.number(self) -> Number {
   Number.of(@decoder.number) else panic("the stream has run out of record numbers")
 }
 
-fn Encoder.listed_stem(self, id: WordId) -> Stem {
+fn Encoder.listed_stem(self, id: WordId, may_predict: Bool) -> Stem {
   claim result is :listed(_) | :predicted(_)
   claim @decoder.text_of(result) is some(text) and text == vocabulary.word(id)
 
-  if @decoder.number % prediction_break == 0 { return :listed(id) }
+  if not may_predict or @decoder.number % prediction_break == 0 { return :listed(id) }
   if @decoder.rank_of(id) is some(rank) { :predicted(rank) } else { :listed(id) }
 }
 

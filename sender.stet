@@ -11,6 +11,10 @@ import ./wire { Age, Packet, Record, StreamNumber }
 
 part proofs/sender
 
+// A viewer may have tuned in during a pause, and so lack the word before it. After one of this many
+// packets, the next word isn't predicted.
+const long_pause = 50
+
 pub type Sender {
   internal readonly stream: StreamNumber,
   encoder: Encoder,
@@ -19,6 +23,8 @@ pub type Sender {
   rotation: Rotation = Rotation(),
   repeater: Repeater = Repeater(),
   turns: Turns = Turns(),
+  // How many packets in a row have had no live text, up to `long_pause`.
+  pause_length: Size = 0,
   // How many words have been said and not taken back.
   word_count: Size = 0,
   // What was in the latest packet.
@@ -61,7 +67,8 @@ pub fn Sender.say(edit self, word: Str) {
     @waiting[old @waiting.size + i] == wire.encode(@encoder.records[old @encoder.records.size + i])
   }
 
-  records = @encoder.word(word)
+  ends_long_pause = @pause_length == long_pause and @waiting.is_empty()
+  records = @encoder.word(word, may_predict: not ends_long_pause)
   for at, record in records {
     invariant @waiting.size == old @waiting.size + at
       and (old @waiting.items()).is_prefix_of(@waiting.items())
@@ -183,13 +190,15 @@ pub fn Sender.next_packet(edit self) -> List<u8> {
     if @waiting.pop_front() is some(bytes) { live.push(bytes) }
   }
 
+  is_pause = live.is_empty()
+  @pause_length = if is_pause { min(@pause_length + 1, long_pause) } else { 0 }
+
   // The encoder's table is the one after the last record, so it can only be sent once they all are.
   // And a repeat could show a word whose correction is still waiting.
   spec var refreshes = List<names.Refresh>()
   spec var repeated = List<wire.Repeat>()
   if @waiting.is_empty() {
     spare = @encoder.packet_size - packet.size
-    is_pause = live.is_empty()
 
     // A turn would be wasted on speech that leaves no room for a piece of a name.
     turn: Turn = if is_pause or spare >= wire.smallest_piece {

@@ -36,3 +36,15 @@ test "that holds wherever the pause comes, whatever was missed, and however spee
     _ = all_sent(edit speaker, [words[place]])
   }
 }
+
+test "only the first word after a pause of 50 takes one more byte" {
+  (length, size) = each((49, 1), (50, 2))
+  var from = Sender.new(16, stream: 1)
+  _ = spoken(edit from, "the prime") + pause(edit from, length)
+  from.say("minister")
+  expect from.backlog() == size
+  if each(false, true) { _ = from.next_packet() }
+  before = from.backlog()
+  from.say("said")
+  expect from.backlog() == before + 1
+}
