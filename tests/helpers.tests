@@ -37,3 +37,21 @@ pub fn spoken(edit from: Sender, text: Str) -> List<List<u8>> {
 pub fn pause(edit from: Sender, length: Size = 50) -> List<List<u8>> {
   List.filled_by(length, _ => from.next_packet())
 }
+
+pub fn roster(title: Str) -> Text { List.filled_by(32, n => "{title}{n + 1} ").join("") }
+
+pub const the_match: Text = roster("Player").repeat(8)
+
+pub fn words(text: Str) -> List<Event> {
+  text.words().filter(word => word != "#").map(word => Event.word(word))
+}
+
+// Sends a packet after each word, and returns how many bytes each took.
+pub fn sizes(edit from: Sender, edit viewer: Viewer, text: Str) -> List<Int> {
+  text.words().map(word => {
+    make(edit from, word)
+    size = from.backlog()
+    expect viewer.hear([from.next_packet()]) == words(word)
+    size
+  })
+}

@@ -1,24 +1,6 @@
 // What a new story does for the captioner and the viewer. A "#" starts one.
 import captions { Event, NothingToTakeBack, Sender }
-import ./helpers { Viewer, make, pause, screen_after, spoken }
-
-fn roster(title: Str) -> Text { List.filled_by(32, n => "{title}{n + 1} ").join("") }
-
-const the_match: Text = roster("Player").repeat(8)
-
-fn words(text: Str) -> List<Event> {
-  text.words().filter(word => word != "#").map(word => Event.word(word))
-}
-
-// Sends a packet after each word, and returns how many bytes each took.
-fn sizes(edit from: Sender, edit viewer: Viewer, text: Str) -> List<Int> {
-  text.words().map(word => {
-    make(edit from, word)
-    size = from.backlog()
-    expect viewer.hear([from.next_packet()]) == words(word)
-    size
-  })
-}
+import ./helpers { Viewer, make, pause, roster, screen_after, sizes, spoken, the_match, words }
 
 test "a name gets a place after a new story, and not without one" {
   (story, size) = each(("#", 3), ("", 8))

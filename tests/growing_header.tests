@@ -1,0 +1,31 @@
+// At record 16,384 the header takes a fourth byte, and a name that only just fitted no longer does.
+import captions { Sender }
+import ./helpers { Viewer, sizes, spoken, the_match, words }
+
+test "a name keeps its short mentions as the header nears its next size" {
+  (packet_size, name, spelled_size) = each((16, "Calvert-Lewin", 13), (9, "Kane", 6))
+  var from = Sender.new(packet_size, stream: 1), viewer = Viewer {}
+  _ = sizes(edit from, edit viewer, "the ".repeat(14_341))
+  expect sizes(edit from, edit viewer, "{name} ".repeat(6)) == [spelled_size, 1, 1, 1, 1, 1]
+}
+
+test "so does a new story's" {
+  var from = Sender.new(16, stream: 1), viewer = Viewer {}
+  _ = sizes(edit from, edit viewer, "{"the ".repeat(14_085)} {the_match} #")
+  expect sizes(edit from, edit viewer, "Calvert-Lewin ".repeat(6)) == [13, 3, 3, 3, 3, 3]
+}
+
+test "it keeps its place once the header has grown, and a late viewer still learns it" {
+  var from = Sender.new(16, stream: 1), viewer = Viewer {}, late = Viewer {}
+  _ = sizes(edit from, edit viewer, "the ".repeat(14_341) + "Calvert-Lewin said")
+  for left in reverse 0..2998 {
+    word = if left % 2 == 1 { "Calvert-Lewin" } else { "said" }
+    from.say(word)
+    if word != "said" { expect from.backlog() == 1 }
+    packet = from.next_packet()
+    if left >= 500 { continue }
+
+    events = late.hear([packet])
+    if left < 100 { expect events == words(word) }
+  }
+}
