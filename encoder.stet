@@ -39,8 +39,8 @@ pub fn Encoder.new(packet_size: PacketSize) -> Encoder {
 // Returns the word's records. There's only one, unless the word is too long for a packet.
 pub fn Encoder.word(edit self, word: Str, may_predict: Bool = true) -> List<Record> {
   spec parts = styles.split_unlisted(word)
-  spec is_new_name =
-    styles.split_listed(word) is none and looks_like_name(word) and not (old self).holds(parts.1)
+  spec is_name = styles.split_listed(word) is none and looks_like_name(word)
+  spec is_new_name = is_name and not (old self).holds(parts.1)
 
   // The sender's decoder is given just these records, and shows just this word.
   claim @records == old @records + result
@@ -58,6 +58,13 @@ pub fn Encoder.word(edit self, word: Str, may_predict: Bool = true) -> List<Reco
   // If there's room, a name that isn't too long is given a place.
   claim if (old self).has_room_for(1) and is_new_name and (old self).can_keep(parts.0, parts.1) {
     result is [:word(_, :new_name(_, _) | :opening_name(_))]
+  }
+
+  // A name that has a place isn't spelled, so long as a packet has room for a piece of it.
+  claim if is_name
+      and (old self).holds(parts.1)
+      and wire.header_size(old @decoder.number) + 4 <= @packet_size {
+    result is [:word(_, :name(_) | :dated_name(_, _))]
   }
 
   if styles.split_listed(word) is some((style, id)) {
