@@ -47,8 +47,11 @@ Settled by the owner:
 - A name is a word outside the vocabulary that begins with a capital or a character that isn't ASCII.
 - Each mention keeps a name in the table for about 256 more records, up to about 2,040 ahead. The
   more time a name has left, the more useful it is, and the more often it's repeated.
-- A name is spelled every time if the table is full, if it's too long to repeat in one packet, or if
-  it has over 255 bytes. A receiver that's sent a longer one shows its mentions as gaps.
+- A new name gets no place, and is spelled, if the table is full, if it would be too long to repeat in
+  one packet 2,040 records on, or if it has over 255 bytes. A receiver that's sent a longer one shows
+  its mentions as gaps.
+- A name that has a place keeps its short mentions as the header grows. It's only spelled once no packet
+  has room for even a piece of it, which takes 9-byte packets and 2^28 records.
 - A new story forgets every name, and spare bytes stop repeating them. It isn't an update, and sends
   nothing by itself. Its first name tells receivers of it.
 - Until the time of all the forgotten names would have run out, a mention takes three bytes and not

@@ -199,6 +199,8 @@ and undamaged, or not at all.
   leaves the same words to take back.
 - After `new_story`, the table has no name to repeat, and 32 free places. Until the last of those is
   taken, each new name that isn't too long gets just one, and nothing else gets any.
+- A name that has a place is sent as a short mention, and not spelled, so long as a packet has four
+  bytes after its header.
 - No packet is larger than the size given to `Sender.new`. Each takes the oldest live text until the
   next update doesn't fit. It always takes some if any is waiting.
 - Spare bytes hold only true copies of earlier updates, and of names in the table, whole or in pieces.
@@ -233,10 +235,10 @@ what follows a call that panics.
   - A receiver keeps the names and pieces that it has learned, through later words, losses and repairs.
   - One that missed a new story while relearning a name needs just one more round of pieces.
   - A run of gaps for want of the word before comes to an end, and none outlasts a pause of 50 packets.
-- Which words count as names, and that a place in a full table is used again once its name's time is up.
+- Which words count as names, that mentions keep a name in its place, and that a place in a full table
+  is used again once its name's time is up.
 - That after a new story a name is spelled only once, that a mention takes three bytes at most, and when
-  it goes back to one. A name that only just fits a packet is spelled again as the header nears its
-  next size (REVIEWS.md).
+  it goes back to one.
 - What else a receiver does when a sender starts again with the same stream number, and which damaged
   packets it refuses.
 - That `say` and `take_back` don't panic. The limit on a stream's length is checked at run time.

@@ -127,19 +127,28 @@ fn Encoder.name_stem(self, style: Style, name: [u8]) -> Stem? {
       and not @holds(name)
       and every earlier in 0..slot { not @is_free(earlier) }
     some(:opening_name(_)) => not @holds(name)
-    some(_) => @holds(name)
-    none => @holds(name) or not @has_room_for(1) or not @can_keep(style, name)
+    some(stem) => @holds(name) and stem is :name(_) | :dated_name(_, _)
+    none => if @holds(name) {
+      @packet_size < wire.header_size(@decoder.number) + wire.smallest_piece
+    } else {
+      not @has_room_for(1) or not @can_keep(style, name)
+    }
   }
 
   if name.size > names.longest_name { return none }
 
-  // A name in the table has to fit in a packet for as long as its lease may run, so that any packet
-  // with no live text can repeat it whole.
+  // The header may have grown since the name got its place, but pieces are enough for a late
+  // viewer.
   number = @number()
+  room = @room() - wire.style_size(style)
+  if @names().find(name, number) is some(slot) {
+    can_be_repeated = @room() >= wire.smallest_piece or wire.name_fits(name, @room())
+    return if can_be_repeated { @mention(slot, room) } else { none }
+  }
+
+  // A new name has to fit whole in a packet for as long as a lease may run.
   last_number = number + names.longest_lease * names.period_size
   if not wire.name_fits(name, @packet_size - wire.header_size(last_number)) { return none }
-  room = @room() - wire.style_size(style)
-  if @names().find(name, number) is some(slot) { return @mention(slot, room) }
   if not wire.name_fits(name, room) { return none }
   slot = try @names().free_slot(number)
   if @is_between_stories { :opening_name(name) } else { :new_name(slot, name) }

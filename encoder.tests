@@ -81,3 +81,12 @@ test "a name is spelled if the longest header leaves no room to date it" {
   expect encoder.word("E") is [:word(_, :opening_name(_))]
   expect encoder.word("E") is [:word(_, :spelled(_))]
 }
+
+test "a name with a place is only spelled once no packet has room for a piece of it" {
+  (packet_size, is_spelled) = each((9, true), (10, false))
+  var encoder = Encoder(packet_size)
+  encoder.decoder.skip_to((1 << 28) - 1)
+  encoder.decoder.refresh(names.Refresh { slot: 0, portion: :whole(32), text: copy "Kane".bytes })
+  expect encoder.word("Kane") is [:word(_, :name(0))]
+  expect (encoder.word("Kane") is not [:word(_, :name(0))]) == is_spelled
+}

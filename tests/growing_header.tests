@@ -1,6 +1,6 @@
 // At record 16,384 the header takes a fourth byte, and a name that only just fitted no longer does.
 import captions { Sender }
-import ./helpers { Viewer, sizes, spoken, the_match, words }
+import ./helpers { Viewer, pause, sizes, spoken, the_match, words }
 
 test "a name keeps its short mentions as the header nears its next size" {
   (packet_size, name, spelled_size) = each((16, "Calvert-Lewin", 13), (9, "Kane", 6))
@@ -27,5 +27,23 @@ test "it keeps its place once the header has grown, and a late viewer still lear
 
     events = late.hear([packet])
     if left < 100 { expect events == words(word) }
+  }
+}
+
+test "a pause teaches it in pieces among whole names, even with losses at a steady beat" {
+  (packet_size, name) = each((16, "Calvert-Lewin"), (9, "Kane"))
+  var from = Sender.new(packet_size, stream: 1)
+  _ = spoken(edit from, "the ".repeat(14_000) + "{name} Al Ed ".repeat(800))
+  packets = pause(edit from, 500)
+  speech = spoken(edit from, "{name} Al Ed")
+  for beat in 2..=8 {
+    for start in 0..beat {
+      var viewer = Viewer {}
+      for index, packet in packets {
+        if index % beat != start { _ = viewer.hear([packet]) }
+      }
+
+      expect viewer.hear(speech) == words("{name} Al Ed")
+    }
   }
 }
