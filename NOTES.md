@@ -19,6 +19,8 @@ Settled by the owner:
 - The stream's byte may cost a word that only just fitted.
 - Two senders with the same stream number can't be told apart, except that a lower count is a new
   start. So rules 3, 7 and 9 need their numbers to differ.
+- An outage of over four packets in speech may leave a withdrawn word up.
+- Of the gaps in REVIEWS.md, those that no rule here or in README.md closes are limits.
 
 ## Rules that must always hold
 1. A word goes out as soon as the channel has room for it. It never waits for later text.

@@ -124,7 +124,7 @@ is how often demo/measure.stet finds that the word stays up for good:
 | After 90 minutes | 0 | 0 | 1 | 2 | 101 | 183 | 200 | 200 |
 | After eight days | 0 | 0 | 6 | 12 | 95 | 169 | 196 | 199 |
 
-Away from a correction, about one outage of three packets in three leaves its `[...]`.
+Away from a correction, an outage of three packets leaves its `[...]` about a third of the time.
 
 **The limits of repair:**
 - A loss is repaired whole or not at all. It stays once any of it is more than 16 updates back.
@@ -136,12 +136,14 @@ Away from a correction, about one outage of three packets in three leaves its `[
 - A loss that stays, a late join or a change of stream doesn't stop later losses from being repaired.
   The gaps that it caused may stay, and a repaired word can be one of them.
 - Names now have first call on the spare bytes in only about four packets of seven. So a late viewer
-  takes about 1.7 times as long to learn them, on average, as if nothing else were repeated.
+  takes about 1.7 times as long to learn them, on average, as if nothing else were repeated. It's a
+  little longer in a long pause, and frequent corrections can cut the names' share to three of seven.
 
 ## Choosing stream numbers
 Every packet says which stream it's from. A Receiver follows the stream of the first packet that it
-can read. When it reads one from another stream, it reports one `:lost`, forgets the old stream, and
-goes on as if it had just joined. Going back to an earlier stream is one more such change.
+can read and that isn't all zeros. When it reads one from another stream, it reports one `:lost`,
+forgets the old stream, and goes on as if it had just joined. Going back to an earlier stream is one
+more such change.
 
 **Two senders with the same number can't be told apart.** If a packet's count is lower than the
 receiver expects, it reports a loss and takes that as a new start. But if it hears nothing until the
@@ -162,7 +164,7 @@ demo/measure.stet reports these for the text on its standard input.
 
 | Text | Plain bytes a word | Coded bytes a word |
 |-|-:|-:|
-| A made-up news bulletin of 250 words | 5.4 | 2.0 |
+| The bulletin, of 255 words | 6.0 | 2.3 |
 | The Gettysburg Address | 5.4 | 2.4 |
 | Newton's *Opticks* | 5.6 | 2.6 |
 
@@ -226,8 +228,8 @@ All of the proofs rely on Stet's standard library, and on memory not running out
 what follows a call that panics.
 
 ## What's only tested
-- That a loss is repaired at all, how soon, that it's repaired whole, and that its gaps are filled. The
-  proofs only say that a repair is never wrong.
+- That a loss is repaired at all, how soon, that it's repaired whole, and that its gaps are filled. That
+  goes for outages and steady beats too. The proofs only say that a repair is never wrong.
 - That a receiver catches up, in a pause or during speech. The proofs allow a gap for any word after a
   loss. So these are only tested:
   - Every name gets its turn, useful ones get more, and a name's pieces are sent in order.
