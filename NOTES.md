@@ -75,5 +75,5 @@ Settled by the owner:
   withdrawn word up at 0, 5, 35 or 70 places of 200.
 - About once in 24 packets of a pause, two in a row give first call to the same update. Each of the
   latest 16 has its turn.
- never reaches across a lost stretch, and losses in a row show once.
+- In a Transcript, a correction never reaches across a lost stretch, and losses in a row show once.
 - A stream has room for 2^35 records, which is over 300 years of speech. After that the Sender panics.
