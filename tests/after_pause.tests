@@ -48,3 +48,12 @@ test "only the first word after a pause of 50 takes one more byte" {
   from.say("said")
   expect from.backlog() == before + 1
 }
+
+test "packets that clear a backlog aren't part of the pause" {
+  (length, size) = each((49, 1), (50, 2))
+  var from = Sender.new(9, stream: 1)
+  expect all_sent(edit from, "{"the ".repeat(17)} prime".words().list()).size == 3
+  _ = pause(edit from, length)
+  from.say("minister")
+  expect from.backlog() == size
+}

@@ -1,6 +1,6 @@
 // One receiver hears several senders, as it does after a restart or a cut to a standby.
 import captions { Damaged, Event, Item, Receiver, Sender, StreamNumber }
-import ./helpers { Viewer, screen_after, spoken }
+import ./helpers { Viewer, pause, screen_after, spoken }
 
 test "a new sender's words and corrections aren't mixed up with the old one's" {
   (before, missed, after, screen) = each(
@@ -39,6 +39,13 @@ test "going back to an earlier stream is one more change" {
   before = spoken(edit first, "Okafor arrested") + spoken(edit second, "Lindqvist wins")
   expect screen_after(before + spoken(edit first, "Okafor smiles"))
     == "Okafor arrested [...] Lindqvist wins [...] [?] smiles"
+}
+
+test "a stray packet from another stream leaves a withdrawn word up" {
+  var first = Sender.new(16, stream: 1), second = Sender.new(16, stream: 2)
+  before = spoken(edit first, "he is guilty") + [second.next_packet()]
+  expect screen_after(before + spoken(edit first, "< innocent") + pause(edit first))
+    == "he is guilty [...] innocent"
 }
 
 test "a new stream's names are learned from packets with no text" {

@@ -15,7 +15,14 @@ test "so does a new story's" {
   expect sizes(edit from, edit viewer, "Calvert-Lewin ".repeat(6)) == [13, 3, 3, 3, 3, 3]
 }
 
-test "it keeps its place once the header has grown, and a late viewer still learns it" {
+test "a new name gets no slot if the header could outgrow it during its lease" {
+  (count, expected) = each((14_343, [13, 1, 1]), (14_344, [12, 12, 12]))
+  var from = Sender.new(16, stream: 1), viewer = Viewer {}
+  _ = sizes(edit from, edit viewer, "the ".repeat(count))
+  expect sizes(edit from, edit viewer, "Calvert-Lewin ".repeat(3)) == expected
+}
+
+test "a name keeps its slot once the header has grown, and a late viewer still learns it" {
   var from = Sender.new(16, stream: 1), viewer = Viewer {}, late = Viewer {}
   _ = sizes(edit from, edit viewer, "the ".repeat(14_341) + "Calvert-Lewin said")
   for left in reverse 0..2998 {

@@ -81,6 +81,13 @@ test "a loss is repaired whole or not at all" {
   expect screen_after_pause("he is ~not ~{full} ~at all") == "he is [...] all"
 }
 
+test "so a long name that's lost with a correction leaves the withdrawn word up" {
+  var from = Sender.new(16, stream: 1)
+  var packets = spoken(edit from, "he is guilty < Oxlade-Chamberlain says") + pause(edit from)
+  packets.remove_range(3, 5)
+  expect screen_after(packets) == "he is guilty [...] [?] says"
+}
+
 test "a repair keeps a name that a late viewer has learned since the loss" {
   var from = Sender.new(16, stream: 1), viewer = Viewer {}
   _ = spoken(edit from, "Okafor " + "the ".repeat(each(20..28)))
