@@ -1,13 +1,11 @@
 // Puts the captioner's updates into packets.
 import ./decoder { Decoder, Event }
 import ./encoder { Encoder, PacketSize }
-import ./names
-import ./repeater { Repeater }
 import ./replay { Reading }
 import ./rotation { Rotation }
+import ./spare { Spare }
 import ./truth
-import ./turns { Turn, Turns }
-import ./wire { Age, Packet, Record, StreamNumber }
+import ./wire { Packet, Record, StreamNumber }
 
 part proofs/sender
 
@@ -15,16 +13,22 @@ part proofs/sender
 // packets, the next word isn't predicted.
 const long_pause = 50
 
+// How many packets in a row have had no live text, up to `long_pause`.
+type Pause { length: Size = 0 }
+
+fn Pause.count_packet(edit self, is_pause: Bool) {
+  @length = if is_pause { min(@length + 1, long_pause) } else { 0 }
+}
+
+fn Pause.is_long(self) -> Bool { @length == long_pause }
+
 pub type Sender {
   internal readonly stream: StreamNumber,
   encoder: Encoder,
   // The bytes of each record that isn't in a packet yet, oldest first.
   waiting: Deque<List<u8>> = Deque(),
-  rotation: Rotation = Rotation(),
-  repeater: Repeater = Repeater(),
-  turns: Turns = Turns(),
-  // How many packets in a row have had no live text, up to `long_pause`.
-  pause_length: Size = 0,
+  spare: Spare = Spare(),
+  pause: Pause = Pause {},
   // How many words have been said and not taken back.
   word_count: Size = 0,
   // What was in the latest packet.
@@ -37,7 +41,7 @@ pub type Sender {
   // The queue has the bytes of just the latest records.
   claim @encoder.records.size == @encoder.decoder.number
   claim encodes(@waiting.items(), @encoder.records, @encoder.records.size - @waiting.size)
-  claim @repeater.sent == @encoder.records[..@encoder.records.size - @waiting.size]
+  claim @spare.repeater.sent == @encoder.records[..@encoder.records.size - @waiting.size]
   claim @word_count
     == @encoder.events.count(event => event is :word(_))
       - @encoder.events.count(event => event is :take_back)
@@ -67,7 +71,7 @@ pub fn Sender.say(edit self, word: Str) {
     @waiting[old @waiting.size + i] == wire.encode(@encoder.records[old @encoder.records.size + i])
   }
 
-  ends_long_pause = @pause_length == long_pause and @waiting.is_empty()
+  ends_long_pause = @pause.is_long() and @waiting.is_empty()
   records = @encoder.word(word, may_predict: not ends_long_pause)
   for at, record in records {
     invariant @waiting.size == old @waiting.size + at
@@ -131,7 +135,6 @@ pub fn Sender.backlog(self) -> Int {
 pub fn Sender.next_packet(edit self) -> List<u8> {
   spec queued = old @waiting.items()
   spec header = wire.header(old @stream, old @encoder.decoder.number - queued.size)
-  spec first = (old self).sent_count()
 
   claim never panics except [Encoder.number, Rotation.add_credit]
   claim terminates
@@ -149,9 +152,8 @@ pub fn Sender.next_packet(edit self) -> List<u8> {
 
   claim @sent() == (old self).sent() + @latest.records and truth.is_latest(@sent(), @latest)
 
-  // The packet begins with the oldest live text, and the rest stays in the queue.
+  // The packet takes the oldest live text, and the rest stays in the queue.
   claim @waiting.size <= queued.size and @waiting.items() == queued[queued.size - @waiting.size..]
-  claim (header + joined(queued[..queued.size - @waiting.size])).is_prefix_of(result)
 
   // Live text only stays behind if other live text has taken its room.
   claim if @waiting.size > 0 {
@@ -160,7 +162,7 @@ pub fn Sender.next_packet(edit self) -> List<u8> {
       and result.size + @waiting[0].size > @encoder.packet_size
   }
 
-  // All that follows the live text is true refreshes of the table, and true repeats.
+  // That text comes first, and all that follows it is true refreshes of the table and true repeats.
   claim result
     == header
       + joined(queued[..queued.size - @waiting.size])
@@ -181,59 +183,62 @@ pub fn Sender.next_packet(edit self) -> List<u8> {
   // Refreshes and repeats have no effect on how later words are coded.
   claim identical(@encoder, old @encoder)
 
-  var packet = wire.header(@stream, @encoder.number() - @waiting.size), live = List<List<u8>>()
-  while @waiting.first() is some(record) and record.size <= @encoder.packet_size - packet.size {
-    invariant packet == header + joined(queued[..queued.size - @waiting.size])
-    invariant live == queued[..queued.size - @waiting.size]
-
-    packet.extend(record)
-    if @waiting.pop_front() is some(bytes) { live.push(bytes) }
-  }
-
+  number = @encoder.number() - @waiting.size
+  var packet = wire.header(@stream, number)
+  live = move_oldest(edit @waiting, edit packet, @encoder.packet_size)
   is_pause = live.is_empty()
-  @pause_length = if is_pause { min(@pause_length + 1, long_pause) } else { 0 }
+  @pause.count_packet(is_pause)
 
   // The encoder's table is the one after the last record, so it can only be sent once they all are.
   // And a repeat could show a word whose correction is still waiting.
-  spec var refreshes = List<names.Refresh>()
-  spec var repeated = List<wire.Repeat>()
   if @waiting.is_empty() {
-    spare = @encoder.packet_size - packet.size
-
-    // A turn would be wasted on speech that leaves no room for a piece of a name.
-    turn: Turn = if is_pause or spare >= wire.smallest_piece {
-      @turns.next(is_pause)
-    } else {
-      :names
-    }
-
-    repeats_first =
-      turn is :repeats | :paired(_) or (turn == :reserve and @repeater.is_behind(spare))
-    paired: Age? = if turn is :paired(age) { age } else { none }
-
-    var repeats = List<u8>()
-    if repeats_first { repeats = @repeater.fill(spare, is_pause, first: paired) }
-    packet.extend(@rotation.fill(@encoder.names(), @encoder.number(), spare - repeats.size))
-    if not repeats_first {
-      repeats = @repeater.fill(@encoder.packet_size - packet.size, is_pause)
-    }
-
-    packet.extend(repeats)
-    spec refreshes = @rotation.latest
-    spec repeated = @repeater.latest
+    @spare.fill(edit packet, @encoder.packet_size, @encoder.names(), @encoder.number(), is_pause)
   }
 
-  spec sent = @encoder.records[first..first + live.size]
-  @repeater.remember(live, proof_only(sent))
-  @latest = proof_only(
-    Packet { stream: @stream, number: first, records: sent, refreshes, repeats: repeated }
-  )
+  spec records = @encoder.records[number..number + live.size]
+  @spare.remember(live, proof_only(records))
+  @latest = proof_only(@packet_with(number, records))
   proof {
-    flat_map_same(queued[..queued.size - @waiting.size], record => record, sent, wire.record_bytes)
-    splits_at(@encoder, first, @sent_count())
+    joins_records(@encoder, number, queued[..queued.size - @waiting.size])
+    splits_at(@encoder, number, @sent_count())
   }
 
   packet
+}
+
+// Moves records from the queue to the packet until the next doesn't fit, and returns them.
+fn move_oldest(
+  edit waiting: Deque<List<u8>>,
+  edit packet: List<u8>,
+  limit: Size,
+) -> List<List<u8>> {
+  spec queued = old waiting.items()
+
+  proved require packet.size <= limit
+  claim never panics
+  claim terminates
+  claim waiting.size <= queued.size and waiting.items() == queued[queued.size - waiting.size..]
+  claim result == queued[..queued.size - waiting.size]
+  claim packet == old packet + joined(result) and packet.size <= limit
+  claim if waiting.size > 0 { packet.size + waiting[0].size > limit }
+
+  var moved = List<List<u8>>()
+  while waiting.first() is some(record) and record.size <= limit - packet.size {
+    invariant packet == old packet + joined(queued[..queued.size - waiting.size])
+    invariant moved == queued[..queued.size - waiting.size]
+
+    packet.extend(record)
+    if waiting.pop_front() is some(bytes) { moved.push(bytes) }
+  }
+
+  moved
+}
+
+// All that's in the packet that has just been made, given its live text.
+spec fn Sender.packet_with(self, number: wire.Number, records: List<Record>) -> Packet {
+  live = Packet { stream: @stream, number, records, refreshes: [] }
+  if @has_live_text() { return live }
+  Packet { ..live, refreshes: @spare.rotation.latest, repeats: @spare.repeater.latest }
 }
 
 internal spec fn Sender.packet_size(self) -> PacketSize { @encoder.packet_size }

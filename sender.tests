@@ -1,6 +1,7 @@
 // How soon the sender's spare bytes let a viewer catch up.
 import random
 import ./receiver { Receiver }
+import ./rotation { Rotation }
 import ./transcript { Item, Transcript }
 
 fn screen_after(packets: [List<u8>]) -> List<Item> {

@@ -1,4 +1,4 @@
-// Decides whether repeats or names have first call on a packet's spare bytes.
+// The round of turns by which repeats and names take first call on spare bytes (spare.stet).
 //
 // A viewer may hear only every second or third packet, or only those may have much room. In this
 // round, names get one of any three evenly spaced turns, unless they're whole rounds apart. So that

@@ -1,7 +1,6 @@
 // Checks a viewer's screen after every packet, against a plain list of the words that are left.
 import captions { Item, Receiver, Sender }
 import random
-import ../wire
 import ./helpers { Viewer }
 
 // A word's id is its place among all those that were sent. A loss has none.
