@@ -1,8 +1,9 @@
 // Decides which recent records to repeat in a packet's spare bytes.
 //
 // Those that have gone longest without a repeat come first. So in a pause, each that fits is in one
-// of any 16 packets where repeats have first call. Speech leaves too little room for them all, so
-// there the latest few come before the rest.
+// of any 16 packets where repeats have first call, not counting paired turns, which spend two
+// packets on one record (turns.stet). Speech leaves too little room for them all, so there the
+// latest few come before the rest.
 //
 // That repeats most records only once, and so soon that a short outage can take both copies. Near a
 // correction it would leave a withdrawn word up. So those records become urgent once such an outage
@@ -20,14 +21,29 @@ const overdue_age = 3
 // How many records in a row can be lost near a correction, and still be repeated afterward.
 const short_outage = 4
 
-// A record's idle time is counted in packets, and starts at the longest. That's more than a pause
-// needs to repeat them all, so there's no use in counting further.
-const longest_idle = 64
+// A repeat is forgotten after this many packets, and then counts as none. That's more than a pause
+// needs to repeat every record.
+const repeat_memory = 64
 
-type Idle = Int where 0 <= it <= longest_idle
+type Idle = Int where 0 <= it < repeat_memory
 
-// A record was alone if it was the only one in its packet.
-data Recent { bytes: List<u8>, was_alone: Bool, idle: Idle = longest_idle, is_urgent: Bool = false }
+data Recent {
+  bytes: List<u8>,
+  // Whether it was the only record in its packet.
+  was_alone: Bool,
+  // How many packets have followed its last repeat, if it has had one.
+  idle: Idle? = none,
+  is_urgent: Bool = false,
+}
+
+// Records are chosen in this order. Where they take turns, the one that has waited longest goes
+// first. Otherwise the oldest does.
+table Priority | takes_turns: Bool {
+  paired       | false
+  urgent       | false
+  fresh        | true
+  stale        | true
+}
 
 // Says which of the recent records are to be repeated.
 type Choice = [Bool; repeat_window]
@@ -68,28 +84,37 @@ pub fn Repeater.remember(edit self, take live: List<List<u8>>, records: ProofOnl
   @sent = proof_only(@sent + records)
 }
 
-// A short outage that began with the first of these records is over now. If that's a correction,
-// its repair needs them all. If a later one is, the first may stand between it and its word.
-fn mark_urgent(edit latest: [Recent]) {
-  proved require latest.size == short_outage
+// Takes the latest records, which a short outage could just have cost a viewer, and marks those
+// that a correction's repair would need.
+fn mark_urgent(edit outage: [Recent]) {
+  proved require outage.size == short_outage
   claim never panics
-  claim every i, each in latest { each.bytes == (old latest)[i].bytes }
+  claim every i, each in outage { each.bytes == (old outage)[i].bytes }
 
-  correction = latest.find_where(each => wire.is_take_back(each.bytes)) else return
-  count = if correction == 0 { short_outage } else { 1 }
-  for edit each in latest[..count] { each.is_urgent = true }
+  if outage[0].is_correction() {
+    // A loss is repaired whole, so the correction needs all that was lost with it.
+    for edit each in outage { each.is_urgent = true }
+  } else if outage[1..].any(each => each.is_correction()) {
+    // The first record may stand between that correction and its word.
+    outage[0].is_urgent = true
+  }
 }
 
 // Whether an urgent or overdue record would fit in the room. Speech with several records in a
 // packet doesn't count, since it would always be behind.
 pub fn Repeater.is_behind(self, room: Size) -> Bool {
   older = @recent[..max(@recent.size + 1 - overdue_age, 0)]
-  has_overdue = older.any(each => each.idle == longest_idle and each.fits(room))
+  has_overdue = older.any(each => each.idle is none and each.fits(room))
   has_urgent = @recent.any(each => each.is_urgent and each.fits(room))
   (has_overdue or has_urgent) and @recent.all(each => each.was_alone)
 }
 
 fn Recent.fits(self, room: Size) -> Bool { repeat_prefix_size + @bytes.size <= room }
+
+fn Recent.is_correction(self) -> Bool { wire.is_take_back(@bytes) }
+
+// How many packets it has waited for a repeat. One that has had none has waited longest.
+fn Recent.wait(self) -> Int { @idle else repeat_memory }
 
 // Returns repeats that take at most `room` bytes in all. If `first` is given, the record of that
 // age goes ahead of all others.
@@ -102,8 +127,12 @@ pub fn Repeater.fill(edit self, room: Size, is_pause: Bool, first: Age? = none) 
   chosen = @choose(room, is_pause, first)
   out = @encode(chosen)
   for at, edit each in @recent {
-    each.idle = if chosen[at] { 0 } else { min(each.idle + 1, longest_idle) }
-    if chosen[at] { each.is_urgent = false }
+    if chosen[at] {
+      each.idle = 0
+      each.is_urgent = false
+    } else if each.idle is some(idle) {
+      each.idle = Idle.of(idle + 1)
+    }
   }
 
   out
@@ -113,14 +142,7 @@ fn Repeater.choose(self, room: Size, is_pause: Bool, first: Age?) -> Choice {
   claim never panics
   claim total_cost(@recent, result, @recent.size) <= room
 
-  first_fresh = if is_pause { 0 } else { @recent.size - fresh_count }
-  var due = List.filled_by(@recent.size, at => at)
-  due.sort_by(at => {
-    if first == @recent.size - at { return (0, at) }
-    if @recent[at].is_urgent { return (1, at) }
-    (if at < first_fresh { 3 } else { 2 }, -@recent[at].idle)
-  })
-
+  due = @line_up(is_pause, first)
   var chosen: Choice = [false; repeat_window], used = 0
   for turn, at in due {
     invariant total_cost(@recent, chosen, @recent.size) <= used <= room
@@ -139,6 +161,30 @@ fn Repeater.choose(self, room: Size, is_pause: Bool, first: Age?) -> Choice {
   }
 
   chosen
+}
+
+// Returns the positions of the recent records, in the order in which they're offered room.
+fn Repeater.line_up(self, is_pause: Bool, first: Age?) -> List<Int> {
+  // The sort is stable, so of two records with the same key the older goes first.
+  var keys = [(0, 0); repeat_window]
+  for at, each in @recent {
+    priority = @priority(at, is_pause, first)
+    wait = if priority.takes_turns { each.wait() } else { 0 }
+    keys[at] = (Int(priority), -wait)
+  }
+
+  var due = List.filled_by(@recent.size, at => at)
+  due.sort_by(at => keys[at])
+  due
+}
+
+fn Repeater.priority(self, at: Size, is_pause: Bool, first: Age?) -> Priority {
+  proved require at < @recent.size
+
+  age = @recent.size - at
+  if first == age { return :paired }
+  if @recent[at].is_urgent { return :urgent }
+  if is_pause or age <= fresh_count { :fresh } else { :stale }
 }
 
 fn Repeater.encode(edit self, chosen: Choice) -> List<u8> {

@@ -53,3 +53,23 @@ test "a correction and the three records after it go first once more, when it's 
   expect repeater.fill(6, is_pause: false) == [0x10, 0x63, 1, 2, 3, 4]
   expect repeater.fill(5, is_pause: false) == [0x10, 0x22, 5, 6, 7]
 }
+
+test "a paired record goes first, and then urgent ones, oldest first however long they've waited" {
+  var repeater = repeater_of([2, 1, 1, 1])
+  _ = repeater.fill(3, is_pause: true, first: 3)
+  repeater.add_packet(4, [1])
+  repeater.add_packet(5, [1])
+  expect repeater.fill(3, is_pause: true, first: 1)[2] == 5
+  expect List.filled_by(4, _ => Int(repeater.fill(3, is_pause: true)[2])) == [1, 2, 3, 4]
+}
+
+test "a repeat is forgotten after 64 packets" {
+  var repeater = repeater_of([4, 2, 2])
+  _ = repeater.fill(6, is_pause: false)
+  for _ in 0..64 {
+    expect not repeater.is_behind(6)
+    _ = repeater.fill(0, is_pause: false)
+  }
+
+  expect repeater.is_behind(6)
+}
