@@ -29,7 +29,6 @@ pub type Encoder {
 }
   claim replay.gives(replay.records(Decoder(), @records), @decoder, @events)
   claim replay.honors_leases(Decoder(), @records)
-  claim @decoder.names.can_be_repeated(@decoder.number)
   claim @decoder.names.is_complete(@decoder.number)
 
 pub fn Encoder.new(packet_size: PacketSize) -> Encoder {
@@ -48,19 +47,19 @@ pub fn Encoder.word(edit self, word: Str, may_predict: Bool = true) -> List<Reco
   claim @packet_size == old @packet_size and @decoder.number == old @decoder.number + result.size
   claim result.size > 0 and each_fits(result, old @decoder.number, @packet_size)
 
-  // A word takes at most one place in the table, and only if it's a name that has none.
+  // A word takes at most one slot in the table, and only if it's a name that has none.
   claim every count in 1..=names.slot_count {
     if (old self).has_room_for(count) {
       @has_room_for(if is_new_name { count - 1 } else { count })
     }
   }
 
-  // If there's room, a name that isn't too long is given a place.
+  // If there's room, a name that isn't too long is given a slot.
   claim if (old self).has_room_for(1) and is_new_name and (old self).can_keep(parts.0, parts.1) {
     result is [:word(_, :new_name(_, _) | :opening_name(_))]
   }
 
-  // A name that has a place isn't spelled, so long as a packet has room for a piece of it.
+  // A name that has a slot isn't spelled, so long as a packet has room for a piece of it.
   claim if is_name
       and (old self).holds(parts.1)
       and wire.header_size(old @decoder.number) + 4 <= @packet_size {
@@ -112,7 +111,7 @@ fn Encoder.listed_stem(self, id: WordId, may_predict: Bool) -> Stem {
 // Other unlisted words are seldom said again, and would crowd the names out of the table.
 fn looks_like_name(word: [u8]) -> Bool { word.first() is some('A'..='Z' | 0x80..=0xff) }
 
-// Returns none if the name has to be spelled each time, because it's too long or the table is full.
+// Returns none if the name has to be spelled. `mention` and `introduce` each say when that is.
 fn Encoder.name_stem(self, style: Style, name: [u8]) -> Stem? {
   claim if result is some(stem) {
     @decoder.text_of(stem) is some(text)
@@ -135,31 +134,47 @@ fn Encoder.name_stem(self, style: Style, name: [u8]) -> Stem? {
     }
   }
 
-  if name.size > names.longest_name { return none }
-
-  // The header may have grown since the name got its place, but pieces are enough for a late
-  // viewer.
-  number = @number()
-  room = @room() - wire.style_size(style)
-  if @names().find(name, number) is some(slot) {
-    can_be_repeated = @room() >= wire.smallest_piece or wire.name_fits(name, @room())
-    return if can_be_repeated { @mention(slot, room) } else { none }
+  match @names().find(name, @number()) {
+    some(slot) => @mention(style, name, slot)
+    none => @introduce(style, name)
   }
+}
 
-  // A new name has to fit whole in a packet for as long as a lease may run.
-  last_number = number + names.longest_lease * names.period_size
-  if not wire.name_fits(name, @packet_size - wire.header_size(last_number)) { return none }
-  if not wire.name_fits(name, room) { return none }
-  slot = try @names().free_slot(number)
+// Refers to a name by its slot. It's spelled instead if no late viewer could learn it, or if
+// there's no room for the mention. Both take 9-byte packets and the longest header.
+fn Encoder.mention(self, style: Style, name: [u8], slot: Slot) -> Stem? {
+  if not @has_room_to_refresh(name) { return none }
+
+  number = @number()
+  if not @names().is_in_handover(number) { return :name(slot) }
+
+  // Only a one-letter name can get this far with no room for a date, and it's shorter spelled.
+  if @room() < wire.style_size(style) + wire.dated_name_size { return none }
+  :dated_name(slot, number - @names().stable_from)
+}
+
+// The header may have grown since the name got its slot, but pieces are enough for a late viewer. A
+// one-letter name may fit whole in three bytes, where no piece does.
+fn Encoder.has_room_to_refresh(self, name: [u8]) -> Bool {
+  @room() >= wire.smallest_piece or wire.name_fits(name, @room())
+}
+
+// Gives a new name a slot. It's spelled instead if it's too long, or if the table is full.
+fn Encoder.introduce(self, style: Style, name: [u8]) -> Stem? {
+  if not @is_short_enough(style, name) { return none }
+  slot = try @names().free_slot(@number())
   if @is_between_stories { :opening_name(name) } else { :new_name(slot, name) }
 }
 
-// Only a one-letter name can be kept where there's no room to date it, and it's shorter spelled.
-fn Encoder.mention(self, slot: Slot, room: Int) -> Stem? {
-  number = @number()
-  if not @decoder.names.is_in_handover(number) { return :name(slot) }
-  if room < wire.dated_name_size { return none }
-  :dated_name(slot, number - @decoder.names.stable_from)
+// A new name has to fit in one packet now, with its style, and in one refresh for as long as its
+// lease may run.
+fn Encoder.is_short_enough(self, style: Style, name: [u8]) -> Bool {
+  claim if @can_keep(style, name) { result }
+
+  last_number = @number() + names.longest_lease * names.period_size
+  name.size <= names.longest_name
+    and wire.name_fits(name, @room() - wire.style_size(style))
+    and wire.name_fits(name, @packet_size - wire.header_size(last_number))
 }
 
 fn Encoder.spell(edit self, style: Style, stem: [u8]) -> List<Record> {

@@ -90,3 +90,10 @@ test "a name with a place is only spelled once no packet has room for a piece of
   expect encoder.word("Kane") is [:word(_, :name(0))]
   expect (encoder.word("Kane") is not [:word(_, :name(0))]) == is_spelled
 }
+
+test "a one-letter name keeps its short mentions even then, if it fits whole" {
+  var encoder = Encoder(9)
+  encoder.decoder.skip_to((1 << 28) - 1)
+  expect encoder.word("E") is [:word(_, :new_name(0, _))]
+  expect encoder.word("E") is [:word(_, :name(0))]
+}

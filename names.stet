@@ -289,8 +289,8 @@ pub spec fn Names.has_any(self, number: Int) -> Bool {
   any slot in 0..slot_count { number / period_size < @entries[slot].expires }
 }
 
-// Whether a refresh can give each name's lease.
-pub spec fn Names.can_be_repeated(self, number: Int) -> Bool {
+// Whether no lease is longer than a refresh can say.
+pub spec fn Names.has_leases_in_range(self, number: Int) -> Bool {
   every slot in 0..slot_count {
     @entries[slot].expires <= number / period_size + longest_lease
   }

@@ -32,7 +32,7 @@ pub fn Rotation.new() -> Rotation { Rotation { credits: [0; slot_count] } }
 
 // Returns refreshes that take at most `room` bytes in all. `number` is that of the next record.
 pub fn Rotation.fill(edit self, known: Names, number: Size, room: Size) -> List<u8> {
-  proved require known.can_be_repeated(number)
+  proved require known.has_leases_in_range(number)
   claim never panics except [Rotation.add_credit]
   claim result.size <= room and @latest.size <= slot_count
   claim result == @latest.flat_map(wire.refresh_bytes)
@@ -78,7 +78,7 @@ pub fn Rotation.fill(edit self, known: Names, number: Size, room: Size) -> List<
 
 // Gives each name its credit for one packet, and returns their slots in the order of their turns.
 fn Rotation.line_up(edit self, known: Names, number: Size) -> List<Slot> {
-  proved require known.can_be_repeated(number)
+  proved require known.has_leases_in_range(number)
   claim never panics except [Rotation.add_credit]
   claim every slot in result { number / names.period_size < known.entries[slot].expires }
   claim result.size <= slot_count

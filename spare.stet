@@ -47,7 +47,7 @@ pub fn Spare.fill(
   number: Size,
   is_pause: Bool,
 ) {
-  proved require packet.size <= limit, known.can_be_repeated(number)
+  proved require packet.size <= limit, known.has_leases_in_range(number)
   claim never panics except [Rotation.add_credit]
   claim terminates
   claim packet.size <= limit and @repeater.sent == old @repeater.sent
