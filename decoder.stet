@@ -157,7 +157,7 @@ pub spec fn Decoder.agrees_with(self, truth: Decoder) -> Bool {
 // Whether the record leaves each slot to its name until the lease has run out. Only an opening name
 // can cut a lease short, and then each mention has to be dated for as long as it would have run.
 pub spec fn Decoder.honors_leases(self, record: Record) -> Bool {
-  period = @number / names.period_size
+  period = names.period_of(@number)
   match record {
     :word(_, :new_name(slot, _)) => @names.entries[slot].expires <= period
     :word(_, :name(_)) => @names.handover_end <= period

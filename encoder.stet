@@ -252,7 +252,7 @@ pub spec fn Encoder.keeps_room_of(self, before: Encoder) -> Bool {
 }
 
 spec fn Encoder.is_free(self, slot: Slot) -> Bool {
-  @names().entries[slot].expires <= @decoder.number / names.period_size
+  @names().entries[slot].expires <= names.period_of(@decoder.number)
 }
 
 spec fn Encoder.holds(self, name: [u8]) -> Bool {

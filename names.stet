@@ -69,13 +69,20 @@ pub type Names {
   claim every draft in @drafts { draft.text.size <= longest_name }
   claim every draft in @drafts { draft.is_partial or draft.expires == 0 }
 
+// The period that the record with this number is in.
+pub fn period_of(number: Size) -> Size {
+  claim result * period_size <= number < (result + 1) * period_size
+
+  number / period_size
+}
+
 pub fn Names.new() -> Names {
   Names { entries: [Entry {}; slot_count], drafts: [Entry {}; slot_count] }
 }
 
 // Returns the slot's name, unless its lease has run out or some of it is missing.
 pub fn Names.get(self, slot: Slot, number: Size) -> [u8]? {
-  if number / period_size >= @entries[slot].expires or @entries[slot].is_partial { return none }
+  if period_of(number) >= @entries[slot].expires or @entries[slot].is_partial { return none }
   @entries[slot].text[..]
 }
 
@@ -85,11 +92,11 @@ pub fn Names.get_dated(self, slot: Slot, age: StoryAge, number: Size) -> [u8]? {
   @get(slot, number)
 }
 
-pub fn Names.is_in_handover(self, number: Size) -> Bool { number / period_size < @handover_end }
+pub fn Names.is_in_handover(self, number: Size) -> Bool { period_of(number) < @handover_end }
 
 // Returns how many periods are left of the slot's lease, which is 0 if the slot is free.
 pub fn Names.lease(self, slot: Slot, number: Size) -> Lease {
-  max(@entries[slot].expires - number / period_size, 0)
+  max(@entries[slot].expires - period_of(number), 0)
 }
 
 pub fn Names.find(self, text: [u8], number: Size) -> Slot? {
@@ -102,7 +109,7 @@ pub fn Names.find(self, text: [u8], number: Size) -> Slot? {
 
 pub fn Names.free_slot(self, number: Size) -> Slot? {
   for slot in 0..slot_count {
-    if @entries[slot].expires <= number / period_size { return slot }
+    if @entries[slot].expires <= period_of(number) { return slot }
   }
 
   none
@@ -124,7 +131,7 @@ pub fn Names.start_story(edit self, number: Size) {
 // A name that's too long to keep leaves the slot empty, so that its mentions are gaps.
 pub fn Names.define(edit self, slot: Slot, text: [u8], lease: Lease, number: Size) {
   @entries[slot] = if text.size <= longest_name {
-    Entry { text, expires: number / period_size + lease, stable_from: @stable_from }
+    Entry { text, expires: period_of(number) + lease, stable_from: @stable_from }
   } else {
     Entry {}
   }
@@ -132,7 +139,7 @@ pub fn Names.define(edit self, slot: Slot, text: [u8], lease: Lease, number: Siz
 
 pub fn Names.refresh(edit self, refresh: Refresh, number: Size) {
   Refresh { slot, portion, text } = refresh
-  period = number / period_size
+  period = period_of(number)
   match portion {
     :whole(lease) => {
       @define(slot, text, lease, number)
@@ -191,7 +198,7 @@ fn Entry.add_piece(edit self, offset: Offset, piece: [u8], is_last: Bool) {
 pub fn Names.learn_from(edit self, other: Names, number: Size) {
   @stable_from = min(@stable_from, other.stable_from)
   for slot in 0..slot_count {
-    @entries[slot].learn_from(other.entries[slot], number / period_size, @stable_from)
+    @entries[slot].learn_from(other.entries[slot], period_of(number), @stable_from)
   }
 }
 
@@ -210,7 +217,7 @@ fn Entry.learn_from(edit self, other: Entry, period: Size, stable_from: Int) {
 
 // Extends the lease of the slot's name, if it has one.
 pub fn Names.mention(edit self, slot: Slot, number: Size) {
-  period = number / period_size
+  period = period_of(number)
   edit entry = @entries[slot]
   if period < entry.expires {
     entry.expires = min(entry.expires + mention_lease, period + longest_lease)
@@ -226,8 +233,8 @@ pub fn Names.mention_dated(edit self, slot: Slot, age: StoryAge, number: Size) {
 }
 
 // Whether this could be the table of a decoder that has missed nothing, as the sender's is.
-pub spec fn Names.is_complete(self, number: Int) -> Bool {
-  period = number / period_size
+pub spec fn Names.is_complete(self, number: Size) -> Bool {
+  period = period_of(number)
   @stable_from <= number and every slot in 0..slot_count {
     entry = @entries[slot]
     entry.expires <= period + longest_lease
@@ -239,7 +246,7 @@ pub spec fn Names.is_complete(self, number: Int) -> Bool {
 }
 
 // Whether all that it holds was learned before the record with this number.
-pub spec fn Names.was_learned_by(self, number: Int) -> Bool {
+pub spec fn Names.was_learned_by(self, number: Size) -> Bool {
   @stable_from <= number and every slot in 0..slot_count {
     @entries[slot].stable_from <= number and @drafts[slot].stable_from <= number
   }
@@ -247,8 +254,8 @@ pub spec fn Names.was_learned_by(self, number: Int) -> Bool {
 
 // Whether each name that a viewer's table still holds is the sender's, with no longer a lease, or
 // else is from an earlier story, and won't outlast the handover.
-pub spec fn Names.agrees_with(self, truth: Names, number: Int) -> Bool {
-  period = number / period_size
+pub spec fn Names.agrees_with(self, truth: Names, number: Size) -> Bool {
+  period = period_of(number)
   truth.is_complete(number) and every slot in 0..slot_count {
     truth.allows(@entries[slot], slot, period) and truth.allows(@drafts[slot], slot, period)
   }
@@ -269,15 +276,15 @@ spec fn Entry.agrees_with(self, actual: Entry) -> Bool {
 }
 
 // Whether the refresh is of a name that this table holds, and all that it says of it is true.
-pub spec fn Names.confirms(self, refresh: Refresh, number: Int) -> Bool {
+pub spec fn Names.confirms(self, refresh: Refresh, number: Size) -> Bool {
   name = @entries[refresh.slot].text
-  periods_left = @entries[refresh.slot].expires - number / period_size
+  periods_left = @entries[refresh.slot].expires - period_of(number)
   periods_left > 0 and match refresh.portion {
     :whole(lease) => lease == periods_left and refresh.text == name
     :beginning(lease) => {
       lease == periods_left
         and refresh.text.is_prefix_of(name)
-        and @handover_end <= number / period_size
+        and @handover_end <= period_of(number)
     }
     :handover_beginning(lease) => lease == periods_left and refresh.text.is_prefix_of(name)
     :middle(offset) => offset <= name.size and refresh.text.is_prefix_of(name[offset..])
@@ -285,13 +292,11 @@ pub spec fn Names.confirms(self, refresh: Refresh, number: Int) -> Bool {
   }
 }
 
-pub spec fn Names.has_any(self, number: Int) -> Bool {
-  any slot in 0..slot_count { number / period_size < @entries[slot].expires }
+pub spec fn Names.has_any(self, number: Size) -> Bool {
+  any slot in 0..slot_count { period_of(number) < @entries[slot].expires }
 }
 
 // Whether no lease is longer than a refresh can say.
-pub spec fn Names.has_leases_in_range(self, number: Int) -> Bool {
-  every slot in 0..slot_count {
-    @entries[slot].expires <= number / period_size + longest_lease
-  }
+pub spec fn Names.has_leases_in_range(self, number: Size) -> Bool {
+  every slot in 0..slot_count { @entries[slot].expires <= period_of(number) + longest_lease }
 }

@@ -244,7 +244,7 @@ fn show(edit screen: Transcript, events: [Event]) {
 
 // Whether a viewer's entry is left over from a story that has ended.
 spec fn is_left_over(entry: names.Entry, truth: Decoder) -> Bool {
-  truth.number / names.period_size < entry.expires and entry.stable_from < truth.names.stable_from
+  names.period_of(truth.number) < entry.expires and entry.stable_from < truth.names.stable_from
 }
 
 // Whether the viewer has the sender's name for the slot, and can use it for a dated mention.
@@ -274,7 +274,7 @@ pub fn hear_refresh(edit viewer: Decoder, truth: Decoder, slot: Slot) {
 // Pieces add up to the name. None takes away what's known, and each that joins on adds to it.
 // If the viewer's entry is left over, they add up in its draft.
 pub fn hear_piece(edit viewer: Decoder, truth: Decoder, piece: Refresh) {
-  spec period = truth.number / names.period_size
+  spec period = names.period_of(truth.number)
   spec actual = truth.names.entries[piece.slot]
   spec before = old viewer.names.entries[piece.slot]
   spec draft = old viewer.names.drafts[piece.slot]
@@ -324,7 +324,7 @@ pub fn hear_piece(edit viewer: Decoder, truth: Decoder, piece: Refresh) {
 
 // Whether a viewer's entry is of this story, still holds, and has at least this much of its name.
 spec fn has_begun(entry: names.Entry, truth: Decoder, start: [u8]) -> Bool {
-  truth.number / names.period_size < entry.expires
+  names.period_of(truth.number) < entry.expires
     and not is_left_over(entry, truth)
     and start.is_prefix_of(entry.text)
 }

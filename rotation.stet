@@ -80,7 +80,7 @@ pub fn Rotation.fill(edit self, known: Names, number: Size, room: Size) -> List<
 fn Rotation.line_up(edit self, known: Names, number: Size) -> List<Slot> {
   proved require known.has_leases_in_range(number)
   claim never panics except [Rotation.add_credit]
-  claim every slot in result { number / names.period_size < known.entries[slot].expires }
+  claim every slot in result { names.period_of(number) < known.entries[slot].expires }
   claim result.size <= slot_count
   claim if known.has_any(number) { result.size > 0 }
 
