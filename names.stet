@@ -35,14 +35,18 @@ pub type Lease = Int where 0 <= it <= longest_lease
 pub type Offset = Int where 0 <= it <= longest_name
 pub type StoryAge = Int where 0 <= it < story_age_limit
 
-// `expires` is the first period in which the name no longer holds. A partial entry has only the
-// start of its name. It's right if no story has begun from the record `stable_from` on.
 pub data Entry {
   text: List<u8> = [],
+  // The first period in which the name no longer holds.
   expires: Size = 0,
+  // Whether the text is only the start of the name.
   is_partial: Bool = false,
-  stable_from: Int = 0,
+  // The entry is right unless a story has begun from this record on.
+  as_of: Int = 0,
 }
+
+// What an entry needs to know of the present: the period, and its table's `stable_from`.
+data Now { period: Size, stable_from: Int }
 
 // Which part of a name a refresh has.
 pub type Portion =
@@ -80,6 +84,10 @@ pub fn Names.new() -> Names {
   Names { entries: [Entry {}; slot_count], drafts: [Entry {}; slot_count] }
 }
 
+fn Names.now(self, number: Size) -> Now {
+  Now { period: period_of(number), stable_from: @stable_from }
+}
+
 // Returns the slot's name, unless its lease has run out or some of it is missing.
 pub fn Names.get(self, slot: Slot, number: Size) -> [u8]? {
   if period_of(number) >= @entries[slot].expires or @entries[slot].is_partial { return none }
@@ -88,7 +96,7 @@ pub fn Names.get(self, slot: Slot, number: Size) -> [u8]? {
 
 // The same for a dated mention, which can't use a name from an earlier story.
 pub fn Names.get_dated(self, slot: Slot, age: StoryAge, number: Size) -> [u8]? {
-  if @entries[slot].stable_from < number - age { return none }
+  if @entries[slot].as_of < number - age { return none }
   @get(slot, number)
 }
 
@@ -131,7 +139,7 @@ pub fn Names.start_story(edit self, number: Size) {
 // A name that's too long to keep leaves the slot empty, so that its mentions are gaps.
 pub fn Names.define(edit self, slot: Slot, text: [u8], lease: Lease, number: Size) {
   @entries[slot] = if text.size <= longest_name {
-    Entry { text, expires: period_of(number) + lease, stable_from: @stable_from }
+    Entry { text, expires: period_of(number) + lease, as_of: @stable_from }
   } else {
     Entry {}
   }
@@ -139,26 +147,24 @@ pub fn Names.define(edit self, slot: Slot, text: [u8], lease: Lease, number: Siz
 
 pub fn Names.refresh(edit self, refresh: Refresh, number: Size) {
   Refresh { slot, portion, text } = refresh
-  period = period_of(number)
+  now = @now(number)
   match portion {
     :whole(lease) => {
       @define(slot, text, lease, number)
       @drafts[slot] = Entry {}
     }
-    :beginning(lease) => @entries[slot].begin(text, lease, period, @stable_from)
+    :beginning(lease) => @entries[slot].begin(text, lease, now)
     :handover_beginning(lease) => {
-      if @entries[slot].is_in_doubt(period, @stable_from) {
-        @drafts[slot].begin_in_handover(text, lease, period, @stable_from)
-      }
+      if @entries[slot].is_in_doubt(now) { @drafts[slot].begin_in_handover(text, lease, now) }
 
-      @entries[slot].begin_in_handover(text, lease, period, @stable_from)
+      @entries[slot].begin_in_handover(text, lease, now)
     }
     :middle(offset) | :ending(offset) => {
       is_last = portion is :ending(_)
       @entries[slot].add_piece(offset, text, is_last)
       @drafts[slot].add_piece(offset, text, is_last)
       if not @drafts[slot].is_partial {
-        @entries[slot].learn_from(@drafts[slot], period, @stable_from)
+        @entries[slot].learn_from(@drafts[slot], now)
         @drafts[slot] = Entry {}
       }
     }
@@ -166,24 +172,18 @@ pub fn Names.refresh(edit self, refresh: Refresh, number: Size) {
 }
 
 // Whether its lease still runs, and a story may have begun since it was last known to be right.
-fn Entry.is_in_doubt(self, period: Size, stable_from: Int) -> Bool {
-  period < @expires and @stable_from < stable_from
-}
+fn Entry.is_in_doubt(self, now: Now) -> Bool { now.period < @expires and @as_of < now.stable_from }
 
-fn Entry.begin(edit self, piece: [u8], lease: Lease, period: Size, stable_from: Int) {
+fn Entry.begin(edit self, piece: [u8], lease: Lease, now: Now) {
   // While the old lease runs, this is the same name, so what's known of it is kept.
-  if @expires <= period { self = Entry { is_partial: true } }
-  @expires = period + lease
-  @stable_from = stable_from
+  if @expires <= now.period { self = Entry { is_partial: true } }
+  @expires = now.period + lease
+  @as_of = now.stable_from
   @add_piece(0, piece, is_last: false)
 }
 
-fn Entry.begin_in_handover(edit self, piece: [u8], lease: Lease, period: Size, stable_from: Int) {
-  if @is_in_doubt(period, stable_from) {
-    @add_piece(0, piece, is_last: false)
-  } else {
-    @begin(piece, lease, period, stable_from)
-  }
+fn Entry.begin_in_handover(edit self, piece: [u8], lease: Lease, now: Now) {
+  if @is_in_doubt(now) { @add_piece(0, piece, is_last: false) } else { @begin(piece, lease, now) }
 }
 
 // A piece may overlap what's known, but it's no use if something before it is missing.
@@ -197,18 +197,16 @@ fn Entry.add_piece(edit self, offset: Offset, piece: [u8], is_last: Bool) {
 // Adds the names that another table of the same stream holds.
 pub fn Names.learn_from(edit self, other: Names, number: Size) {
   @stable_from = min(@stable_from, other.stable_from)
-  for slot in 0..slot_count {
-    @entries[slot].learn_from(other.entries[slot], period_of(number), @stable_from)
-  }
+  for slot in 0..slot_count { @entries[slot].learn_from(other.entries[slot], @now(number)) }
 }
 
 // If no story can have begun between the two entries, they're for the same name, so the longer
 // lease is kept. Otherwise the later entry is.
-fn Entry.learn_from(edit self, other: Entry, period: Size, stable_from: Int) {
-  if other.expires <= period or other.is_partial { return }
-  mine = min(@stable_from, stable_from)
-  theirs = min(other.stable_from, stable_from)
-  if @expires <= period or mine < theirs {
+fn Entry.learn_from(edit self, other: Entry, now: Now) {
+  if other.expires <= now.period or other.is_partial { return }
+  mine = min(@as_of, now.stable_from)
+  theirs = min(other.as_of, now.stable_from)
+  if @expires <= now.period or mine < theirs {
     self = other
   } else if mine == theirs {
     self = Entry { ..other, expires: max(@expires, other.expires) }
@@ -221,14 +219,14 @@ pub fn Names.mention(edit self, slot: Slot, number: Size) {
   edit entry = @entries[slot]
   if period < entry.expires {
     entry.expires = min(entry.expires + mention_lease, period + longest_lease)
-    entry.stable_from = @stable_from
+    entry.as_of = @stable_from
   }
 }
 
 // The same for a dated mention, which drops a name from an earlier story.
 pub fn Names.mention_dated(edit self, slot: Slot, age: StoryAge, number: Size) {
   @stable_from = number - age
-  if @entries[slot].stable_from < @stable_from { @entries[slot] = Entry {} }
+  if @entries[slot].as_of < @stable_from { @entries[slot] = Entry {} }
   @mention(slot, number)
 }
 
@@ -239,8 +237,8 @@ pub spec fn Names.is_complete(self, number: Size) -> Bool {
     entry = @entries[slot]
     entry.expires <= period + longest_lease
       and not entry.is_partial
-      and entry.stable_from <= number
-      and (entry.expires <= period or entry.stable_from == @stable_from)
+      and entry.as_of <= number
+      and (entry.expires <= period or entry.as_of == @stable_from)
       and @drafts[slot] == Entry {}
   }
 }
@@ -248,7 +246,7 @@ pub spec fn Names.is_complete(self, number: Size) -> Bool {
 // Whether all that it holds was learned before the record with this number.
 pub spec fn Names.was_learned_by(self, number: Size) -> Bool {
   @stable_from <= number and every slot in 0..slot_count {
-    @entries[slot].stable_from <= number and @drafts[slot].stable_from <= number
+    @entries[slot].as_of <= number and @drafts[slot].as_of <= number
   }
 }
 
@@ -263,7 +261,7 @@ pub spec fn Names.agrees_with(self, truth: Names, number: Size) -> Bool {
 
 spec fn Names.allows(self, believed: Entry, slot: Slot, period: Int) -> Bool {
   believed.expires <= period
-    or if believed.stable_from < @stable_from {
+    or if believed.as_of < @stable_from {
       believed.expires <= @handover_end
     } else {
       believed.agrees_with(@entries[slot])

@@ -244,13 +244,13 @@ fn show(edit screen: Transcript, events: [Event]) {
 
 // Whether a viewer's entry is left over from a story that has ended.
 spec fn is_left_over(entry: names.Entry, truth: Decoder) -> Bool {
-  names.period_of(truth.number) < entry.expires and entry.stable_from < truth.names.stable_from
+  names.period_of(truth.number) < entry.expires and entry.as_of < truth.names.stable_from
 }
 
 // Whether the viewer has the sender's name for the slot, and can use it for a dated mention.
 spec fn knows_name(viewer: Decoder, truth: Decoder, slot: Slot) -> Bool {
   viewer.names.get(slot, viewer.number) == truth.names.entries[slot].text[..]
-    and truth.names.stable_from <= viewer.names.entries[slot].stable_from
+    and truth.names.stable_from <= viewer.names.entries[slot].as_of
 }
 
 // A whole refresh gives the viewer the name, for as long as the sender has it.
