@@ -61,7 +61,7 @@ pub data Refresh { slot: Slot, portion: Portion, text: List<u8> }
 pub type Names {
   pub readonly entries: [Entry; slot_count],
   // The pieces so far of each name that's being learned again, since its entry is in doubt.
-  pub readonly drafts: [Entry; slot_count],
+  pub readonly drafts: [Entry?; slot_count],
   // No story has begun from this record on. Unless records were missed, it's the one that follows
   // the latest opening name.
   pub readonly stable_from: Int = 0,
@@ -70,8 +70,13 @@ pub type Names {
 }
   // A mention is one byte and copies its name, so this limits what any packet can cost a receiver.
   claim every entry in @entries { entry.text.size <= longest_name }
-  claim every draft in @drafts { draft.text.size <= longest_name }
-  claim every draft in @drafts { draft.is_partial or draft.expires == 0 }
+  claim every each in @drafts {
+    if each is some(draft) { draft.text.size <= longest_name }
+  }
+  // A draft is only kept until it's whole.
+  claim every each in @drafts {
+    if each is some(draft) { draft.is_partial }
+  }
 
 // The period that the record with this number is in.
 pub fn period_of(number: Size) -> Size {
@@ -81,7 +86,7 @@ pub fn period_of(number: Size) -> Size {
 }
 
 pub fn Names.new() -> Names {
-  Names { entries: [Entry {}; slot_count], drafts: [Entry {}; slot_count] }
+  Names { entries: [Entry {}; slot_count], drafts: [none; slot_count] }
 }
 
 fn Names.now(self, number: Size) -> Now {
@@ -146,27 +151,36 @@ pub fn Names.define(edit self, slot: Slot, text: [u8], lease: Lease, number: Siz
 }
 
 pub fn Names.refresh(edit self, refresh: Refresh, number: Size) {
-  Refresh { slot, portion, text } = refresh
-  now = @now(number)
-  match portion {
-    :whole(lease) => {
-      @define(slot, text, lease, number)
-      @drafts[slot] = Entry {}
-    }
-    :beginning(lease) => @entries[slot].begin(text, lease, now)
-    :handover_beginning(lease) => {
-      if @entries[slot].is_in_doubt(now) { @drafts[slot].begin_in_handover(text, lease, now) }
+  @refresh_entry(refresh, number)
+  @refresh_draft(refresh, @now(number))
+}
 
-      @entries[slot].begin_in_handover(text, lease, now)
+fn Names.refresh_entry(edit self, refresh: Refresh, number: Size) {
+  Refresh { slot, portion, text } = refresh
+  match portion {
+    :whole(lease) => @define(slot, text, lease, number)
+    :beginning(lease) => @entries[slot].begin(text, lease, @now(number))
+    :handover_beginning(lease) => @entries[slot].begin_in_handover(text, lease, @now(number))
+    :middle(offset) => @entries[slot].add_piece(offset, text, is_last: false)
+    :ending(offset) => @entries[slot].add_piece(offset, text, is_last: true)
+  }
+}
+
+// A draft only begins for an entry that's in doubt, and is given to the entry once it's whole.
+fn Names.refresh_draft(edit self, refresh: Refresh, now: Now) {
+  Refresh { slot, portion, text } = refresh
+  match portion {
+    :whole(_) => @drafts[slot] = none
+    :beginning(_) => {}
+    :handover_beginning(lease) => if @entries[slot].is_in_doubt(now) {
+      var draft = @drafts[slot].take() else Entry {}
+      draft.begin_in_handover(text, lease, now)
+      @drafts[slot] = draft
     }
     :middle(offset) | :ending(offset) => {
-      is_last = portion is :ending(_)
-      @entries[slot].add_piece(offset, text, is_last)
-      @drafts[slot].add_piece(offset, text, is_last)
-      if not @drafts[slot].is_partial {
-        @entries[slot].learn_from(@drafts[slot], now)
-        @drafts[slot] = Entry {}
-      }
+      var draft = @drafts[slot].take() else return
+      draft.add_piece(offset, text, is_last: portion is :ending(_))
+      if draft.is_partial { @drafts[slot] = draft } else { @entries[slot].learn_from(draft, now) }
     }
   }
 }
@@ -239,14 +253,15 @@ pub spec fn Names.is_complete(self, number: Size) -> Bool {
       and not entry.is_partial
       and entry.as_of <= number
       and (entry.expires <= period or entry.as_of == @stable_from)
-      and @drafts[slot] == Entry {}
+      and @drafts[slot] is none
   }
 }
 
 // Whether all that it holds was learned before the record with this number.
 pub spec fn Names.was_learned_by(self, number: Size) -> Bool {
   @stable_from <= number and every slot in 0..slot_count {
-    @entries[slot].as_of <= number and @drafts[slot].as_of <= number
+    @entries[slot].as_of <= number
+      and if @drafts[slot] is some(draft) { draft.as_of <= number } else { true }
   }
 }
 
@@ -255,7 +270,8 @@ pub spec fn Names.was_learned_by(self, number: Size) -> Bool {
 pub spec fn Names.agrees_with(self, truth: Names, number: Size) -> Bool {
   period = period_of(number)
   truth.is_complete(number) and every slot in 0..slot_count {
-    truth.allows(@entries[slot], slot, period) and truth.allows(@drafts[slot], slot, period)
+    truth.allows(@entries[slot], slot, period)
+      and if @drafts[slot] is some(draft) { truth.allows(draft, slot, period) } else { true }
   }
 }
 

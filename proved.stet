@@ -277,7 +277,7 @@ pub fn hear_piece(edit viewer: Decoder, truth: Decoder, piece: Refresh) {
   spec period = names.period_of(truth.number)
   spec actual = truth.names.entries[piece.slot]
   spec before = old viewer.names.entries[piece.slot]
-  spec draft = old viewer.names.drafts[piece.slot]
+  spec draft = draft_of(old viewer, piece.slot)
   spec has_start = period < before.expires and not is_left_over(before, truth)
   spec has_draft = not has_start and period < draft.expires and not is_left_over(draft, truth)
 
@@ -299,7 +299,7 @@ pub fn hear_piece(edit viewer: Decoder, truth: Decoder, piece: Refresh) {
 
   claim if piece.portion is :handover_beginning(_) {
     if is_left_over(before, truth) {
-      is_left_over(draft, truth) or has_begun(viewer.names.drafts[piece.slot], truth, piece.text)
+      is_left_over(draft, truth) or has_begun(draft_of(viewer, piece.slot), truth, piece.text)
     } else {
       has_begun(viewer.names.entries[piece.slot], truth, piece.text)
     }
@@ -310,7 +310,7 @@ pub fn hear_piece(edit viewer: Decoder, truth: Decoder, piece: Refresh) {
   }
 
   claim if piece.portion is :middle(offset) and has_draft and offset <= draft.text.size {
-    has_begun(viewer.names.drafts[piece.slot], truth, actual.text[..offset + piece.text.size])
+    has_begun(draft_of(viewer, piece.slot), truth, actual.text[..offset + piece.text.size])
   }
 
   claim if piece.portion is :ending(offset)
@@ -327,4 +327,9 @@ spec fn has_begun(entry: names.Entry, truth: Decoder, start: [u8]) -> Bool {
   names.period_of(truth.number) < entry.expires
     and not is_left_over(entry, truth)
     and start.is_prefix_of(entry.text)
+}
+
+// A slot with no draft counts as having one whose lease has run out.
+spec fn draft_of(viewer: Decoder, slot: Slot) -> names.Entry {
+  viewer.names.drafts[slot] else names.Entry {}
 }
