@@ -3,10 +3,11 @@
 // A Broadcast joins a real Sender to two real Receivers, and has a method for each thing that can
 // happen on air. Its claims hold after any series of those. Other senders appear only as bytes that
 // don't have this one's stream number, so the claims hold for each of any number of senders.
+//
+// A Viewer is a real Receiver and its Transcript. Its claims hold whatever bytes it's given.
 import ./decoder { Decoder, Event }
 import ./encoder { PacketSize }
 import ./history
-import ./names { Refresh, Slot }
 import ./receiver { Receiver }
 import ./replay
 import ./sender { Sender }
@@ -197,7 +198,6 @@ fn deliver(edit to: Receiver, edit screen: Transcript, bytes: [u8], from: Sender
   events
 }
 
-// A real Receiver and its Transcript, which may be given any bytes at all.
 pub type Viewer {
   receiver: Receiver = Receiver(),
   screen: Transcript = Transcript(),
@@ -240,96 +240,4 @@ fn show(edit screen: Transcript, events: [Event]) {
   claim screen.items == transcript.after_all(old screen.items, events)
 
   for event in events { screen.apply(event) }
-}
-
-// Whether a viewer's entry is left over from a story that has ended.
-spec fn is_left_over(entry: names.Entry, truth: Decoder) -> Bool {
-  names.period_of(truth.number) < entry.expires and entry.as_of < truth.names.stable_from
-}
-
-// Whether the viewer has the sender's name for the slot, and can use it for a dated mention.
-spec fn knows_name(viewer: Decoder, truth: Decoder, slot: Slot) -> Bool {
-  viewer.names.get(slot, viewer.number) == truth.names.entries[slot].text[..]
-    and truth.names.stable_from <= viewer.names.entries[slot].as_of
-}
-
-// A whole refresh gives the viewer the name, for as long as the sender has it.
-pub fn hear_refresh(edit viewer: Decoder, truth: Decoder, slot: Slot) {
-  proved require viewer.agrees_with(truth), viewer.number == truth.number
-  claim viewer.agrees_with(truth) and viewer.number == truth.number
-  claim if truth.names.get(slot, truth.number) is none {
-    viewer.names.get(slot, viewer.number) is none or is_left_over(viewer.names.entries[slot], truth)
-  } else {
-    knows_name(viewer, truth, slot)
-  }
-
-  // It changes nothing for a viewer who has missed nothing.
-  claim if identical(old viewer, truth) { identical(viewer, truth) }
-
-  if truth.names.get(slot, truth.number) is some(text) {
-    viewer.refresh(Refresh { slot, portion: :whole(truth.names.lease(slot, truth.number)), text })
-  }
-}
-
-// Pieces add up to the name. None takes away what's known, and each that joins on adds to it.
-// If the viewer's entry is left over, they add up in its draft.
-pub fn hear_piece(edit viewer: Decoder, truth: Decoder, piece: Refresh) {
-  spec period = names.period_of(truth.number)
-  spec actual = truth.names.entries[piece.slot]
-  spec before = old viewer.names.entries[piece.slot]
-  spec draft = draft_of(old viewer, piece.slot)
-  spec has_start = period < before.expires and not is_left_over(before, truth)
-  spec has_draft = not has_start and period < draft.expires and not is_left_over(draft, truth)
-
-  proved require replay.is_in_step(viewer, truth), truth.names.confirms(piece, truth.number)
-  claim if has_start {
-    after = viewer.names.entries[piece.slot]
-    before.text.is_prefix_of(after.text)
-      and not is_left_over(after, truth)
-      and (before.expires <= after.expires or period < draft.expires == after.expires)
-      and (before.is_partial or not after.is_partial)
-  }
-
-  claim if piece.portion is :beginning(_) {
-    after = viewer.names.entries[piece.slot]
-    piece.text.is_prefix_of(after.text)
-      and after.expires == actual.expires
-      and not is_left_over(after, truth)
-  }
-
-  claim if piece.portion is :handover_beginning(_) {
-    if is_left_over(before, truth) {
-      is_left_over(draft, truth) or has_begun(draft_of(viewer, piece.slot), truth, piece.text)
-    } else {
-      has_begun(viewer.names.entries[piece.slot], truth, piece.text)
-    }
-  }
-
-  claim if piece.portion is :middle(offset) and has_start and offset <= before.text.size {
-    viewer.names.entries[piece.slot].text.size >= offset + piece.text.size
-  }
-
-  claim if piece.portion is :middle(offset) and has_draft and offset <= draft.text.size {
-    has_begun(draft_of(viewer, piece.slot), truth, actual.text[..offset + piece.text.size])
-  }
-
-  claim if piece.portion is :ending(offset)
-      and ((has_start and offset <= before.text.size)
-        or (has_draft and offset <= draft.text.size)) {
-    knows_name(viewer, truth, piece.slot)
-  }
-
-  viewer.refresh(piece)
-}
-
-// Whether a viewer's entry is of this story, still holds, and has at least this much of its name.
-spec fn has_begun(entry: names.Entry, truth: Decoder, start: [u8]) -> Bool {
-  names.period_of(truth.number) < entry.expires
-    and not is_left_over(entry, truth)
-    and start.is_prefix_of(entry.text)
-}
-
-// A slot with no draft counts as having one whose lease has run out.
-spec fn draft_of(viewer: Decoder, slot: Slot) -> names.Entry {
-  viewer.names.drafts[slot] else names.Entry {}
 }
