@@ -1,19 +1,6 @@
 import ./names { Portion, Refresh }
 import ./styles { Style }
-
-// Sends the words, and returns the packets that carry them.
-fn packets_for(edit from: Sender, text: Str) -> List<List<u8>> {
-  for word in text.words() { from.say(word) }
-  var packets = List<List<u8>>()
-  while from.has_live_text() { packets.push(from.next_packet()) }
-  packets
-}
-
-fn events_of(edit to: Receiver, packets: [List<u8>]) -> List<Event> {
-  packets.flat_map(packet => to.receive(packet))
-}
-
-fn words(text: Str) -> List<Event> { text.words().map(word => Event.word(word)) }
+import ./tests/helpers { Viewer, burst, drain, live_only, pause, spoken, words }
 
 test "a word is in the very next packet, and so is a correction" {
   var from = Sender.new(16, stream: 1), to = Receiver.new()
@@ -39,8 +26,7 @@ test "each packet spends one byte on its stream, even if it has no text" (stream
 
 test "a burst of words fills each packet before it starts the next" {
   var from = Sender.new(9, stream: 1)
-  expect live_only(packets_for(edit from, "the ".repeat(16))).map(packet => packet.size)
-    == [9, 9, 4]
+  expect live_only(burst(edit from, "the ".repeat(16))).map(packet => packet.size) == [9, 9, 4]
 }
 
 test "the backlog counts the bytes that aren't in a packet yet" {
@@ -62,38 +48,29 @@ test "only a word that was said can be taken back" {
 
 test "any text can be a word, at any packet size" {
   word = each("", " ", "a b\n", "\0", "McDonald's", "東京都", "👩‍🚀!", "Llanfair".repeat(200))
-  var from = Sender.new(each(9, 10, 16, 1500), stream: 1), to = Receiver.new()
+  var from = Sender.new(each(9, 10, 16, 1500), stream: 1), viewer = Viewer {}
   from.say(word)
-  expect events_of(edit to, packets_for(edit from, "")) == [:word(word)]
+  expect viewer.hear(drain(edit from)) == [:word(word)]
 }
 
 test "a packet that can't be read changes nothing" {
-  var from = Sender.new(16, stream: 1), to = Receiver.new()
-  packets = packets_for(edit from, "heavy rain")
-  expect to.receive(packets[0] + [0x07]) fails Damaged { offset: 5 }
-  expect events_of(edit to, packets) == words("heavy rain")
-}
-
-// Sends each word in a packet of its own.
-fn spoken(edit from: Sender, text: Str) -> List<List<u8>> {
-  text.words().map(word => {
-    from.say(word)
-    from.next_packet()
-  })
+  var from = Sender.new(16, stream: 1), viewer = Viewer {}
+  packets = burst(edit from, "heavy rain")
+  expect viewer.receiver.receive(packets[0] + [0x07]) fails Damaged { offset: 5 }
+  expect viewer.hear(packets) == words("heavy rain")
 }
 
 test "a word that was predicted from a lost one is a gap" {
-  var from = Sender.new(16, stream: 1), to = Receiver.new()
+  var from = Sender.new(16, stream: 1), viewer = Viewer {}
   var packets = live_only(spoken(edit from, "the prime minister said that heavy rain"))
   packets.remove(1)
-  expect events_of(edit to, packets)
-    == words("the") + [:lost, :gap, :gap] + words("that heavy rain")
+  expect viewer.hear(packets) == words("the") + [:lost, :gap, :gap] + words("that heavy rain")
 }
 
 test "a run of predictions costs at most seven gaps" {
-  var from = Sender.new(16, stream: 1), to = Receiver.new()
+  var from = Sender.new(16, stream: 1), viewer = Viewer {}
   packets = live_only(spoken(edit from, "still ".repeat(21)))
-  events = events_of(edit to, packets[1..])
+  events = viewer.hear(packets[1..])
   expect events == [Event.lost] + List.filled(7, Event.gap) + words("still ".repeat(13))
 }
 
@@ -106,92 +83,83 @@ test "a lost word is reported by the next packet, even if nothing more is said" 
 }
 
 test "losing a packet with no live text costs nothing" {
-  var from = Sender.new(16, stream: 1), to = Receiver.new()
-  _ = events_of(edit to, spoken(edit from, "the prime"))
+  var from = Sender.new(16, stream: 1), viewer = Viewer {}
+  _ = viewer.hear(spoken(edit from, "the prime"))
   _ = from.next_packet()
-  expect events_of(edit to, spoken(edit from, "minister")) == words("minister")
+  expect viewer.hear(spoken(edit from, "minister")) == words("minister")
 }
 
 test "an outage is noticed, even if its length is a round number" {
-  var from = Sender.new(16, stream: 1), to = Receiver.new()
-  _ = events_of(edit to, spoken(edit from, "the heavy"))
-  _ = packets_for(edit from, "prime ".repeat(each(128, 256, 16_384, 65_536)))
-  expect events_of(edit to, spoken(edit from, "minister")) == [:lost, :gap]
+  var from = Sender.new(16, stream: 1), viewer = Viewer {}
+  _ = viewer.hear(spoken(edit from, "the heavy"))
+  _ = burst(edit from, "prime ".repeat(each(128, 256, 16_384, 65_536)))
+  expect viewer.hear(spoken(edit from, "minister")) == [:lost, :gap]
 }
 
 test "no part of a long word is shown if one of its pieces was lost" {
-  var from = Sender.new(9, stream: 1), to = Receiver.new()
-  var packets = packets_for(edit from, "pneumonoultramicroscopicsilicovolcano")
+  var from = Sender.new(9, stream: 1), viewer = Viewer {}
+  var packets = burst(edit from, "pneumonoultramicroscopicsilicovolcano")
   expect packets.size == 4
   missing = each(0..4)
   packets.remove(missing)
   packets.push(from.next_packet())
-  expect events_of(edit to, packets) == if missing == 3 { [:lost] } else { [:lost, :gap] }
+  expect viewer.hear(packets) == if missing == 3 { [:lost] } else { [:lost, :gap] }
 }
 
 test "a receiver follows a sender that has started again with the same stream number" {
-  var first = Sender.new(16, stream: 1), second = Sender.new(16, stream: 1), to = Receiver.new()
-  _ = events_of(edit to, spoken(edit first, "the heavy"))
-  expect events_of(edit to, spoken(edit second, "a prime minister"))
+  var first = Sender.new(16, stream: 1), second = Sender.new(16, stream: 1), viewer = Viewer {}
+  _ = viewer.hear(spoken(edit first, "the heavy"))
+  expect viewer.hear(spoken(edit second, "a prime minister"))
     == [Event.lost] + words("a prime minister")
 }
 
 test "a new sender's names aren't mistaken for the old one's" {
-  var first = Sender.new(16, stream: 1), second = Sender.new(16, stream: 1), to = Receiver.new()
-  _ = events_of(edit to, spoken(edit first, "Okafor is here"))
-  expect events_of(edit to, spoken(edit second, "Lindqvist Lindqvist")[1..]) == [:lost, :gap]
-}
-
-// Removes the refreshes and repeats, as if the channel had had no room for them.
-fn live_only(packets: [List<u8>]) -> List<List<u8>> {
-  packets.map(bytes => {
-    packet = wire.parse(bytes)
-    wire.header(packet.stream, packet.number)
-      + packet.records.flat_map(record => wire.encode(record))
-  })
+  var first = Sender.new(16, stream: 1), second = Sender.new(16, stream: 1), viewer = Viewer {}
+  _ = viewer.hear(spoken(edit first, "Okafor is here"))
+  expect viewer.hear(spoken(edit second, "Lindqvist Lindqvist")[1..]) == [:lost, :gap]
 }
 
 test "a name whose definition was lost is a gap, and the other names are kept" {
-  var from = Sender.new(16, stream: 1), to = Receiver.new()
+  var from = Sender.new(16, stream: 1), viewer = Viewer {}
   var packets = live_only(spoken(edit from, "Okafor to Lindqvist to Okafor to Lindqvist"))
   packets.remove(2)
-  expect events_of(edit to, packets)
+  expect viewer.hear(packets)
     == words("Okafor to") + [Event.lost] + words("to Okafor to") + [Event.gap]
 }
 
 test "a slot's old name is never shown for its new one" {
-  var from = Sender.new(16, stream: 1), to = Receiver.new()
-  _ = events_of(edit to, spoken(edit from, "Okafor " + "the ".repeat(255)))
+  var from = Sender.new(16, stream: 1), viewer = Viewer {}
+  _ = viewer.hear(spoken(edit from, "Okafor " + "the ".repeat(255)))
   packets = spoken(edit from, "Lindqvist Lindqvist")
   expect packets[1][3] == 0x28  // This is the slot that Okafor had.
-  expect to.receive(packets[1]) == [:lost, :gap]
+  expect viewer.hear([packets[1]]) == [:lost, :gap]
 }
 
 test "a refresh makes up for a lost definition" {
-  var from = Sender.new(16, stream: 1), to = Receiver.new()
+  var from = Sender.new(16, stream: 1), viewer = Viewer {}
   _ = spoken(edit from, "Lindqvist " + "the ".repeat(16))  // That's too long ago for a repair.
-  expect events_of(edit to, spoken(edit from, "Lindqvist Lindqvist Lindqvist"))
+  expect viewer.hear(spoken(edit from, "Lindqvist Lindqvist Lindqvist"))
     == [:lost, :gap, :gap, :word("Lindqvist")]
 }
 
 test "a receiver that joins late learns a full table, and each name's whole lease" {
-  var from = Sender.new(each(11, 16, 64), stream: 1), to = Receiver.new()
+  var from = Sender.new(each(11, 16, 64), stream: 1), viewer = Viewer {}
   roster = List.filled_by(32, n => "N{n}").join(" ")
-  _ = packets_for(edit from, "{roster} {roster}")
-  expect events_of(edit to, List.filled_by(64, _ => from.next_packet())) == [:lost]
+  _ = burst(edit from, "{roster} {roster}")
+  expect viewer.hear(pause(edit from, 64)) == [:lost]
 
   // One mention's lease would have run out by now.
-  _ = events_of(edit to, live_only(packets_for(edit from, "the ".repeat(400))))
-  packets = live_only(packets_for(edit from, roster))
+  _ = viewer.hear(live_only(burst(edit from, "the ".repeat(400))))
+  packets = live_only(burst(edit from, roster))
   expect packets.all(bytes => wire.parse(bytes).records.all(each => each is :word(_, :name(_))))
-  expect events_of(edit to, packets) == words(roster)
+  expect viewer.hear(packets) == words(roster)
 }
 
 test "a receiver catches up during speech that leaves some bytes free" {
-  var from = Sender.new(16, stream: 1), to = Receiver.new()
+  var from = Sender.new(16, stream: 1), viewer = Viewer {}
   _ = spoken(edit from, "Okafor Lindqvist Tanaka")
-  _ = events_of(edit to, spoken(edit from, "and then to the ".repeat(2)))
-  expect events_of(edit to, spoken(edit from, "Tanaka Okafor Lindqvist"))
+  _ = viewer.hear(spoken(edit from, "and then to the ".repeat(2)))
+  expect viewer.hear(spoken(edit from, "Tanaka Okafor Lindqvist"))
     == words("Tanaka Okafor Lindqvist")
 }
 
@@ -199,7 +167,7 @@ test "refreshes leave live text just as it would be without them" {
   var refreshing = Sender.new(13, stream: 1), busy = Sender.new(13, stream: 1)
   for word in "Okafor passes to Lindqvist, and Lindqvist's shot beats Tanaka!".words() {
     for _ in 0..5 { _ = refreshing.next_packet() }
-    expect live_only(packets_for(edit refreshing, word)) == live_only(packets_for(edit busy, word))
+    expect live_only(burst(edit refreshing, word)) == live_only(burst(edit busy, word))
   }
 }
 
@@ -212,11 +180,11 @@ test "nothing is repeated while live text is waiting" {
 }
 
 test "a receiver catches up on a name that never fits beside the live text" {
-  var from = Sender.new(17, stream: 1), to = Receiver.new()
+  var from = Sender.new(17, stream: 1), viewer = Viewer {}
   _ = spoken(edit from, "the ".repeat(200) + "Blaszczykowski")
   _ = from.next_packet()
   speech = "the the the the the Blaszczykowski ".repeat(20)
-  expect events_of(edit to, spoken(edit from, speech)) == [Event.lost] + words(speech)
+  expect viewer.hear(spoken(edit from, speech)) == [Event.lost] + words(speech)
 }
 
 // No sender makes these packets. If the name were kept, each one-byte mention would copy all of it.

@@ -2,30 +2,10 @@
 import random
 import ./receiver { Receiver }
 import ./rotation { Rotation }
-import ./transcript { Item, Transcript }
-
-fn screen_after(packets: [List<u8>]) -> List<Item> {
-  var receiver = Receiver(), screen = Transcript()
-  for event in packets.flat_map(packet => receiver.receive(packet)) { screen.apply(event) }
-  screen.items
+import ./tests/helpers {
+  burst, drain, live_only, pause, say, say_drawn, spoken, the_match, transcript_after,
 }
-
-// Returns the packets that carry the text. A "<" is a correction, and a "#" starts a story.
-fn Sender.send(edit self, text: Str) -> List<List<u8>> {
-  for word in text.words() {
-    if word == "<" {
-      @take_back() catch _ {}
-    } else if word == "#" {
-      @new_story()
-    } else {
-      @say(word)
-    }
-  }
-
-  var packets: List<List<u8>> = [@next_packet()]
-  while @has_live_text() { packets.push(@next_packet()) }
-  packets
-}
+import ./transcript { Item }
 
 // Whether each of the packet's updates is a correction, or a whole word that leaves four bytes.
 fn must_be_repeated(packet: Packet, packet_size: Int) -> Bool {
@@ -44,13 +24,19 @@ const phrases = "|<|< < <|still|thank you|Heavy rain,|Okafor|Xu's|levee|pneumono
 // A sender that has just stopped speaking, all of its packets, and those that a viewer heard.
 data Passage { sender: Sender, packets: List<List<u8>>, heard: List<List<u8>> }
 
+// An empty phrase is a packet with no live text.
+fn send_phrase(edit from: Sender, phrase: Str) -> List<List<u8>> {
+  _ = say_drawn(edit from, phrase)
+  [from.next_packet()] + drain(edit from)
+}
+
 // The viewer has missed only what a pause has to repair.
 fn Passage.new(packet_size: Int, edit rng: random.Rng) -> Passage {
   var sender = Sender(packet_size, stream: 1)
 
   // The header grows at record 128, which leaves less room than the words before it had.
-  var packets =
-    sender.send("Al Bo Cy Okafor ".repeat(rng.below(2)) + "the ".repeat(rng.below(2) * 110))
+  opening = "Al Bo Cy Okafor ".repeat(rng.below(2)) + "the ".repeat(rng.below(2) * 110)
+  var packets = send_phrase(edit sender, opening)
 
   // At worst, each word only just has to be repeated, and needs a packet to itself.
   is_worst = rng.below(3) == 0
@@ -64,7 +50,7 @@ fn Passage.new(packet_size: Int, edit rng: random.Rng) -> Passage {
   }
 
   for _ in 0..rng.between(10, 30) {
-    packets.append(sender.send(choices[rng.below(choices.size)]))
+    packets.append(send_phrase(edit sender, choices[rng.below(choices.size)]))
   }
 
   odds = rng.between(1, 3)
@@ -78,35 +64,31 @@ fn Passage.new(packet_size: Int, edit rng: random.Rng) -> Passage {
   Passage { sender, packets, heard }
 }
 
-fn Passage.pause(edit self, length: Size) -> List<List<u8>> {
-  List.filled_by(length, _ => @sender.next_packet())
-}
-
 test "any 50 packets of a pause repair all that was missed of the latest 16 updates" {
   var rng = random.new(each(0..40))
   var passage = Passage(each(9, 10, 11, 13, 16, 23, 64), edit rng)
-  _ = passage.pause(rng.below(100))
-  pause = passage.pause(50)
-  expect screen_after(passage.heard + pause) == screen_after(passage.packets)
+  _ = pause(edit passage.sender, rng.below(100))
+  quiet = pause(edit passage.sender, 50)
+  expect transcript_after(passage.heard + quiet).items == transcript_after(passage.packets).items
 }
 
 test "so do any 500, while packets are lost at a steady beat" {
   set_time_limit(120s)
   var rng = random.new(each(0..12))
   var passage = Passage(each(9, 10, 11, 13, 16, 23, 64), edit rng)
-  _ = passage.pause(rng.below(2) * rng.below(2000))
-  pause = passage.pause(500)
-  right = screen_after(passage.packets)
+  _ = pause(edit passage.sender, rng.below(2) * rng.below(2000))
+  quiet = pause(edit passage.sender, 500)
+  right = transcript_after(passage.packets).items
   for beat in 2..=50 {
     // A short beat is the likeliest to fall on every copy of an update, so it gets every start.
     starts = if beat <= 8 { List.filled_by(beat, start => start) } else { [rng.below(beat)] }
     for start in starts {
       var heard = copy passage.heard
-      for index, packet in pause {
+      for index, packet in quiet {
         if index % beat != start { heard.push(packet) }
       }
 
-      expect screen_after(heard) == right
+      expect transcript_after(heard).items == right
     }
   }
 }
@@ -140,14 +122,14 @@ test "late viewers learn names in three times as long, at most, as if nothing el
     .split('|')
     .list()
   var sender = Sender(16, stream: 1)
-  _ = sender.send("the ".repeat(128) + "{roster} ".repeat(8))
+  _ = burst(edit sender, "the ".repeat(128) + "{roster} ".repeat(8))
 
   // This rotation has all of the spare room to itself.
   var rotation = Rotation(), shared = List<List<u8>>(), unshared = List<List<u8>>()
   for index in 0..240 {
-    shared.append(sender.send(rhythm[index % rhythm.size]))
-    packet = wire.parse(shared[index])
-    live = wire.header(1, packet.number) + packet.records.flat_map(record => wire.encode(record))
+    say(edit sender, rhythm[index % rhythm.size])
+    shared.push(sender.next_packet())
+    live = live_only(shared[index..])[0]
     unshared.push(
       live + rotation.fill(sender.encoder.decoder.names, sender.encoder.number(), 16 - live.size)
     )
@@ -160,16 +142,15 @@ test "late viewers learn names in three times as long, at most, as if nothing el
 }
 
 test "after a new story, the old table isn't repeated, though the latest updates are" {
-  the_match = List.filled_by(32, n => "Player{n + 1} ").join("").repeat(8)
   var sender = Sender(16, stream: 1)
-  packets = the_match.words().list().flat_map(word => sender.send(word))
+  packets = spoken(edit sender, the_match)
   sender.new_story()
-  pause = List.filled_by(51, _ => sender.next_packet())
-  for packet in pause.map(bytes => wire.parse(bytes)) {
+  quiet = pause(edit sender, 51)
+  for packet in quiet.map(bytes => wire.parse(bytes)) {
     repeated = packet.repeats.flat_map(repeat => repeat.records)
     expect packet.records == [] and packet.refreshes == []
     expect repeated.size > 0 and repeated.all(record => record is :word(_, :name(_)))
   }
 
-  expect screen_after(packets + pause) == the_match.words().map(word => Item.word(word))
+  expect transcript_after(packets + quiet).items == the_match.words().map(word => Item.word(word))
 }

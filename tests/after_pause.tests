@@ -1,6 +1,6 @@
 // A viewer who has heard 50 packets of a pause needs no word from before it.
 import captions { Event, Sender }
-import ./helpers { Viewer, bulletin, make, pause, spoken }
+import ./helpers { Viewer, bulletin, burst, pause, spoken }
 
 test "a viewer who tunes in during a pause reads the first words after it" {
   var from = Sender.new(16, stream: 1), viewer = Viewer {}
@@ -13,27 +13,20 @@ test "a viewer who tunes in during a pause reads the first words after it" {
   expect viewer.screen.text() == "[...] said today that the"
 }
 
-// Returns the packets that carry the words.
-fn all_sent(edit from: Sender, words: [Str]) -> List<List<u8>> {
-  for word in words { make(edit from, word) }
-  var packets = List<List<u8>>()
-  while from.has_live_text() { packets.push(from.next_packet()) }
-  packets
-}
-
 test "that holds wherever the pause comes, whatever was missed, and however speech goes on" {
   // With no capitals there are no names, so a gap could only be for want of the word before.
   text = bulletin.lower_ascii()
   words = text.words().list()
-  opening = each("", "#", "<").words().list()
+  opening = each("", "#", "<")
   var speaker = Sender.new(each(9, 16), stream: 1), early = Viewer {}
-  start = all_sent(edit speaker, words[..2])
+  start = burst(edit speaker, words[..2].join(" "))
   if each(false, true) { _ = early.hear(start) }
   for place in 2..words.size - 8 {
     var from = copy speaker, viewer = copy early
     _ = viewer.hear(pause(edit from))
-    expect not viewer.hear(all_sent(edit from, opening + words[place..place + 8])).has(:gap)
-    _ = all_sent(edit speaker, [words[place]])
+    speech = burst(edit from, "{opening} {words[place..place + 8].join(" ")}")
+    expect not viewer.hear(speech).has(:gap)
+    _ = burst(edit speaker, words[place])
   }
 }
 
@@ -52,7 +45,7 @@ test "only the first word after a pause of 50 takes one more byte" {
 test "packets that clear a backlog aren't part of the pause" {
   (length, size) = each((49, 1), (50, 2))
   var from = Sender.new(9, stream: 1)
-  expect all_sent(edit from, "{"the ".repeat(17)} prime".words().list()).size == 3
+  expect burst(edit from, "the ".repeat(17) + "prime").size == 3
   _ = pause(edit from, length)
   from.say("minister")
   expect from.backlog() == size

@@ -1,6 +1,7 @@
 // A viewer has to catch up while someone is speaking, and so without ever getting an empty packet.
 import captions { Event, Receiver, Sender }
 import random
+import ./helpers { burst }
 
 // Every packet of this speech has just `spare` bytes that live text leaves free.
 type Speech { sender: Sender, live_size: Int, viewer: Receiver = Receiver.new() }
@@ -8,9 +9,7 @@ type Speech { sender: Sender, live_size: Int, viewer: Receiver = Receiver.new() 
 fn Speech.new(packet_size: Int, spare: Int, names: [Text]) -> Speech {
   // From here to record 16,384, the header takes three bytes.
   var sender = Sender.new(packet_size, stream: 1)
-  for _ in 0..128 { sender.say("the") }
-  for name in names { sender.say(name) }
-  while sender.has_live_text() { _ = sender.next_packet() }
+  _ = burst(edit sender, "the ".repeat(128) + names.join(" "))
   Speech { sender, live_size: packet_size - 3 - spare }
 }
 
@@ -160,10 +159,7 @@ test "three spare bytes are too few for a piece" {
 
 // Starts a story with this name, in packets that the viewer misses.
 fn Speech.miss_story(edit self, name: Str) {
-  @sender.new_story()
-  for _ in 0..8 { @sender.say(name) }
-  for _ in 0..16 { @sender.say("the") }
-  while @sender.has_live_text() { _ = @sender.next_packet() }
+  _ = burst(edit @sender, "# " + "{name} ".repeat(8) + "the ".repeat(16))
 }
 
 // Sends a packet that has no name.

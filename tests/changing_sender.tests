@@ -1,6 +1,6 @@
 // One receiver hears several senders, as it does after a restart or a cut to a standby.
 import captions { Damaged, Event, Item, Receiver, Sender, StreamNumber }
-import ./helpers { Viewer, pause, screen_after, spoken }
+import ./helpers { Viewer, burst, pause, say_drawn, screen_after, spoken }
 
 test "a new sender's words and corrections aren't mixed up with the old one's" {
   (before, missed, after, screen) = each(
@@ -51,20 +51,15 @@ test "a stray packet from another stream leaves a withdrawn word up" {
 test "a new stream's names are learned from packets with no text" {
   var first = Sender.new(16, stream: 1), second = Sender.new(16, stream: 2)
   _ = spoken(edit second, "Lindqvist wins")
-  before = spoken(edit first, "Okafor arrested") + List.filled_by(10, _ => second.next_packet())
+  before = spoken(edit first, "Okafor arrested") + pause(edit second, 10)
   expect screen_after(before + spoken(edit second, "Lindqvist smiles"))
     == "Okafor arrested [...] Lindqvist smiles"
 }
 
-fn long_word(stream: StreamNumber, letter: Str) -> List<List<u8>> {
-  var from = Sender.new(16, stream), packets = List<List<u8>>()
-  from.say(letter.repeat(60))
-  while from.has_live_text() { packets.push(from.next_packet()) }
-  packets
-}
-
 test "the pieces of two streams' words are never joined" {
-  expect screen_after(long_word(1, "a")[..1] + long_word(2, "e")[1..]) == "[...] [?]"
+  var first = Sender.new(16, stream: 1), second = Sender.new(16, stream: 2)
+  start = burst(edit first, "a".repeat(60))[..1]
+  expect screen_after(start + burst(edit second, "e".repeat(60))[1..]) == "[...] [?]"
 }
 
 test "a packet that can't be read doesn't change which stream is followed" {
@@ -80,18 +75,6 @@ test "a packet that can't be read doesn't change which stream is followed" {
 
 // A sender, with a plain list of its unsent updates and a receiver that gets all of its packets.
 type Station { sender: Sender, updates: List<Event> = [], monitor: Receiver = Receiver.new() }
-
-fn Station.say(edit self, word: Str) {
-  if word == "<" {
-    @sender.take_back() catch _ { return }
-    @updates.push(:take_back)
-  } else if word == "#" {
-    @sender.new_story()
-  } else {
-    @sender.say(word)
-    @updates.push(:word(word))
-  }
-}
 
 // Returns the next packet, and the updates that it completes.
 fn Station.send(edit self) -> (List<u8>, List<Event>) {
@@ -135,7 +118,7 @@ test "however senders are interleaved, each word and correction is its own sende
   var newcomer = Receiver.new(), earlier = List<Item>()
   for turn in turns {
     edit station = stations[Int(turn.source)]
-    for word in phrases[Int(turn.phrase) % phrases.size].words() { station.say(word) }
+    station.updates.append(say_drawn(edit station.sender, phrases[Int(turn.phrase) % phrases.size]))
     (packet, sent) = station.send()
     if turn.is_lost { continue }
     if packet.all(byte => byte == 0) {

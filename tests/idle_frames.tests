@@ -1,18 +1,14 @@
 // A channel may fill an idle frame with zeros.
 import captions { Event, Sender }
-import ./helpers { Viewer, make, pause, screen_after, spoken }
+import ./helpers { Viewer, pause, say, screen_after, spoken, words }
 
 fn zeros(size: Size) -> List<u8> { List.filled(size, u8(0)) }
-
-fn updates(text: Str) -> List<Event> {
-  text.words().map(word => if word == "<" { Event.take_back } else { Event.word(word) })
-}
 
 test "a frame of zeros isn't a new start of stream 0" {
   var from = Sender.new(16, stream: 0), viewer = Viewer {}
   var packets = spoken(edit from, "he is guilty < innocent") + pause(edit from)
   packets.insert(3, zeros(each(16, 2, 300)))
-  expect viewer.hear(packets) == updates("he is guilty < innocent")
+  expect viewer.hear(packets) == words("he is guilty < innocent")
   expect viewer.screen.text() == "he is innocent"
 }
 
@@ -20,7 +16,7 @@ test "a frame of zeros isn't a change of stream" {
   text = "Okafor says Okafor will stay"
   var from = Sender.new(16, stream: 1), viewer = Viewer {}
   packets = spoken(edit from, text).flat_map(packet => [zeros(16), packet])
-  expect viewer.hear(packets) == updates(text)
+  expect viewer.hear(packets) == words(text)
 }
 
 test "stream 0 can begin with a pause" {
@@ -44,7 +40,7 @@ test "frames of zeros make no difference, whatever is heard or lost around them"
     match step {
       :send(is_second, pick) | :lose(is_second, pick) => {
         edit from = senders[if is_second { 1 } else { 0 }]
-        for word in phrases[Int(pick) % phrases.size].words() { make(edit from, word) }
+        say(edit from, phrases[Int(pick) % phrases.size])
         packet = from.next_packet()
         if step is :send(_, _) { expect viewer.hear([packet]) == undisturbed.hear([packet]) }
       }

@@ -1,7 +1,7 @@
 // How often a few packets lost in a row leave a withdrawn word up, while the speech goes on.
 import captions { Sender }
 import random
-import ./helpers { bulletin, screen_after, spoken }
+import ./helpers { bulletin, burst, screen_after, spoken }
 
 // On how many of 200 screens it may stay, after an outage of one to four packets.
 const limits = [0, 5, 35, 70]
@@ -29,8 +29,7 @@ fn any_words(edit rng: random.Rng, count: Size) -> Text {
 test "that holds for any words and corrections, wherever among them the outage falls" {
   // An hour and a half on, the header is two bytes longer.
   var start = Sender.new(16, stream: 1), rng = random.new(1)
-  for _ in 0..each(0, 16_384) { start.say("the") }
-  while start.has_live_text() { _ = start.next_packet() }
+  _ = burst(edit start, "the ".repeat(each(0, 16_384)))
 
   length = each(1..=4)
   var kept = 0

@@ -1,7 +1,7 @@
 // Checks a viewer's screen after every packet, against a plain list of the words that are left.
 import captions { Item, Receiver, Sender }
 import random
-import ./helpers { Viewer }
+import ./helpers { Viewer, say_drawn }
 
 // A word's id is its place among all those that were sent. A loss has none.
 data Shown { item: Item, id: Size? }
@@ -19,17 +19,6 @@ type Program {
 
 fn Program.new(packet_size: Int) -> Program {
   Program { packet_size, sender: Sender.new(packet_size, stream: 1) }
-}
-
-// A "<" is a correction.
-fn Program.say(edit self, text: Str) {
-  for word in text.words() {
-    if word == "<" {
-      @sender.take_back() catch _ {}
-    } else {
-      @sender.say(word)
-    }
-  }
 }
 
 fn Program.next_packet(edit self) -> List<u8> {
@@ -100,7 +89,7 @@ data Step { phrase: u8, is_lost: Bool, starts_story: Bool }
 
 fn Program.run(edit self, step: Step) {
   if step.starts_story { @sender.new_story() }
-  @say(phrases[Int(step.phrase) % phrases.size])
+  _ = say_drawn(edit @sender, phrases[Int(step.phrase) % phrases.size])
   packet = @next_packet()
   if not step.is_lost { @deliver(packet) }
 }

@@ -1,7 +1,7 @@
 // What a viewer sees as repeats put a loss right. Packets have 16 bytes unless a test says not.
 import captions { Event, Item, Receiver, Repair, Sender }
 import random
-import ./helpers { Viewer, bulletin, pause, screen_after, spoken }
+import ./helpers { Viewer, bulletin, pause, say, screen_after, spoken, words }
 
 // Returns the packets that arrive. An update that begins with "~" is lost.
 fn heard(edit from: Sender, text: Str) -> List<List<u8>> {
@@ -52,8 +52,7 @@ test "a lost word that was taken back is never shown" {
 test "nor is it shown while its correction is waiting behind a long word" {
   var from = Sender.new(16, stream: 1)
   var packets = heard(edit from, "he is ~guilty")
-  for word in ["of", "internationalisation"] { from.say(word) }
-  for _ in 0..3 { from.take_back() }
+  say(edit from, "of internationalisation < < <")
   packets.append(pause(edit from))
   expect screen_after(packets) == "he is" and not ever_shows(packets, "guilty")
 }
@@ -144,9 +143,8 @@ test "a late viewer still learns the names, and one who missed nothing gets no r
   text = "Okafor Lindqvist Xu {"the ".repeat(80)}Okafor Lindqvist Xu"
   var from = Sender.new(16, stream: 1), steady = Viewer {}, late = Viewer {}
   packets = spoken(edit from, text) + pause(edit from)
-  words = text.words().map(word => Event.word(word))
-  expect steady.hear(packets[..86]) == words and steady.hear(packets[86..]) == []
-  expect late.hear(packets[43..]) == [Event.lost] + words[43..]
+  expect steady.hear(packets[..86]) == words(text) and steady.hear(packets[86..]) == []
+  expect late.hear(packets[43..]) == [Event.lost] + words(text)[43..]
 }
 
 test "in speech, nine losses in ten are repaired within six packets" {

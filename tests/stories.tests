@@ -1,6 +1,6 @@
 // What a new story does for the captioner and the viewer. A "#" starts one.
 import captions { Event, NothingToTakeBack, Sender }
-import ./helpers { Viewer, make, pause, roster, screen_after, sizes, spoken, the_match, words }
+import ./helpers { Viewer, burst, pause, roster, screen_after, sizes, spoken, the_match, words }
 
 test "a name gets a place after a new story, and not without one" {
   (story, size) = each(("#", 3), ("", 8))
@@ -40,10 +40,8 @@ test "a correction reaches back across a new story" {
 
 test "words that are waiting still go out" {
   text = "Okafor met Okafor # Lindqvist met Lindqvist"
-  var from = Sender.new(each(16, 9), stream: 1), viewer = Viewer {}, events = List<Event>()
-  for word in text.words() { make(edit from, word) }
-  while from.has_live_text() { events.append(viewer.hear([from.next_packet()])) }
-  expect events == words(text)
+  var from = Sender.new(each(16, 9), stream: 1), viewer = Viewer {}
+  expect viewer.hear(burst(edit from, text)) == words(text)
 }
 
 test "a new story isn't a word to take back, and gives no event" {
