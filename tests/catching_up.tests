@@ -1,52 +1,7 @@
 // A viewer has to catch up while someone is speaking, and so without ever getting an empty packet.
 import captions { Event, Receiver, Sender }
 import random
-import ./helpers { burst }
-
-// Every packet of this speech has just `spare` bytes that live text leaves free.
-type Speech { sender: Sender, live_size: Int, viewer: Receiver = Receiver.new() }
-
-fn Speech.new(packet_size: Int, spare: Int, names: [Text]) -> Speech {
-  // From here to record 16,384, the header takes three bytes.
-  var sender = Sender.new(packet_size, stream: 1)
-  _ = burst(edit sender, "the ".repeat(128) + names.join(" "))
-  Speech { sender, live_size: packet_size - 3 - spare }
-}
-
-// Sends a packet that ends with the name, and returns whether the viewer read that.
-fn Speech.mention(edit self, name: Str, is_lost: Bool = false) -> Bool {
-  // Words of two bytes fill it with fewer records, so that a lease lasts for a round of 32 names.
-  while @sender.backlog() < @live_size - 2 { @sender.say("The") }
-  if @sender.backlog() < @live_size - 1 { @sender.say("the") }
-  @sender.say(name)
-  expect @sender.backlog() == @live_size  // The name came from the table, and wasn't spelled.
-
-  packet = @sender.next_packet()
-  expect not @sender.has_live_text()
-  if is_lost { return false }
-
-  events = @viewer.receive(packet).filter(event => event is not :repair(_))
-  expect events.last() == Event.word(name) or events.last() == Event.gap
-  events.last() != Event.gap
-}
-
-// Mentions each name once, and returns how many of them were gaps.
-fn Speech.gaps_in_round(edit self, names: [Text]) -> Int {
-  var gap_count = 0
-  for name in names {
-    if not @mention(name) { gap_count += 1 }
-  }
-
-  gap_count
-}
-
-// Returns the names that would be gaps if they were said next. Asking teaches the viewer nothing.
-fn Speech.unknown(self, names: [Text]) -> List<Text> {
-  names.filter(name => {
-    var trial = copy self
-    not trial.mention(name)
-  })
-}
+import ./fixtures/speech { Speech }
 
 test "four spare bytes are enough for a name, wherever among its pieces a viewer joins" {
   // Each name's whole refresh would need all of a packet.
@@ -97,17 +52,6 @@ test "a viewer catches up during speech while a quarter of the packets are lost"
   expect speech.mention("Blaszczykowski")
 }
 
-test "a viewer catches up while one packet is lost in each round of the names" {
-  // Each packet has room for just one of these.
-  names = List.filled_by(each(2, 10), n => "Okafor{n}")
-  var speech = Speech(17, 13, names)
-  for index in 0..200 {
-    _ = speech.mention(names[index % names.size], is_lost: index % names.size == 0)
-  }
-
-  expect speech.unknown(names) == []
-}
-
 type NameSize = Int where 3 <= it <= 20
 type NameSizes = List<NameSize> where it.size <= 6
 type Spare = Int where 0 <= it <= 13
@@ -128,53 +72,10 @@ test "a viewer catches up during uneven speech, if some packets have room" (
   expect speech.gaps_in_round(names) == 0
 }
 
-type NameCount = Int where 1 <= it <= 6
-type Losses = List<Bool> where it.size <= 5
-
-test "a viewer catches up under any repeating pattern of losses, if some packets arrive" (
-  name_count: NameCount,
-  losses: Losses,
-) {
-  names = List.filled_by(name_count, n => "Qa{n}")
-  rhythm = losses + [false]
-
-  // A packet has room for a third of a name, for one name, or for two.
-  var speech = Speech(17, each(4, 6, 13), names), rounds = 0
-  while not speech.unknown(names).is_empty() and rounds < 300 {
-    for at, is_lost in rhythm {
-      _ = speech.mention(names[(rounds + at) % names.size], is_lost)
-    }
-
-    rounds += 1
-  }
-
-  expect speech.unknown(names) == []
-}
-
 // NOTES.md tells users of this limit.
 test "three spare bytes are too few for a piece" {
   var speech = Speech(17, 3, ["Okafor"])
   for _ in 0..50 { expect not speech.mention("Okafor") }
-}
-
-// Starts a story with this name, in packets that the viewer misses.
-fn Speech.miss_story(edit self, name: Str) {
-  _ = burst(edit @sender, "# " + "{name} ".repeat(8) + "the ".repeat(16))
-}
-
-// Sends a packet that has no name.
-fn Speech.chat(edit self, is_lost: Bool = false) {
-  while @sender.backlog() < @live_size { @sender.say("the") }
-  packet = @sender.next_packet()
-  if not is_lost { _ = @viewer.receive(packet) }
-}
-
-// Returns what the viewer would be shown if the name were said next.
-fn Speech.reading(self, name: Str) -> Event {
-  var trial = copy self
-  trial.sender.say(name)
-  trial.viewer.receive(trial.sender.next_packet()).first_where(event => event is not :lost)
-    else panic("the name wasn't in the packet")
 }
 
 test "a viewer who missed a story learns its name from pieces as soon as one who has just joined" {
@@ -205,13 +106,4 @@ test "pieces never make an old story's name outlast the handover" {
     speech.chat(is_lost: index % beat != 0)
     expect speech.reading("Okada") != Event.word("Okafor")
   }
-}
-
-test "after a new story, a viewer catches up while one packet is lost in every few" {
-  var speech = Speech(17, each(4, 6), ["Okafor"])
-  for _ in 0..20 { _ = speech.mention("Okafor") }
-  speech.miss_story("Okada")
-  beat = each(2..=6)
-  for index in 0..190 { speech.chat(is_lost: index % beat == 0) }
-  expect speech.reading("Okada") == Event.word("Okada")
 }

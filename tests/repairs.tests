@@ -1,7 +1,8 @@
 // What a viewer sees as repeats put a loss right. Packets have 16 bytes unless a test says not.
 import captions { Event, Item, Receiver, Repair, Sender }
 import random
-import ./helpers { Viewer, bulletin, pause, say, screen_after, spoken, words }
+import ./fixtures/passage { Passage }
+import ./helpers { Viewer, bulletin, pause, say, screen_after, spoken, transcript_after, words }
 
 // Returns the packets that arrive. An update that begins with "~" is lost.
 fn heard(edit from: Sender, text: Str) -> List<List<u8>> {
@@ -110,6 +111,14 @@ test "16 updates are repaired however long the pause has been, and 17 aren't" {
   packets = spoken(edit from, "good evening")
   _ = spoken(edit from, missed) + pause(edit from, 1000)
   expect screen_after(packets + pause(edit from)) == "good evening {screen}"
+}
+
+test "any 50 packets of a pause repair all that was missed of the latest 16 updates" {
+  var rng = random.new(each(0..40))
+  var passage = Passage(each(9, 10, 11, 13, 16, 23, 64), edit rng)
+  _ = pause(edit passage.sender, rng.below(100))
+  quiet = pause(edit passage.sender, 50)
+  expect transcript_after(passage.heard + quiet).items == transcript_after(passage.packets).items
 }
 
 test "a loss that can't be repaired doesn't stop a later one" {
