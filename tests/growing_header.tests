@@ -1,5 +1,7 @@
 // At record 16,384 the header takes a fourth byte, and a name that only just fitted no longer does.
+// Only encoder.tests can skip ahead to the longest header, so that one is tested there.
 import captions { Sender }
+import ./fixtures/studio { Studio }
 import ./helpers { Viewer, pause, sizes, spoken, the_match, words }
 
 test "a name keeps its short mentions as the header nears its next size" {
@@ -53,4 +55,17 @@ test "a pause teaches it in pieces among whole names, even with losses at a stea
       expect viewer.hear(speech) == words("{name} Al Ed")
     }
   }
+}
+
+// In 12-byte packets, "Okafor" stops fitting in one refresh.
+test "a late viewer catches up as the header grows" {
+  var studio = Studio(12)
+  for _ in 0..each(130, 164, 166) {
+    studio.say("Okafor")
+    for _ in 0..99 { studio.say("the") }
+  }
+
+  studio.finish()
+  studio.rejoin()
+  studio.expect_caught_up(["Okafor"])
 }
