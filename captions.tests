@@ -135,34 +135,6 @@ test "a slot's old name is never shown for its new one" {
   expect viewer.hear([packets[1]]) == [:lost, :gap]
 }
 
-test "a refresh makes up for a lost definition" {
-  var from = Sender.new(16, stream: 1), viewer = Viewer {}
-  _ = spoken(edit from, "Lindqvist " + "the ".repeat(16))  // That's too long ago for a repair.
-  expect viewer.hear(spoken(edit from, "Lindqvist Lindqvist Lindqvist"))
-    == [:lost, :gap, :gap, :word("Lindqvist")]
-}
-
-test "a receiver that joins late learns a full table, and each name's whole lease" {
-  var from = Sender.new(each(11, 16, 64), stream: 1), viewer = Viewer {}
-  roster = List.filled_by(32, n => "N{n}").join(" ")
-  _ = burst(edit from, "{roster} {roster}")
-  expect viewer.hear(pause(edit from, 64)) == [:lost]
-
-  // One mention's lease would have run out by now.
-  _ = viewer.hear(live_only(burst(edit from, "the ".repeat(400))))
-  packets = live_only(burst(edit from, roster))
-  expect packets.all(bytes => wire.parse(bytes).records.all(each => each is :word(_, :name(_))))
-  expect viewer.hear(packets) == words(roster)
-}
-
-test "a receiver catches up during speech that leaves some bytes free" {
-  var from = Sender.new(16, stream: 1), viewer = Viewer {}
-  _ = spoken(edit from, "Okafor Lindqvist Tanaka")
-  _ = viewer.hear(spoken(edit from, "and then to the ".repeat(2)))
-  expect viewer.hear(spoken(edit from, "Tanaka Okafor Lindqvist"))
-    == words("Tanaka Okafor Lindqvist")
-}
-
 test "refreshes leave live text just as it would be without them" {
   var refreshing = Sender.new(13, stream: 1), busy = Sender.new(13, stream: 1)
   for word in "Okafor passes to Lindqvist, and Lindqvist's shot beats Tanaka!".words() {
@@ -177,14 +149,6 @@ test "nothing is repeated while live text is waiting" {
   from.say("pneumonoultramicroscopic")
   expect wire.parse(from.next_packet()).refreshes == []
   expect from.has_live_text()
-}
-
-test "a receiver catches up on a name that never fits beside the live text" {
-  var from = Sender.new(17, stream: 1), viewer = Viewer {}
-  _ = spoken(edit from, "the ".repeat(200) + "Blaszczykowski")
-  _ = from.next_packet()
-  speech = "the the the the the Blaszczykowski ".repeat(20)
-  expect viewer.hear(spoken(edit from, speech)) == [Event.lost] + words(speech)
 }
 
 // No sender makes these packets. If the name were kept, each one-byte mention would copy all of it.

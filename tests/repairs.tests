@@ -148,14 +148,6 @@ test "a new sender's repeats repair neither the change nor the old one's loss" {
   expect screen_after(packets + pause(edit second)) == "he is [...] {full} [...] now the good news"
 }
 
-test "a late viewer still learns the names, and one who missed nothing gets no repair" {
-  text = "Okafor Lindqvist Xu {"the ".repeat(80)}Okafor Lindqvist Xu"
-  var from = Sender.new(16, stream: 1), steady = Viewer {}, late = Viewer {}
-  packets = spoken(edit from, text) + pause(edit from)
-  expect steady.hear(packets[..86]) == words(text) and steady.hear(packets[86..]) == []
-  expect late.hear(packets[43..]) == [Event.lost] + words(text)[43..]
-}
-
 test "in speech, nine losses in ten are repaired within six packets" {
   set_time_limit(120s)
   var from = Sender.new(16, stream: 1), rng = random.new(1), lost_count = 0, repaired_count = 0

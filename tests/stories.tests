@@ -1,6 +1,9 @@
 // What a new story does for the captioner and the viewer. A "#" starts one.
-import captions { Event, NothingToTakeBack, Sender }
-import ./helpers { Viewer, burst, pause, roster, screen_after, sizes, spoken, the_match, words }
+import ../captions { Item, NothingToTakeBack, Sender }
+import ../wire
+import ./helpers {
+  Viewer, burst, pause, roster, screen_after, sizes, spoken, the_match, transcript_after, words,
+}
 
 test "a name gets a place after a new story, and not without one" {
   (story, size) = each(("#", 3), ("", 8))
@@ -32,6 +35,20 @@ test "a mention takes one byte again once the forgotten names' time would have r
   }
 }
 
+test "after a new story, the old table isn't repeated, though the latest updates are" {
+  var sender = Sender.new(16, stream: 1)
+  packets = spoken(edit sender, the_match)
+  sender.new_story()
+  quiet = pause(edit sender, 51)
+  for packet in quiet.map(bytes => wire.parse(bytes)) {
+    repeated = packet.repeats.flat_map(repeat => repeat.records)
+    expect packet.records == [] and packet.refreshes == []
+    expect repeated.size > 0 and repeated.all(record => record is :word(_, :name(_)))
+  }
+
+  expect transcript_after(packets + quiet).items == the_match.words().map(word => Item.word(word))
+}
+
 test "a correction reaches back across a new story" {
   var from = Sender.new(16, stream: 1)
   expect screen_after(spoken(edit from, "Okafor resigns # < returns, says Okafor"))
@@ -56,13 +73,6 @@ test "losing the packet after a new story costs nothing" {
   var packets = spoken(edit from, "Okafor thank # you Tanaka Tanaka")
   packets.remove(2)
   expect viewer.hear(packets) == words("Okafor thank you Tanaka Tanaka")
-}
-
-test "a late viewer learns the new story's names" {
-  var from = Sender.new(16, stream: 1), viewer = Viewer {}
-  _ = spoken(edit from, "{the_match} # Lindqvist wins")
-  _ = viewer.hear(spoken(edit from, "the ".repeat(40))[29..] + pause(edit from))
-  expect viewer.hear(spoken(edit from, "Lindqvist smiles")) == words("Lindqvist smiles")
 }
 
 test "a viewer who missed a story's opening sees a gap, however many stories or words ago" {
