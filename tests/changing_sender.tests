@@ -1,6 +1,6 @@
 // One receiver hears several senders, as it does after a restart or a cut to a standby.
 import captions { Damaged, Event, Item, Receiver, Sender, StreamNumber }
-import ./helpers { Viewer, burst, pause, say_drawn, screen_after, spoken }
+import ./helpers { Viewer, burst, pause, say_drawn, screen_after, spoken, words }
 
 test "a new sender's words and corrections aren't mixed up with the old one's" {
   (before, missed, after, screen) = each(
@@ -32,6 +32,19 @@ test "a new sender that's heard from its start is read whole, even if it has the
   var first = Sender.new(16, stream: 1), second = Sender.new(16, each(2, 1))
   expect screen_after(spoken(edit first, "good night") + spoken(edit second, "hello again"))
     == "good night [...] hello again"
+}
+
+test "a receiver follows a sender that has started again with the same stream number" {
+  var first = Sender.new(16, stream: 1), second = Sender.new(16, stream: 1), viewer = Viewer {}
+  _ = viewer.hear(spoken(edit first, "the heavy"))
+  expect viewer.hear(spoken(edit second, "a prime minister"))
+    == [Event.lost] + words("a prime minister")
+}
+
+test "a new sender's names aren't mistaken for the old one's" {
+  var first = Sender.new(16, stream: 1), second = Sender.new(16, stream: 1), viewer = Viewer {}
+  _ = viewer.hear(spoken(edit first, "Okafor is here"))
+  expect viewer.hear(spoken(edit second, "Lindqvist Lindqvist")[1..]) == [:lost, :gap]
 }
 
 test "going back to an earlier stream is one more change" {
