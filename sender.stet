@@ -107,7 +107,7 @@ pub fn Sender.take_back(edit self) fails NothingToTakeBack {
 }
 
 // Forgets every name, so that the next story has the whole table. Viewers are shown nothing. For up
-// to 2,040 updates, each mention of a name then takes three bytes and not one.
+// to 2,040 records, each mention of a name then takes three bytes and not one.
 pub fn Sender.new_story(edit self) {
   claim never panics
   claim @encoder.has_room_for(32) and not @encoder.names().has_any(@encoder.decoder.number)

@@ -5,8 +5,8 @@ import captions { Event, Item, Receiver, Sender, Transcript }
 import io
 import random
 
-// The header grows at each of these counts of updates.
-table Age | update_count: Size | title: Str {
+// The header grows at each of these counts of records.
+table Age | record_count: Size | title: Str {
   new     | 0                  | "on a new stream"
   minutes | 16_384             | "after 90 minutes"
   days    | 2_097_152          | "after eight days"
@@ -17,7 +17,7 @@ data Link { sender: Sender, receiver: Receiver }
 
 fn Link.new(age: Age) -> Link {
   var sender = Sender.new(16, stream: 1), receiver = Receiver.new()
-  for _ in 0..age.update_count {
+  for _ in 0..age.record_count {
     sender.say("the")
     _ = receiver.receive(sender.next_packet())
   }
