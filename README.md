@@ -1,12 +1,11 @@
 # captions
-A low-delay coder for live English captions on a very narrow, one-way channel. Each word or
-correction becomes whole bytes as soon as it's made. A word is predicted from the one before, looked
-up in a fixed vocabulary of 1,710 words or a table of 32 newly heard names, or else spelled out.
-Spare bytes repeat the names in rotation, so a receiver that joins late or loses a packet catches up.
-Until then it shows a gap. A name that doesn't fit goes in pieces, so four spare bytes a packet are
-enough. They also repeat the latest words and corrections, so most losses are repaired on the screen.
+This package codes live English captions for a very narrow, one-way channel. Each word or correction
+goes out in the next packet that has room, and most words take only a few bytes. A viewer who joins late
+or loses packets catches up without asking for anything. Until then, a word that they can't read is a
+gap, and never another word.
 
-Add it with `stet add DIR live/captions`, where DIR is this folder.
+## Sending and receiving
+Add the package with `stet add DIR live/captions`, where DIR is this folder.
 
 ```stet
 import live/captions { Receiver, Sender, Transcript }
@@ -31,92 +30,173 @@ fn main() {
 }
 ```
 
+A *stream* is all that one Sender sends. It's made of *records*, each of which is a word, a correction
+or one piece of a word that's too long for a packet. A word is predicted from the one before, found in
+a fixed vocabulary of 1,710 words, or else spelled out. A *name* is a word outside the vocabulary that
+begins with a capital or a character that isn't ASCII. It's spelled once and given one of 32 *slots* in
+a table, and each later mention usually takes one byte.
+
+A packet's header has the stream's number and a count of its records so far. Next comes *live text*,
+which is records that are being sent for the first time. Any *spare bytes* repeat the names, whole or in
+pieces, and the latest 16 records. From those, a receiver learns names that it missed, and *repairs* a
+loss by putting the screen right.
+
 | Call | What it does |
 |-|-|
-| `Sender.new(packet_size, stream)` | Starts a stream with that number, from 0 to 255 (see below). Packets need at least 9 bytes, and 16 leave room for most names. |
-| `say(word)` | Codes a word, with its capitals and punctuation. Any text can be a word. |
-| `take_back()` | Takes back the last word that's left. It fails if there's none. |
-| `new_story()` | Forgets every name, so that all 32 places are free (see below). It never fails. |
-| `next_packet()` | Returns the waiting live text, and then names and recent updates in any room that's left. You may pad it with zeros. |
-| `has_live_text()`, `backlog()` | Say whether live text is waiting for a packet, and how many bytes. |
-| `Receiver.receive(packet)` | Returns the packet's events. If it can't be read, the call fails and changes nothing. |
-| `Transcript.apply(event)` | Keeps what a viewer should see, as `items` or as `text()`. |
+| `Sender.new(packet_size, stream)` | It starts a stream with that number, from 0 to 255. Packets need at least 9 bytes, and 16 leave room for most names. |
+| `say(word)` | It codes a word, with its capitals and punctuation. Any text can be a word. |
+| `take_back()` | It takes back the last word that's left, and fails if there's none. |
+| `new_story()` | It forgets every name. |
+| `next_packet()` | It returns the bytes to send now. |
+| `has_live_text()`, `backlog()` | They say whether live text is waiting for a packet, and how many bytes. |
+| `Receiver.receive(packet)` | It returns the packet's events, and fails if the packet can't be read. |
+| `Transcript.apply(event)` | It keeps what a viewer should see, as `items` or as `text()`. |
 
-| Event | What it means | In `text()` |
+To draw your own screen, start an empty list with the Receiver, and apply each packet's events in order.
+
+| Event | What it means | What to do |
 |-|-|-|
-| `:word(text)` | This word was said. | The word |
-| `:gap` | One word was said, but this receiver lacks its definition, its start or the word that predicts it. | `[?]` |
-| `:take_back` | The last word or gap was taken back. If none is left since the last `:lost`, remove nothing. | |
-| `:lost` | Some words or corrections were missed, or the stream changed. Add one mark, unless the screen already ends with one. | `[...]` |
-| `:repair(repair)` | Remove the last `repair.removed` items, and then add those in `repair.added`. | |
+| `:word(text)` | This word was said. | Add the word. |
+| `:gap` | One word was said, but this receiver lacks its name, its start or the word that predicts it. | Add `[?]`. |
+| `:take_back` | The last word was taken back. | Remove the last item, unless it's `[...]`. |
+| `:lost` | Some records were missed, or the stream changed. | Add `[...]`, unless that's the last item. |
+| `:repair(repair)` | All that was missed has now been repeated. This is always a packet's last event. | Remove the last `repair.removed` items, and add the words and gaps in `repair.added`. |
 
+For instance, a repair that removes three items and adds `innocent` turns `he is guilty [...] innocent`
+into `he is innocent`. demo/main.stet shows a bulletin as three viewers read it. Build it with
+`stet build demo/main.stet -o tmp/demo`.
+
+## What you must get right
 **The channel** may lose any packets, but it must keep the rest in order, never repeat one, and drop
-damaged ones. There's no checksum, so a flipped bit can give a wrong word. Both ends need the same
-files in english/. The format is at the top of wire.stet.
+damaged ones. There's no checksum, so a flipped bit can give a wrong word. It may pad a packet with
+zeros, or fill an idle frame with them. Both ends need the same files in english/. The format is at the
+top of wire.stet.
 
-**A frame of only zeros** gives no event and changes nothing, so a channel may fill idle frames that
-way. One of under two bytes is refused. Stream 0's own packets are all zeros until its first word, so
-a receiver only notices that stream from then on.
+**Give each new Sender a stream number that no receiver may still be following.** When a packet comes
+from another stream, a Receiver reports one `:lost` and goes on as if it had just joined. It does the
+same if the count of records goes down. Otherwise it can't tell two senders with one number apart, and
+may show a wrong word or remove a right one, with no warning.
+- For a restart, use the next number, and save it where it survives a crash before you send a packet.
+  Go through all your numbers before you use one again, since a viewer's outage may span several
+  restarts. A random number would match the last one once in 256 times.
+- For a standby, use numbers that the main encoder never does, such as the odd ones.
+- For a change of channel, make a new Receiver and Transcript, unless no two channels share a number.
 
-**A word that was taken back can stay on the screen,** with `[...]` after it, if the correction was
-lost, or anything between the word and its correction was. It stays until that loss is repaired.
+**Keep calling `next_packet` in a pause,** which is a run of packets with no live text. That's when
+viewers catch up most surely. Within the limits below, one who has missed only records among the latest
+16 has the right screen after any 50 packets in a row, or after 500 if they lose every Nth. The first
+word after a pause of 50 packets isn't predicted, so it may take one more byte, but no viewer needs the
+word before it.
 
-demo/main.stet shows a bulletin as three viewers read it, one of them late and one losing packets
-that are then repaired. Build it with `stet build demo/main.stet -o tmp/demo`.
-
-## Starting a new story
 **Call `new_story()` when the names so far are done with,** as when a match gives way to the news.
-Otherwise they keep their places for up to 2,040 more words, spare bytes go on repeating them, and a
-name that finds the table full is spelled every time. You can call it at any time, and as often as you
-like. Viewers are shown nothing, words that are waiting still go out, and a correction can still take
-back a word from before it.
+Otherwise they keep their slots for up to 2,040 more records, or about 14 minutes of speech, and a name
+that finds the table full is spelled every time. You can call it at any time, but it has a cost. A
+forgotten name is spelled once more if it's said again. And until the old names would have lost their
+slots, each mention takes three bytes and not one, so that a viewer who missed the change never sees an
+old name. So between short items that leave the table half empty, it's cheaper not to call it.
 
-**What it costs.** The call sends nothing, and isn't an update. A stream that never uses it pays nothing.
-- A forgotten name that's said again is a new name, so it's spelled once more.
-- For a while, each later mention of a name takes three bytes and not one, besides any byte for its
-  punctuation or capitals. The other two say where the story began, so that a viewer who missed that
-  sees a gap, and never an old name. This lasts until the forgotten names would have lost their places
-  anyway, which is at most 2,040 updates after the call, or about 14 minutes of speech. So between short
-  items that leave the table half empty, it's cheaper not to call it.
-- A viewer who loses packets in that time can take longer to learn a name that's repeated in pieces.
-- A receiver that was built before this call was added refuses packets with the new codes, so update
-  the receivers first.
+## What's proved
+The proofs cover the real calls and their bytes (proved.stet), for any words, corrections, new stories,
+packet size and padding. They assume the channel and the stream numbers above. They rely on Stet's
+standard library and on memory not running out, and say nothing of what follows a call that panics.
 
-## Repairs
-An *update* is a word or a correction, and each piece of a long word counts as one. The sender repeats
-the latest 16 in the room that live text leaves, in speech and throughout a pause, so keep calling
-`next_packet`. Once a receiver has all that it missed, it returns a `:repair`. That takes away the
-`[...]`, puts the missed words in their places and fills the gaps that the loss caused. It also carries
-out the corrections that were missed, or that stopped at the `[...]`. Live words never wait for it.
+**What a viewer sees**
+- No packet from a sender is refused, and each has its stream's number.
+- A receiver that gets every packet of one stream, and no others, returns exactly the words and
+  corrections that were made. It has had them all whenever `has_live_text()` is false, and its
+  Transcript's `items` are just the words that weren't taken back.
+- One that joins late, loses packets or hears other streams may get a gap for any word. Otherwise each
+  packet gives just its own words and corrections, with `:lost` first if any were missed or the stream
+  has changed, and perhaps a repair last.
+- Its screen shows the stream's records once each and in order, with `[...]` in place of some. A word
+  only leaves it if it was taken back, and no correction is undone. What follows the last `[...]`
+  matches the end of the screen of a viewer who missed nothing.
+- A repair adds only the latest words, and none that had been taken back when its packet was sent.
 
-**To draw your own screen,** keep a list in which each word, each gap and each `[...]` is one item, and
-start it empty with the Receiver. Apply a packet's events in order, as the table above says, and then
-draw. A packet has at most one repair, which is its last event. Each item that it adds is a
-`:word(text)` or a `:gap`, and some may be words that it has just removed. For instance:
+**The sender**
+- `say` and `take_back` queue their records before they return. `take_back` fails only if no word is
+  left, and then changes nothing.
+- `new_story` never panics, queues and drops nothing, and leaves the same words to take back. All 32
+  slots are then free. Until the last is taken, each new name that isn't too long gets just one, and
+  nothing else gets any.
+- A name that has a slot isn't spelled, so long as a packet has four bytes after its header.
+- No packet is too large. Each takes the oldest live text until the next record doesn't fit, and always
+  takes some if any is waiting.
+- Spare bytes hold only true copies of records and names, and don't change how words are coded. They're
+  only used if no live text is left waiting. Then a packet has at least a piece of a name, if there is
+  one, unless its live and repeated records leave under four bytes free.
+- `next_packet` doesn't loop forever, and doesn't panic until a counter runs out.
 
-| Screen | `removed` | `added` | New screen |
-|-|-|-|-|
-| `he is guilty [...] innocent` | 3 | `innocent` | `he is innocent` |
-| `we [...] [?] all` | 3 | `thank`, `you`, `all` | `we thank you all` |
+**The receiver**
+- No bytes can make `receive` panic or loop forever, or keep a name of over 255 bytes.
+- A packet that's refused changes nothing. Nor does a frame of only zeros, which gives no event, and is
+  only refused if it has under two bytes.
+- No correction or repair changes the `[...]` for a change of stream or a lower count, or anything
+  before it.
+- It learns a name that's repeated whole (learning.stet). A piece adds to the start that it still holds,
+  if nothing between them is missing, and the last one completes the name. That leaves out a receiver
+  that missed a new story while it was relearning that slot's old name from pieces.
+- Between calls, it keeps at most 16 records for repairs, and so does the sender.
 
-**In a pause,** a viewer who has missed only updates among the latest 16, and none of the long words
-below, has the right screen after any 50 packets in a row. That holds at every packet size, and for
-one who joined within a stream's first 16 updates. If they lose every Nth packet of the pause, for any
-N from 2 on, it takes at most 500.
+## What's only tested
+- The proofs say that a repair is never wrong. That one comes at all, how soon, and that it's whole and
+  fills its gaps are only tested.
+- So is catching up: that every name gets its turn, even under losses at a steady beat, that useful ones
+  get more, that a receiver keeps what it has learned, and that a run of gaps comes to an end.
+- So are which words count as names, how long a name keeps its slot, and how many bytes a word takes.
+- So are the format, which damaged packets are refused, and what else a receiver does when a sender
+  starts again with the same number.
+- So are `Transcript.text`, `backlog`, that `has_live_text()` turns false, and that `say` and
+  `take_back` don't panic.
 
-**After a pause** of 50 packets, the first word isn't predicted, and so may take one more byte. A viewer
-who tuned in during that pause, or lost words before it, then has no gap for want of the word before.
+## Limits
+**Repairs**
+- A word that was taken back stays on the screen, with `[...]` after it, while its correction or
+  anything between the two is lost. If that loss is never repaired, it stays for good.
+- A loss is repaired whole or not at all. It stays once any of it is over 16 records back, and an
+  outage of over four packets in speech often does. It also waits for any later loss, which may have
+  taken its words back, and stays if that one does.
+- A word may not be repeated if it goes in pieces, or leaves under four spare bytes in a packet of its
+  own. So losing a long name along with a correction can leave the withdrawn word up.
+- A change of stream is never repaired. So one stray packet from another stream, heard just before a
+  correction, leaves the withdrawn word up too.
 
-**In speech,** 97% of a news bulletin's losses are repaired within the next six packets. That's with a
-16-byte packet for each word, and one in 20 lost at random. Text with more long words does worse:
-demo/measure.stet gives 98% for the Gettysburg Address, 92% for Newton's *Opticks* and 89% for software
-licenses. The bulletin is tests/bulletin.txt. An older stream's header leaves less room, so the
-bulletin's 97% is 94% after 90 minutes, and 92% after eight days. By then *Opticks* is at 89%.
+**Names**
+- A name needs four spare bytes to be sure of being repeated. If live text leaves fewer, a late
+  viewer's gaps can last as long as that does. So after a new story, when mentions are longer, 9-byte
+  packets may have no room to teach a late viewer a name.
+- One name can take several slots, as `Okafor`, `OKAFOR` and `Okafor’s` with a curly apostrophe do.
+  Punctuation can keep out a name that only just fits a packet, until it's said without any.
 
-**An outage in speech** is harder, as there's only room to repeat most updates once or twice. Those
-within three of a correction get one more repeat, timed to follow an outage of up to four packets. With
-a word taken back at each of 200 places in the bulletin, and packets lost from the correction on, this
-is how often demo/measure.stet finds that the word stays up for good:
+**Long runs**
+- A Transcript keeps every word. To drop old ones, keep the Receiver and start a new Transcript. To
+  carry the last few items over, apply `:repair(Repair { removed: 0, added: items })` to the new one.
+  It then always shows the end of the whole screen, though a repair may bring back a few dropped words.
+- A word has no greatest length, so a receiver keeps a long word's pieces until it ends.
+- A stream has room for 2^35 records, or over 300 years of speech. After that the Sender panics.
+
+## Measurements
+demo/measure.stet reports these for the text on its standard input. The bulletin is tests/bulletin.txt.
+The last column is the share of losses that are repaired within six packets, with a 16-byte packet for
+each word, and one in 20 lost at random.
+
+| Text | Plain bytes a word | Coded bytes a word | Repaired |
+|-|-:|-:|-:|
+| The bulletin | 6.0 | 2.3 | 97% |
+| The Gettysburg Address | 5.4 | 2.4 | 98% |
+| Newton's *Opticks* | 5.6 | 2.6 | 92% |
+
+Text with more long words is repaired less often, such as software licenses at 89%. Sending and
+receiving a word takes about two microseconds. The vocabulary and its predictions were written by hand,
+and not trained on real captions. Capitals cost a byte a word, so for all-capital captions, send
+ordinary text and raise it on the screen.
+
+The header takes three bytes for the first 90 minutes or so of speech, and four for the next week. That
+leaves less room, so the bulletin's 97% is 94% after 90 minutes, and 92% after eight days. By then
+*Opticks* is at 89%.
+
+With a word taken back at each of 200 points in the bulletin, and packets lost from the correction on,
+this is how often the word stays up for good:
 
 | Packets lost in a row | 1 | 2 | 3 | 4 | 5 | 6 | 7 | 8 |
 |-|-:|-:|-:|-:|-:|-:|-:|-:|
@@ -125,124 +205,3 @@ is how often demo/measure.stet finds that the word stays up for good:
 | After eight days | 0 | 0 | 6 | 12 | 95 | 169 | 196 | 199 |
 
 Away from a correction, an outage of three packets leaves its `[...]` about a third of the time.
-
-**The limits of repair:**
-- A loss is repaired whole or not at all. It stays once any of it is more than 16 updates back.
-- A word may not be repeated if it goes in pieces, or leaves under four free bytes in a packet of its
-  own. A loss that has such a word may stay. Nothing is repeated while live text is left waiting.
-- A loss waits for any later one, which may have taken its words back. If that one stays, so does it.
-- The `[...]` for a change of stream, or for a new start with the same number, is never repaired, and
-  nothing before it changes.
-- A loss that stays, a late join or a change of stream doesn't stop later losses from being repaired.
-  The gaps that it caused may stay, and a repaired word can be one of them.
-- Names now have first call on the spare bytes in only about four packets of seven. So a late viewer
-  takes about 1.7 times as long to learn them, on average, as if nothing else were repeated. It's a
-  little longer in a long pause, and frequent corrections can cut the names' share to three of seven.
-
-## Choosing stream numbers
-Every packet says which stream it's from. A Receiver follows the stream of the first packet that it
-can read and that isn't all zeros. When it reads one from another stream, it reports one `:lost`,
-forgets the old stream, and goes on as if it had just joined. Going back to an earlier stream is one
-more such change.
-
-**Two senders with the same number can't be told apart.** If a packet's count is lower than the
-receiver expects, it reports a loss and takes that as a new start. But if it hears nothing until the
-new sender's count has reached the old one's, it can show a wrong word or remove a right one, with no
-warning, or take the new start for a loss and repair it with the new sender's words. So give each new
-Sender a number that no receiver may still be following:
-- **For a restart,** use a new number each time, and not one that's fixed in the settings. Keep the
-  last one where it survives a crash, and save the next before you send a packet. Go through all your
-  numbers before you use one again, since a viewer's outage may span several restarts. A random number
-  would match the last one once in 256 times.
-- **For a standby,** use numbers that the main encoder never does. For instance, give the main one 0,
-  2, 4 and so on, and the standby 1, 3, 5. Each adds 2, modulo 256, whenever it starts a Sender.
-- **For a change of channel,** one Receiver will do if no two channels share a number. Otherwise make
-  a new Receiver and a new Transcript.
-
-## Size and speed
-demo/measure.stet reports these for the text on its standard input.
-
-| Text | Plain bytes a word | Coded bytes a word |
-|-|-:|-:|
-| The bulletin, of 255 words | 6.0 | 2.3 |
-| The Gettysburg Address | 5.4 | 2.4 |
-| Newton's *Opticks* | 5.6 | 2.6 |
-
-Each packet also has a header. That's three bytes for the first 90 minutes or so of speech, and four
-for the next week. One byte is the stream number, and the rest is a count that never wraps, so no
-outage can go unnoticed. Sending and receiving a word takes about two microseconds.
-
-The vocabulary and its predictions were written by hand, and not trained on real captions. Capitals
-cost a byte a word, so for all-capital captions, send ordinary text and raise it on the screen.
-
-## What's proved
-**What a viewer sees.** These are proved of the real calls and their bytes, from `say` to `receive`
-(proved.stet), for any words, corrections and new stories, at any packet size and with any padding.
-They assume that no two Senders have the same number, and that each one's packets arrive once, in order
-and undamaged, or not at all.
-- No packet from the sender is refused, and each has the stream number given to `Sender.new`.
-- A receiver that gets every packet of one stream, and no others, returns exactly the words and
-  corrections that were made, in order. It has had them all whenever `has_live_text()` is false. Its
-  Transcript's `items` are just the words that weren't taken back.
-- A receiver may also join late, lose any packets, or hear other streams and unreadable packets in
-  between. Then any word may be a gap, but otherwise:
-  - Each packet gives just its own words and corrections, and perhaps a repair after them. `:lost`
-    comes first if any were missed, or if the stream has changed. One of only zeros isn't a change.
-  - The screen shows the stream's updates once each and in order, with `[...]` in place of some. A word
-    only leaves it if it was taken back, and no correction is undone.
-  - What follows the last `[...]` matches the end of the screen of a viewer who missed nothing.
-  - A repair adds only the latest words, in order, and none that had been taken back when its packet
-    was sent.
-
-**The sender.**
-- `say` and `take_back` queue their update before they return. `take_back` fails only if no word is
-  left, and then changes nothing.
-- `new_story` never fails or panics. It adds no word or correction, drops none that's waiting, and
-  leaves the same words to take back.
-- After `new_story`, the table has no name to repeat, and 32 free places. Until the last of those is
-  taken, each new name that isn't too long gets just one, and nothing else gets any.
-- A name that has a place is sent as a short mention, and not spelled, so long as a packet has four
-  bytes after its header.
-- No packet is larger than the size given to `Sender.new`. Each takes the oldest live text until the
-  next update doesn't fit. It always takes some if any is waiting.
-- Spare bytes hold only true copies of earlier updates, and of names in the table, whole or in pieces.
-  There are none while live text is left waiting, and they don't change how words are coded.
-- If no live text is left waiting and the table has a name, a packet repeats at least a piece of one,
-  unless its live and repeated updates leave under four bytes free.
-- `next_packet` doesn't loop forever, and doesn't panic until a counter runs out, which takes over 300
-  years of speech.
-
-**The receiver.**
-- No bytes can make `receive` panic or loop forever.
-- A packet that's refused changes nothing, including which stream is followed. Nor does a frame of
-  only zeros, which gives no event, and is only refused if it has under two bytes.
-- Whatever it's sent, no correction or repair changes the `[...]` for a change of stream or a lower
-  count, or anything before it.
-- It learns a name that's repeated whole. A piece adds to the start of the name that it still holds,
-  if nothing between them is missing, and the last piece completes it. That leaves out a receiver that
-  missed a new story while it was relearning that place's old name from pieces.
-- Whatever it's sent, it keeps no name of over 255 bytes.
-- Between calls, it keeps at most 16 updates for repairs, and so does the sender.
-
-All of the proofs rely on Stet's standard library, and on memory not running out. They say nothing of
-what follows a call that panics.
-
-## What's only tested
-- That a loss is repaired at all, how soon, that it's repaired whole, and that its gaps are filled. That
-  goes for outages and steady beats too. The proofs only say that a repair is never wrong.
-- That a receiver catches up, in a pause or during speech. The proofs allow a gap for any word after a
-  loss. So these are only tested:
-  - Every name gets its turn, useful ones get more, and a name's pieces are sent in order.
-  - Losses at a steady beat don't shut a name out.
-  - A receiver keeps the names and pieces that it has learned, through later words, losses and repairs.
-  - One that missed a new story while relearning a name needs just one more round of pieces.
-  - A run of gaps for want of the word before comes to an end, and none outlasts a pause of 50 packets.
-- Which words count as names, that mentions keep a name in its place, and that a place in a full table
-  is used again once its name's time is up.
-- That after a new story a name is spelled only once, that a mention takes three bytes at most, and when
-  it goes back to one.
-- What else a receiver does when a sender starts again with the same stream number, and which damaged
-  packets it refuses.
-- That `say` and `take_back` don't panic. The limit on a stream's length is checked at run time.
-- That the bytes are those that the top of wire.stet describes, and how few of them a word takes.
-- `Transcript.text`, `backlog`, and that `has_live_text()` is false once everything has been sent.
