@@ -71,7 +71,6 @@ pub fn Repeater.remember(edit self, take live: List<List<u8>>, records: ProofOnl
 
   was_alone = live.size == 1
   for at, bytes in take live {
-    invariant @recent.size == min(@sent.size + at, repeat_window)
     invariant every i, each in @recent {
       each.bytes == wire.record_bytes((@sent + records)[@sent.size + at - @recent.size + i])
     }

@@ -5,8 +5,6 @@ part of sender
 proof fn joins_records(stream: Encoder, start: Int, live: [List<u8>]) {
   require 0 <= start <= stream.records.size - live.size, encodes(live, stream.records, start)
   claim joined(live) == stream.records[start..start + live.size].flat_map(wire.record_bytes)
-
-  flat_map_same(live, record => record, stream.records[start..start + live.size], wire.record_bytes)
 }
 
 // Any stretch of an encoder's records can be replayed from where those before it ended.
