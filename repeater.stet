@@ -141,7 +141,7 @@ fn Repeater.choose(self, room: Size, is_pause: Bool, first: Age?) -> Choice {
   claim never panics
   claim total_cost(@recent, result, @recent.size) <= room
 
-  due = @line_up(is_pause, first)
+  due = @line_up(room, is_pause, first)
   var chosen: Choice = [false; repeat_window], used = 0
   for turn, at in due {
     invariant total_cost(@recent, chosen, @recent.size) <= used <= room
@@ -162,17 +162,20 @@ fn Repeater.choose(self, room: Size, is_pause: Bool, first: Age?) -> Choice {
   chosen
 }
 
-// Returns the positions of the recent records, in the order in which they're offered room.
-fn Repeater.line_up(self, is_pause: Bool, first: Age?) -> List<Int> {
-  // The sort is stable, so of two records with the same key the older goes first.
-  var keys = [(0, 0); repeat_window]
-  for at, each in @recent {
+// Returns the positions of the records that could fit, in the order in which they're offered room.
+fn Repeater.line_up(self, room: Size, is_pause: Bool, first: Age?) -> List<Int> {
+  var due = List.filled_by(@recent.size, at => at)
+  due.retain(at => @recent[at].fits(room))
+
+  // A key is one Int, which sorts faster than a pair, and no wait outweighs a step in priority. The
+  // sort is stable, so of two records with the same key the older goes first.
+  var keys = [0; repeat_window]
+  for at in due {
     priority = @priority(at, is_pause, first)
-    wait = if priority.takes_turns { each.wait() } else { 0 }
-    keys[at] = (Int(priority), -wait)
+    wait = if priority.takes_turns { @recent[at].wait() } else { 0 }
+    keys[at] = Int(priority) * (repeat_memory + 1) - wait
   }
 
-  var due = List.filled_by(@recent.size, at => at)
   due.sort_by(at => keys[at])
   due
 }
